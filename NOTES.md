@@ -1,0 +1,21 @@
+# Notes
+
+## Open questions
+- **Does a scribble or a side trip count when deciding a landmark's side?** We say yes: sides are
+  judged against every position pushed. So a surveyor who stands over a listed well, while the
+  readings circle it, leaves a small knot in the line. Untying it would mean choosing a side for the
+  well, which is the commission's job.
+- **What about a landmark exactly on the walk?** We treat "on the line" as a third side. Such a
+  landmark stays on the line, and no other is put on it.
+- **How long is a pause, and how short is a short retracing?** The spec gives no sizes and no clock,
+  so the caller sets them, and a pause is measured in positions.
+
+## Rules that must always hold
+1. Every monument is a vertex of the line, with its exact coordinates.
+2. No listed landmark changes sides.
+3. Every position that isn't reported as a pause or a retracing is within the tolerance of the line.
+4. The line is unbroken. It runs from the first position to the last, through positions that were
+   really walked, in their order, and a settled segment is never taken back.
+5. Real border isn't thrown away: only standing still is reported as a pause, and only a short
+   there-and-back as a retracing.
+6. Bad input is refused, and costs neither the field program nor the walk so far.
