@@ -1,11 +1,84 @@
 // Simplifies a surveyor's positions into a boundary line, as they arrive.
 
-pub module
+import ./src/grid { Distance, Point, max_coordinate, max_distance, point_at }
+import ./src/landmarks { Landmarks }
+import ./src/line { Line }
+import ./src/segment { Rules, Segment }
+import ./src/trail { Trail }
 
-import ./src/grid
+// What callers pass in has plain Ints, since a number outside a type's range would abort a C
+// program.
 
-pub type Distance = grid.Distance
+// Distances are in the grid's own unit, from 0 to max_distance.
+pub data Settings {
+  // How far a position may be from its segment.
+  tolerance: Int,
+}
 
-pub type Coordinate = grid.Coordinate
+// A well, a house or anything else that has to stay on its side of the line.
+pub data Landmark { x: Int, y: Int }
 
-pub type Point = grid.Point
+pub type Problem =
+  | bad_tolerance
+  | landmark_off_grid(Size)  // It holds the landmark's index.
+  | position_off_grid
+
+Problem is Shown {
+  fn text(self) -> Text { @message() }
+}
+
+// Says what was wrong, in English.
+export fn Problem.message(self) -> Text {
+  distances = "must be from 0 to {max_distance}"
+  off_grid = "has a coordinate outside -{max_coordinate} to {max_coordinate}"
+  match self {
+    :bad_tolerance => "the tolerance {distances}"
+    :landmark_off_grid(index) => "the landmark at index {index} {off_grid}"
+    :position_off_grid => "the position {off_grid}"
+  }
+}
+
+// A walk in progress.
+pub type Walk { rules: Rules, trail: Trail, line: Line, has_finished: Bool = false }
+
+// Begins a walk. The landmarks are copied, and can be in any order.
+export fn Walk.new(settings: Settings, landmarks: [Landmark]) -> Walk fails Problem {
+  tolerance = Distance.of(settings.tolerance) else fail :bad_tolerance
+
+  var points = List<Point>()
+  for index, landmark in landmarks {
+    points.push(point_at(landmark.x, landmark.y) else fail :landmark_off_grid(index))
+  }
+
+  Walk {
+    rules: Rules { tolerance, landmarks: Landmarks.new(points) },
+    trail: Trail.new(),
+    line: Line.new(),
+  }
+}
+
+// Adds the next position, and returns the segments that it settles, which are usually none. A
+// position that's refused gets no number, and the walk can go on.
+export fn Walk.push(edit self, x: Int, y: Int, is_monument: Bool) -> List<Segment> fails Problem {
+  point = point_at(x, y) else fail :position_off_grid
+  number = @trail.end()
+  @trail.add(point, is_monument)
+  if number == 0 { return [] }
+
+  @line.offer([number])
+  @settle(is_closing: is_monument)
+}
+
+// Returns the rest of the line, up to the last position. If more are pushed, it goes on from there.
+// A walk of just one position gives a segment from that position to itself.
+export fn Walk.finish(edit self) -> List<Segment> {
+  is_lone_position = @trail.end() == 1 and not @has_finished
+  @has_finished = @trail.end() > 0
+  if is_lone_position { [Segment.between(@trail, 0, 0)] } else { @settle(is_closing: true) }
+}
+
+fn Walk.settle(edit self, is_closing: Bool) -> List<Segment> {
+  segments = @line.settle(@trail, @rules, is_closing)
+  if segments.last() is some(last) { @trail.forget_before(last.to.number) }
+  segments
+}

@@ -1,0 +1,37 @@
+// The unsettled part of a walk: the line's last vertex, and every position since.
+
+import ./grid { Point }
+
+// A position that's on the line. Positions are numbered from 0, in the order that they were pushed.
+pub data Vertex { number: Size, point: Point, is_monument: Bool }
+
+pub type Trail {
+  pub readonly first: Size = 0,
+  pub readonly points: List<Point> = [],
+  pub readonly is_monument: List<Bool> = [],
+} where is_monument.size == points.size
+
+pub fn Trail.new() -> Trail { Trail {} }
+
+// The number that the next position will get.
+pub fn Trail.end(self) -> Size { @first + @points.size }
+
+pub fn Trail.add(edit self, point: Point, is_monument: Bool) {
+  @points.push(point)
+  @is_monument.push(is_monument)
+}
+
+pub fn Trail.point(self, number: Size) -> Point { @points[number - @first] }
+
+pub fn Trail.path(self, from: Size, to: Size) -> [Point] { @points[from - @first..to - @first + 1] }
+
+pub fn Trail.vertex(self, number: Size) -> Vertex {
+  Vertex { number, point: @point(number), is_monument: @is_monument[number - @first] }
+}
+
+pub fn Trail.forget_before(edit self, number: Size) {
+  count = number - @first
+  @points.remove_range(0, count)
+  @is_monument.remove_range(0, count)
+  @first = number
+}

@@ -1,0 +1,24 @@
+// Helpers that walk a whole route through the library.
+
+import /boundary { Landmark, Settings, Walk }
+import /src/segment { Segment }
+
+pub fn with_tolerance(tolerance: Int) -> Settings { Settings { tolerance } }
+
+pub fn simplify(
+  settings: Settings,
+  route: [(Int, Int)],
+  monuments: [Int] = [],
+  landmarks: [(Int, Int)] = [],
+) -> List<Segment> {
+  var walk = Walk.new(settings, landmarks.map(((x, y)) => Landmark { x, y }))
+  var segments = List<Segment>()
+  for number, (x, y) in route { segments.append(walk.push(x, y, monuments.has(number))) }
+  segments + walk.finish()
+}
+
+pub fn vertices(segments: [Segment]) -> List<(Int, Int)> {
+  var found: List<(Int, Int)> = [(segments[0].from.point.x, segments[0].from.point.y)]
+  for segment in segments { found.push((segment.to.point.x, segment.to.point.y)) }
+  found
+}
