@@ -3,6 +3,7 @@
 import ./src/grid { Distance, Point, max_coordinate, max_distance, point_at }
 import ./src/landmarks { Landmarks }
 import ./src/line { Line }
+import ./src/pauses { Pauses }
 import ./src/segment { Rules, Segment }
 import ./src/trail { Trail }
 
@@ -11,8 +12,12 @@ import ./src/trail { Trail }
 
 // Distances are in the grid's own unit, from 0 to max_distance.
 pub data Settings {
-  // How far a position may be from its segment.
+  // How far a position may be from its segment, unless it's reported.
   tolerance: Int,
+  // A pause stays within this distance of its first position. Allow for the scribble's full width.
+  pause_radius: Int,
+  // The fewest positions in a pause, from 2 up. Choose more than a slow walker makes in the radius.
+  pause_positions: Int,
 }
 
 // A well, a house or anything else that has to stay on its side of the line.
@@ -20,6 +25,8 @@ pub data Landmark { x: Int, y: Int }
 
 pub type Problem =
   | bad_tolerance
+  | bad_pause_radius
+  | bad_pause_positions
   | landmark_off_grid(Size)  // It holds the landmark's index.
   | position_off_grid
 
@@ -33,17 +40,21 @@ export fn Problem.message(self) -> Text {
   off_grid = "has a coordinate outside -{max_coordinate} to {max_coordinate}"
   match self {
     :bad_tolerance => "the tolerance {distances}"
+    :bad_pause_radius => "the pause radius {distances}"
+    :bad_pause_positions => "a pause must have at least 2 positions"
     :landmark_off_grid(index) => "the landmark at index {index} {off_grid}"
     :position_off_grid => "the position {off_grid}"
   }
 }
 
 // A walk in progress.
-pub type Walk { rules: Rules, trail: Trail, line: Line, has_finished: Bool = false }
+pub type Walk { rules: Rules, trail: Trail, pauses: Pauses, line: Line, has_finished: Bool = false }
 
 // Begins a walk. The landmarks are copied, and can be in any order.
 export fn Walk.new(settings: Settings, landmarks: [Landmark]) -> Walk fails Problem {
   tolerance = Distance.of(settings.tolerance) else fail :bad_tolerance
+  pause_radius = Distance.of(settings.pause_radius) else fail :bad_pause_radius
+  if settings.pause_positions < 2 { fail :bad_pause_positions }
 
   var points = List<Point>()
   for index, landmark in landmarks {
@@ -53,6 +64,7 @@ export fn Walk.new(settings: Settings, landmarks: [Landmark]) -> Walk fails Prob
   Walk {
     rules: Rules { tolerance, landmarks: Landmarks.new(points) },
     trail: Trail.new(),
+    pauses: Pauses.new(pause_radius, settings.pause_positions),
     line: Line.new(),
   }
 }
@@ -61,11 +73,7 @@ export fn Walk.new(settings: Settings, landmarks: [Landmark]) -> Walk fails Prob
 // position that's refused gets no number, and the walk can go on.
 export fn Walk.push(edit self, x: Int, y: Int, is_monument: Bool) -> List<Segment> fails Problem {
   point = point_at(x, y) else fail :position_off_grid
-  number = @trail.end()
   @trail.add(point, is_monument)
-  if number == 0 { return [] }
-
-  @line.offer([number])
   @settle(is_closing: is_monument)
 }
 
@@ -78,6 +86,7 @@ export fn Walk.finish(edit self) -> List<Segment> {
 }
 
 fn Walk.settle(edit self, is_closing: Bool) -> List<Segment> {
+  @line.offer(@pauses.sift(edit @trail, @rules.landmarks, is_closing))
   segments = @line.settle(@trail, @rules, is_closing)
   if segments.last() is some(last) { @trail.forget_before(last.to.number) }
   segments

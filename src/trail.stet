@@ -5,11 +5,23 @@ import ./grid { Point }
 // A position that's on the line. Positions are numbered from 0, in the order that they were pushed.
 pub data Vertex { number: Size, point: Point, is_monument: Bool }
 
+// Why a position needn't be within the tolerance.
+pub type Reason = | pause
+
+// A position that's kept may become a vertex, and has to be within the tolerance if it doesn't.
+// `standing` is what's kept of a pause.
+pub table Role | is_kept: Bool | reason: Reason? {
+  walked       | true          | none
+  standing     | true          | some(:pause)
+  scribble     | false         | some(:pause)
+}
+
 pub type Trail {
   pub readonly first: Size = 0,
   pub readonly points: List<Point> = [],
   pub readonly is_monument: List<Bool> = [],
-} where is_monument.size == points.size
+  pub readonly roles: List<Role> = [],
+} where is_monument.size == points.size and roles.size == points.size
 
 pub fn Trail.new() -> Trail { Trail {} }
 
@@ -19,6 +31,7 @@ pub fn Trail.end(self) -> Size { @first + @points.size }
 pub fn Trail.add(edit self, point: Point, is_monument: Bool) {
   @points.push(point)
   @is_monument.push(is_monument)
+  @roles.push(:walked)
 }
 
 pub fn Trail.point(self, number: Size) -> Point { @points[number - @first] }
@@ -29,9 +42,14 @@ pub fn Trail.vertex(self, number: Size) -> Vertex {
   Vertex { number, point: @point(number), is_monument: @is_monument[number - @first] }
 }
 
+pub fn Trail.role(self, number: Size) -> Role { @roles[number - @first] }
+
+pub fn Trail.set_role(edit self, number: Size, role: Role) { @roles[number - @first] = role }
+
 pub fn Trail.forget_before(edit self, number: Size) {
   count = number - @first
   @points.remove_range(0, count)
   @is_monument.remove_range(0, count)
+  @roles.remove_range(0, count)
   @first = number
 }

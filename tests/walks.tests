@@ -2,8 +2,12 @@
 
 import /boundary { Landmark, Settings, Walk }
 import /src/segment { Segment }
+import /src/trail { Reason }
 
-pub fn with_tolerance(tolerance: Int) -> Settings { Settings { tolerance } }
+// These settings find no pauses.
+pub fn with_tolerance(tolerance: Int) -> Settings {
+  Settings { tolerance, pause_radius: 0, pause_positions: Int.max_value() }
+}
 
 pub fn simplify(
   settings: Settings,
@@ -21,4 +25,8 @@ pub fn vertices(segments: [Segment]) -> List<(Int, Int)> {
   var found: List<(Int, Int)> = [(segments[0].from.point.x, segments[0].from.point.y)]
   for segment in segments { found.push((segment.to.point.x, segment.to.point.y)) }
   found
+}
+
+pub fn reports(segments: [Segment]) -> List<(Reason, Size, Size)> {
+  segments.flat_map(segment => segment.reports.map(it => (it.reason, it.first, it.last)))
 }

@@ -10,7 +10,7 @@
 #include <unistd.h>
 
 static _Noreturn void usage(void) {
-  fputs("usage: simplify [-t tolerance] LANDMARKS < POSITIONS\n", stderr);
+  fputs("usage: simplify [-t tolerance] [-r pause radius] [-n pause positions] LANDMARKS < POSITIONS\n", stderr);
   exit(2);
 }
 
@@ -93,6 +93,10 @@ static void print_and_free(boundary_SegmentList segments) {
     printf(" -> ");
     print_vertex(&segment->to);
     printf("\n");
+    for (size_t j = 0; j < segment->reports.size; j++) {
+      const boundary_Report *report = &segment->reports.data[j];
+      printf("  pause #%" PRId64 " to #%" PRId64 "\n", report->first, report->last);
+    }
   }
 
   if (segments.size > 0 && (fflush(stdout) != 0 || ferror(stdout))) fail_with_errno("stdout");
@@ -103,11 +107,15 @@ int main(int argc, char **argv) {
   // These suit a grid in millimeters, and about one position a second.
   boundary_Settings settings = {
       .tolerance = 500,
+      .pause_radius = 1500,
+      .pause_positions = 8,
   };
-  for (int option; (option = getopt(argc, argv, "t:")) != -1;) {
+  for (int option; (option = getopt(argc, argv, "t:r:n:")) != -1;) {
     int64_t *setting;
     switch (option) {
       case 't': setting = &settings.tolerance; break;
+      case 'r': setting = &settings.pause_radius; break;
+      case 'n': setting = &settings.pause_positions; break;
       default: usage();
     }
     if (!parse_number(optarg, setting)) usage();

@@ -1,0 +1,101 @@
+// Collapses the scribbles that a receiver makes while the surveyor stands still.
+//
+// A pause is a long enough run of positions that are all within a radius of the first of them.
+
+import ./grid { Distance, Point }
+import ./landmarks { Landmarks }
+import ./trail { Trail }
+
+pub type Pauses {
+  radius: Distance,
+  min_positions: Int,
+  // The latest position that was kept. The walk's first always is.
+  last_kept: Size = 0,
+  // The positions in start..end may yet become a pause. Those before them are decided. A pause can
+  // begin at a monument or the walk's start, and `start` is then the same as `last_kept`.
+  start: Size = 0,
+  end: Size = 0,
+}
+
+pub fn Pauses.new(radius: Distance, min_positions: Int) -> Pauses {
+  Pauses { radius, min_positions }
+}
+
+// Decides as many of the trail's positions as it can, and returns the numbers of those that it
+// keeps. If `is_closing`, it decides them all, and keeps the last.
+pub fn Pauses.sift(
+  edit self,
+  edit trail: Trail,
+  landmarks: Landmarks,
+  is_closing: Bool,
+) -> List<Size> {
+  var kept = List<Size>()
+  while @start < trail.end() {
+    anchor = trail.point(@start)
+    while @end < trail.end() and trail.point(@end).is_near(anchor, @radius) { @end += 1 }
+    if @end == trail.end() and not is_closing { break }
+
+    if @end - @start >= @min_positions {
+      for number in max(@start, @last_kept + 1)..@end { trail.set_role(number, :scribble) }
+      for number in @collapse(trail, landmarks) {
+        trail.set_role(number, :standing)
+        kept.push(number)
+      }
+
+      @start = @end
+    } else {
+      if @start > @last_kept { kept.push(@start) }
+      @start += 1
+      @end = @start
+    }
+
+    if kept.last() is some(number) { @last_kept = number }
+  }
+
+  if is_closing { (@start, @end) = (@last_kept, @last_kept) }
+  kept
+}
+
+// Returns the positions that are left of the pause. Only a landmark can make that more than one.
+fn Pauses.collapse(self, trail: Trail, landmarks: Landmarks) -> List<Size> {
+  // If the pause ends or begins at a monument, or at an end of the walk, that position stands for
+  // it.
+  first = max(@start, @last_kept + 1)
+  if @end == trail.end() {
+    return pull_tight(trail, landmarks, @last_kept, first, @end - 1) + [@end - 1]
+  }
+
+  if @start == @last_kept { return pull_tight(trail, landmarks, @last_kept, first, @end) }
+
+  middle = @start + find_middle(trail.path(@start, @end - 1))
+  pull_tight(trail, landmarks, @last_kept, @start, middle)
+    + [middle]
+    + pull_tight(trail, landmarks, middle, middle + 1, @end)
+}
+
+// Returns the index of the point that's nearest to their mean.
+fn find_middle(points: [Point]) -> Size {
+  var x = i128(0), y = i128(0)
+  for point in points { (x, y) = (x + point.x, y + point.y) }
+  mean = Point { x: Int(x / points.size), y: Int(y / points.size) }
+  points.find_min_by(point => point.squared_distance(mean)) else panic("a pause isn't empty")
+}
+
+// Think of a string that runs from `from`, through start..to, and on to `to`. This pulls it tight,
+// and returns the positions in between that are still needed to take it around the landmarks.
+fn pull_tight(trail: Trail, landmarks: Landmarks, from: Size, start: Size, to: Size) -> List<Size> {
+  var string: List<Size> = [from]
+  for next in start..=to {
+    while string is [.., before, corner] and landmarks.allow_shortcut([
+      trail.point(before),
+      trail.point(corner),
+      trail.point(next),
+    ]) {
+      string.pop()
+    }
+
+    string.push(next)
+  }
+
+  string[1..string.size - 1]
+}

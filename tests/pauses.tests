@@ -1,0 +1,54 @@
+import /boundary { Settings, Walk }
+import ./walks { reports, simplify, vertices, with_tolerance }
+
+const settings = Settings { ..with_tolerance(1), pause_radius: 10, pause_positions: 5 }
+
+// Its middle is (100, 0), and its third position is exactly 10 from its first.
+const scribble: List<(Int, Int)> = [(100, 5), (104, 0), (100, -5), (100, 0), (96, 0)]
+const start: List<(Int, Int)> = [(0, 0)]
+
+test "a pause on a straight stretch leaves no vertex" {
+  segments = simplify(settings, start + scribble + [(200, 0)])
+  expect vertices(segments) == [(0, 0), (200, 0)]
+  expect reports(segments) == [(:pause, 1, 5)]
+}
+
+test "a pause at a corner collapses to its middle" {
+  segments = simplify(settings, start + scribble + [(100, 100)])
+  expect vertices(segments) == [(0, 0), (100, 0), (100, 100)]
+  expect reports(segments) == [(:pause, 1, 3), (:pause, 5, 5)]
+}
+
+test "a scribble that's too brief or too wide isn't a pause" {
+  stricter =
+    each(Settings { ..settings, pause_positions: 6 }, Settings { ..settings, pause_radius: 9 })
+  expect reports(simplify(stricter, start + scribble + [(200, 0)])).is_empty()
+}
+
+test "steady walking isn't a pause" {
+  expect reports(simplify(settings, List.filled_by(100, i => (i * 3, 0)))).is_empty()
+}
+
+test "standing at a monument collapses to the monument" {
+  segments =
+    simplify(settings, start + scribble + [(103, 3)] + scribble + [(200, 0)], monuments: [6])
+  expect vertices(segments) == [(0, 0), (103, 3), (200, 0)]
+  expect reports(segments) == [(:pause, 1, 5), (:pause, 7, 11)]
+}
+
+test "a pause at either end of the walk collapses to that end" {
+  expect vertices(simplify(settings, scribble + start + scribble)) == [(100, 5), (0, 0), (96, 0)]
+}
+
+test "a scribble that passes north of a well still does when it's collapsed" {
+  segments = simplify(settings, start + scribble + [(200, 0)], landmarks: [(100, 3)])
+  expect vertices(segments) == [(0, 0), (100, 5), (104, 0), (100, 0), (200, 0)]
+}
+
+test "bad pause settings are refused" {
+  expect Walk.new(
+    Settings { ..settings, pause_radius: each(-1, 1_000_001) },
+    [],
+  ) fails :bad_pause_radius
+  expect Walk.new(Settings { ..settings, pause_positions: 1 }, []) fails :bad_pause_positions
+}
