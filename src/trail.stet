@@ -6,7 +6,7 @@ import ./grid { Point }
 pub data Vertex { number: Size, point: Point, is_monument: Bool }
 
 // Why a position needn't be within the tolerance.
-pub type Reason = | pause
+pub type Reason = pause | retracing
 
 // A position that's kept may become a vertex, and has to be within the tolerance if it doesn't.
 // `standing` is what's kept of a pause.
@@ -14,6 +14,7 @@ pub table Role | is_kept: Bool | reason: Reason? {
   walked       | true          | none
   standing     | true          | some(:pause)
   scribble     | false         | some(:pause)
+  retraced     | false         | some(:retracing)
 }
 
 pub type Trail {

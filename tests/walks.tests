@@ -4,9 +4,15 @@ import /boundary { Landmark, Settings, Walk }
 import /src/segment { Segment }
 import /src/trail { Reason }
 
-// These settings find no pauses.
+// These settings find no pauses or retracings.
 pub fn with_tolerance(tolerance: Int) -> Settings {
-  Settings { tolerance, pause_radius: 0, pause_positions: Int.max_value() }
+  Settings {
+    tolerance,
+    pause_radius: 0,
+    pause_positions: Int.max_value(),
+    retrace_length: 0,
+    retrace_width: 0,
+  }
 }
 
 pub fn simplify(

@@ -10,7 +10,8 @@
 #include <unistd.h>
 
 static _Noreturn void usage(void) {
-  fputs("usage: simplify [-t tolerance] [-r pause radius] [-n pause positions] LANDMARKS < POSITIONS\n", stderr);
+  fputs("usage: simplify [-t tolerance] [-r pause radius] [-n pause positions]\n"
+        "                [-l retrace length] [-w retrace width] LANDMARKS < POSITIONS\n", stderr);
   exit(2);
 }
 
@@ -95,7 +96,8 @@ static void print_and_free(boundary_SegmentList segments) {
     printf("\n");
     for (size_t j = 0; j < segment->reports.size; j++) {
       const boundary_Report *report = &segment->reports.data[j];
-      printf("  pause #%" PRId64 " to #%" PRId64 "\n", report->first, report->last);
+      const char *reason = report->reason == boundary_Reason_pause ? "pause" : "retracing";
+      printf("  %s #%" PRId64 " to #%" PRId64 "\n", reason, report->first, report->last);
     }
   }
 
@@ -109,13 +111,17 @@ int main(int argc, char **argv) {
       .tolerance = 500,
       .pause_radius = 1500,
       .pause_positions = 8,
+      .retrace_length = 15000,
+      .retrace_width = 1000,
   };
-  for (int option; (option = getopt(argc, argv, "t:r:n:")) != -1;) {
+  for (int option; (option = getopt(argc, argv, "t:r:n:l:w:")) != -1;) {
     int64_t *setting;
     switch (option) {
       case 't': setting = &settings.tolerance; break;
       case 'r': setting = &settings.pause_radius; break;
       case 'n': setting = &settings.pause_positions; break;
+      case 'l': setting = &settings.retrace_length; break;
+      case 'w': setting = &settings.retrace_width; break;
       default: usage();
     }
     if (!parse_number(optarg, setting)) usage();

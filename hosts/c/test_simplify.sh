@@ -29,6 +29,8 @@ check 'a monument at the corner of the grid' '' '0 0\r\n-1000000000000 100000000
   '#0 (0, 0) -> #1 (-1000000000000, 1000000000000) monument\n'
 check 'a pause' '' '0 0\n100 9\n100 0\n100 -9\n200 0\n' 0 \
   '#0 (0, 0) -> #4 (200, 0)\n  pause #1 to #3\n' -t 1 -r 18 -n 3
+check 'a retracing' '' '0 0\n100 0\n100 30\n101 0\n200 0\n' 0 \
+  '#0 (0, 0) -> #4 (200, 0)\n  retracing #1 to #2\n' -t 1 -l 31 -w 1
 
 off_grid='has a coordinate outside -1000000000000 to 1000000000000'
 check 'a position off the grid' '' '0 0\n9223372036854775807 0\n7 7\n' 1 \

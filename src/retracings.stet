@@ -1,0 +1,163 @@
+// Removes short stretches that the surveyor walked out along and then came back along.
+//
+// It supposes that the walk turned back at some position, the *tip*, and matches the way out with
+// the way back from there, like closing a zip. The match that's farthest from the tip is
+// the *foot*, where the two ways part. If that makes a short retracing, the foot is all that's kept
+// of it.
+
+import ./grid { Bounds, Distance, Point }
+import ./landmarks { Landmarks }
+import ./trail { Trail }
+
+// A position that's been kept so far. If it's a foot, `covers` holds what was removed for it, so
+// that a long stretch can't be eaten away a little at a time.
+type Step { number: Size, point: Point, covers: Bounds }
+
+// Indexes of steps. All those from `first` to `last` have been matched.
+type Zip { first: Size, tip: Size, foot: Size, last: Size }
+
+fn Zip.at(tip: Size) -> Zip { Zip { first: tip, tip, foot: tip, last: tip } }
+
+pub type Retracings {
+  length: Distance,
+  width: Distance,
+  // The first of these is already decided, and the rest may yet be removed.
+  steps: List<Step> = [],
+  zip: Zip = Zip.at(1),
+}
+
+pub fn Retracings.new(length: Distance, width: Distance) -> Retracings {
+  Retracings { length, width }
+}
+
+// Takes the numbers of more positions, and returns those that are now sure to be kept. If
+// `is_closing`, it decides them all, and keeps the last.
+pub fn Retracings.sift(
+  edit self,
+  numbers: [Size],
+  edit trail: Trail,
+  landmarks: Landmarks,
+  is_closing: Bool,
+) -> List<Size> {
+  if @steps.is_empty() { @add(trail, trail.first) }
+  for number in numbers { @add(trail, number) }
+
+  while @zip.tip < @steps.size - 1 and (@zip.last < @steps.size - 1 or is_closing) {
+    match @next_match() {
+      some(index) if @is_near(index, @zip.tip, @length) => @extend_zip(index)
+      some(_) => @skip_zip()  // It's a long retracing, so even its tip stays.
+      none => if @is_removable(landmarks) { @remove_zip(edit trail) } else { @skip_zip() }
+    }
+  }
+
+  @release(is_closing)
+}
+
+fn Retracings.add(edit self, trail: Trail, number: Size) {
+  point = trail.point(number)
+  @steps.push(Step { number, point, covers: Bounds.at(point) })
+}
+
+fn Retracings.is_near(self, a: Size, b: Size, limit: Int) -> Bool {
+  @steps[a].point.is_near(@steps[b].point, limit)
+}
+
+// Whether step a is farther from the tip than step b.
+fn Retracings.is_farther(self, a: Size, b: Size) -> Bool {
+  tip = @steps[@zip.tip].point
+  @steps[a].point.squared_distance(tip) > @steps[b].point.squared_distance(tip)
+}
+
+// Returns the step just before the zip or just after it, if one is beside the other way.
+fn Retracings.next_match(self) -> Size? {
+  Zip { first, last, .. } = @zip
+  (before, after) = (max(first - 1, 0), min(last + 1, @steps.size - 1))
+  matches_before = before < first and @is_match(before, last, after)
+  matches_after = after > last and @is_match(after, first, before)
+  if matches_before and matches_after {
+    // Keep the zip's two ends level.
+    return if @is_farther(after, before) { before } else { after }
+  }
+
+  if matches_before { before } else if matches_after { after } else { none }
+}
+
+// Whether a step is beside the leg from a to b, and hasn't headed back toward the tip.
+fn Retracings.is_match(self, index: Size, a: Size, b: Size) -> Bool {
+  @steps[index].point.is_near_segment(@steps[a].point, @steps[b].point, @width)
+    and (@is_farther(index, @zip.foot) or @is_near(index, @zip.foot, 2 * @width))
+}
+
+fn Retracings.extend_zip(edit self, index: Size) {
+  if @is_farther(index, @zip.foot) { @zip.foot = index }
+  @zip.first = min(@zip.first, index)
+  @zip.last = max(@zip.last, index)
+}
+
+// A tip inside the zip would mostly repeat its matches, and trying each would take quadratic time.
+fn Retracings.skip_zip(edit self) { @zip = Zip.at(max(@zip.last, @zip.tip + 1)) }
+
+// The steps on either side of those that the zip would remove. The very first and last always stay.
+fn Retracings.zip_neighbors(self) -> (Size, Size) {
+  (max(@zip.first - 1, 0), min(@zip.last + 1, @steps.size - 1))
+}
+
+fn Retracings.is_removable(self, landmarks: Landmarks) -> Bool {
+  // The two sides of any corner match for a little way, though nothing was retraced.
+  foot = @zip.foot
+  matched = @steps[@zip.first..@zip.last + 1]
+  if matched.all(step => step.point.is_near(@steps[foot].point, 2 * @width)) { return false }
+
+  (before, after) = @zip_neighbors()
+  @steps[before + 1..after].all(step => step.covers.is_near(@steps[foot].point, @length))
+    and @can_join(before, foot, landmarks)
+    and @can_join(foot, after, landmarks)
+}
+
+fn Retracings.can_join(self, from: Size, to: Size, landmarks: Landmarks) -> Bool {
+  from == to or landmarks.allow_shortcut(@steps[from..to + 1].map(step => step.point))
+}
+
+fn Retracings.remove_zip(edit self, edit trail: Trail) {
+  (before, after) = @zip_neighbors()
+  foot = @zip.foot
+  for index in before + 1..after {
+    @steps[foot].covers = @steps[foot].covers.union(@steps[index].covers)
+  }
+
+  if foot < after { @remove_between(foot, after, edit trail) }
+  if before < foot { @remove_between(before, foot, edit trail) }
+  @zip = Zip.at(before + 1)
+}
+
+fn Retracings.remove_between(edit self, from: Size, to: Size, edit trail: Trail) {
+  for step in @steps[from + 1..to] {
+    // A pause on the way is still reported as a pause.
+    trail.set_role(
+      step.number,
+      if trail.role(step.number) is :standing { :scribble } else { :retraced },
+    )
+  }
+
+  @steps.remove_range(from + 1, to)
+}
+
+// No retracing is more than twice the length across, so a step that's been left that far behind is
+// safe.
+fn Retracings.release(edit self, is_closing: Bool) -> List<Size> {
+  var count = if is_closing { @steps.size - 1 } else { 0 }
+  while not is_closing
+      and count + 1 < @zip.first
+      and not @is_near(count + 1, @zip.tip, 2 * @length) {
+    count += 1
+  }
+
+  released = @steps[1..count + 1].map(step => step.number)
+  @steps.remove_range(0, count)
+  @zip = if is_closing { Zip.at(1) } else { @zip.moved_back(count) }
+  released
+}
+
+fn Zip.moved_back(self, count: Size) -> Zip {
+  Zip { first: @first - count, tip: @tip - count, foot: @foot - count, last: @last - count }
+}
