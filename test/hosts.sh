@@ -1,7 +1,11 @@
 #!/bin/sh
 set -e
-# Builds the library and its C caller, and runs the caller's tests.
+# Builds the library and its C caller, and runs the tests that call it from C.
 
 stet build --lib c boundary.stet -o dist/c
-cc -O2 -Wall -Wextra -Werror -Idist/c hosts/c/simplify.c dist/c/libboundary.a -pthread -o dist/simplify
+for program in simplify test_long_walks; do
+  cc -O2 -Wall -Wextra -Werror -Idist/c hosts/c/$program.c dist/c/libboundary.a -pthread -lm -o dist/$program
+done
+
 sh hosts/c/test_simplify.sh dist/simplify
+dist/test_long_walks

@@ -1,0 +1,139 @@
+// Pushes a million positions along each of several routes, including ones that would take hours if
+// some step were quadratic. It checks the segments as they come, and prints how long each route took.
+#include "boundary.h"
+
+#undef NDEBUG
+#include <assert.h>
+#include <math.h>
+#include <stdio.h>
+#include <time.h>
+#include <unistd.h>
+
+enum { position_count = 1000000, max_landmarks = 100000, time_limit_seconds = 120 };
+
+static const boundary_Settings settings = {
+    .tolerance = 500, .pause_radius = 1500, .pause_positions = 8, .retrace_length = 15000, .retrace_width = 1000};
+
+static boundary_Vertex route[position_count];
+static boundary_Landmark landmarks[max_landmarks];
+static size_t landmark_count;
+
+static int64_t noise(int64_t size) {
+  static uint64_t state = 1;
+  state = state * 6364136223846793005u + 1442695040888963407u;
+  return (int64_t)(state >> 33) % (2 * size + 1) - size;
+}
+
+static boundary_Vertex near(int64_t x, int64_t y, int64_t size) {
+  x += noise(size);
+  y += noise(size);
+  return (boundary_Vertex){.point = {.x = x, .y = y}};
+}
+
+static void add_landmark(boundary_Vertex at) {
+  assert(landmark_count < max_landmarks);
+  landmarks[landmark_count++] = (boundary_Landmark){.x = at.point.x, .y = at.point.y};
+}
+
+// Of each 500 positions, 450 go forward, 20 make a side trip and 30 stand still.
+static boundary_Vertex winding_border(int64_t i) {
+  int64_t phase = i % 500, meters = i / 500 * 450 + (phase < 450 ? phase : 450);
+  int64_t x = (int64_t)(40000 * sin(meters / 70.0) + 300000 * sin(meters / 900.0)), y = meters * 1000;
+  if (i % 10 == 0) add_landmark(near(x, y, 20000));
+  if (phase >= 450 && phase < 470) x += 1000 * (phase < 460 ? phase - 450 : 470 - phase);
+  boundary_Vertex position = near(x, y, 150);
+  position.is_monument = i % 2000 == 485;
+  return position;
+}
+
+static boundary_Vertex straight_between_houses(int64_t i) {
+  if (i % 10 == 0) add_landmark(near(i * 700 + (i % 20 ? 5000 : -5000), i * 700, 1000));
+  return near(i * 700, i * 700, 100);
+}
+
+static boundary_Vertex straight_then_zigzag(int64_t i) { return near(i * 5000, i < 530000 ? 0 : i % 2 * 5000, 0); }
+
+static boundary_Vertex standing_over_a_well(int64_t i) {
+  if (i == 0) add_landmark(near(0, 0, 0));
+  return near(0, 0, 400);
+}
+
+static boundary_Vertex too_shaky_for_a_pause(int64_t i) { return near(i % 2 * 1600, 0, 100); }
+
+static boundary_Vertex pacing(int64_t i) { return near(1000 * (i % 20 < 10 ? i % 20 : 20 - i % 20), 0, 100); }
+
+static boundary_Vertex circling_a_house(int64_t i) {
+  if (i == 0) add_landmark(near(0, 0, 0));
+  return near((int64_t)(5000 * cos(i / 5.0)), (int64_t)(5000 * sin(i / 5.0)), 100);
+}
+
+static double distance_to_segment(boundary_Point p, boundary_Point a, boundary_Point b) {
+  double dx = b.x - a.x, dy = b.y - a.y, px = p.x - a.x, py = p.y - a.y;
+  double along = dx == 0 && dy == 0 ? 0 : fmax(0, fmin(1, (px * dx + py * dy) / (dx * dx + dy * dy)));
+  return hypot(px - along * dx, py - along * dy);
+}
+
+static void check_vertex(boundary_Vertex vertex) {
+  boundary_Vertex pushed = route[vertex.number];
+  assert(vertex.point.x == pushed.point.x && vertex.point.y == pushed.point.y);
+  assert(vertex.is_monument == pushed.is_monument);
+}
+
+static void check_segment(const boundary_Segment *segment) {
+  check_vertex(segment->from);
+  check_vertex(segment->to);
+  size_t report = 0;
+  for (int64_t i = segment->from.number + 1; i < segment->to.number; i++) {
+    assert(!route[i].is_monument);
+    if (report < segment->reports.size && i >= segment->reports.data[report].first) {
+      if (i == segment->reports.data[report].last) report++;
+    } else {
+      assert(distance_to_segment(route[i].point, segment->from.point, segment->to.point) < settings.tolerance + 1e-6);
+    }
+  }
+}
+
+// Returns how many segments there were, and moves `reached` to the end of the last.
+static size_t check_and_free(boundary_SegmentList segments, int64_t *reached) {
+  size_t count = segments.size;
+  for (size_t i = 0; i < count; i++) {
+    assert(segments.data[i].from.number == *reached);
+    check_segment(&segments.data[i]);
+    *reached = segments.data[i].to.number;
+  }
+  boundary_drop_SegmentList(&segments);
+  return count;
+}
+
+static void test(const char *name, boundary_Vertex position(int64_t), size_t max_segments) {
+  landmark_count = 0;
+  for (int64_t i = 0; i < position_count; i++) route[i] = position(i);
+
+  clock_t start = clock();
+  boundary_WalkOrProblem walk = boundary_Walk_new(&settings, (boundary_LandmarkSlice){landmarks, landmark_count});
+  assert(walk.kind == boundary_WalkOrProblem_ok);
+
+  size_t count = 0;
+  int64_t reached = 0;
+  for (const boundary_Vertex *at = route; at < route + position_count; at++) {
+    boundary_SegmentListOrProblem pushed = boundary_Walk_push(&walk.ok, at->point.x, at->point.y, at->is_monument);
+    assert(pushed.kind == boundary_SegmentListOrProblem_ok);
+    count += check_and_free(pushed.ok, &reached);
+  }
+  count += check_and_free(boundary_Walk_finish(&walk.ok), &reached);
+  boundary_drop_Walk(&walk.ok);
+
+  fprintf(stderr, "%-24s %7zu segments in %.2f s\n", name, count, (double)(clock() - start) / CLOCKS_PER_SEC);
+  assert(reached == position_count - 1 && count <= max_segments);
+}
+
+int main(void) {
+  alarm(time_limit_seconds);
+  test("winding border", winding_border, position_count / 20);
+  test("straight between houses", straight_between_houses, 1);
+  test("straight then zigzag", straight_then_zigzag, 470000);
+  test("standing over a well", standing_over_a_well, position_count / 100);
+  test("too shaky for a pause", too_shaky_for_a_pause, position_count);
+  test("pacing", pacing, position_count / 100);
+  test("circling a house", circling_a_house, position_count / 3);
+}

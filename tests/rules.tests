@@ -1,0 +1,133 @@
+// Checks the rules in NOTES.md on whole walks, from nothing but what went in and what came out.
+
+import random
+import /boundary { Settings }
+import /src/grid { Point }
+import ./model { distance_to_segment, is_same_side, rounding_error }
+import ./walks { reports, simplify }
+
+fn is_within(limit: Int, point: Point, a: Point, b: Point) -> Bool {
+  distance_to_segment(point, a, b) <= F64(limit) + rounding_error
+}
+
+// Whether the position is in a long enough run that stays near the run's first position.
+fn is_in_pause(settings: Settings, walked: [Point], number: Size) -> Bool {
+  for start in reverse 0..number + 1 {
+    anchor = walked[start]
+    end = max(number + 1, start + settings.pause_positions)
+    if end <= walked.size
+        and walked[start..end].all(
+          point => is_within(settings.pause_radius, point, anchor, anchor)
+        ) {
+      return true
+    }
+  }
+
+  false
+}
+
+fn expect_rules(
+  settings: Settings,
+  route: [(Int, Int)],
+  monuments: [Int],
+  landmarks: [(Int, Int)],
+) {
+  walked = route.map(((x, y)) => Point { x, y })
+  segments = simplify(settings, route, monuments, landmarks)
+  line = [segments[0].from] + segments.map(segment => segment.to)
+
+  expect line[0].number == 0 and line[line.size - 1].number == walked.size - 1
+  expect line.all(vertex => vertex.point == walked[vertex.number])
+  expect line.filter(vertex => vertex.is_monument).map(vertex => Int(vertex.number)) == monuments
+  for (x, y) in landmarks {
+    expect is_same_side(walked, line.map(vertex => vertex.point), Point { x, y })
+  }
+
+  for index, segment in segments {
+    (from, to) = (segment.from, segment.to)
+    expect from == line[index] and from.number < to.number
+    for number in from.number..to.number {
+      expect segment.reports.any(report => report.first <= number <= report.last)
+        or is_within(settings.tolerance, walked[number], from.point, to.point)
+    }
+
+    var previous = from.number
+    for report in segment.reports {
+      expect previous < report.first <= report.last < to.number
+      previous = report.last
+    }
+  }
+
+  // Even what's reported is never far from the line.
+  for (reason, first, last) in reports(segments) {
+    scribble = if reason == :pause { 2 * settings.pause_radius } else { 0 }
+    limit = settings.tolerance + settings.retrace_length + scribble
+    for number in first..=last {
+      expect segments.any(it => is_within(limit, walked[number], it.from.point, it.to.point))
+      if reason == :pause { expect is_in_pause(settings, walked, number) }
+    }
+  }
+}
+
+type Tiny = Int where 0 <= it <= 5
+
+test "the rules hold on a grid that's full of ties" (
+  sizes: [Tiny; 5],
+  positions: List<(Tiny, Tiny, Tiny)>,
+  landmarks: List<(Tiny, Tiny)>,
+) {
+  settings = Settings {
+    tolerance: sizes[0],
+    pause_radius: sizes[1],
+    pause_positions: sizes[2] + 2,
+    retrace_length: sizes[3],
+    retrace_width: sizes[4] / 2,
+  }
+
+  var route: List<(Int, Int)> = [(2, 2), (2, 3)], monuments = List<Int>()
+  for (x, y, mark) in positions {
+    if mark == 3 { monuments.push(route.size) }
+    route.push((x, y))
+  }
+
+  expect_rules(settings, route, monuments, landmarks.map(((x, y)) => (Int(x), Int(y))))
+}
+
+// A surveyor who walks on, stands about and doubles back, with a noisy receiver.
+fn wander(edit rng: random.Rng) -> List<(Int, Int)> {
+  var route: List<(Int, Int)> = [(0, 0)]
+  for _ in 0..20 {
+    (x, y) = route[route.size - 1]
+    (dx, dy, count) = (rng.between(-6, 6), rng.between(-6, 6), rng.between(1, 12))
+    match rng.below(4) {
+      0 => route.grow_by(count, (x, y))
+      1 => route.append(route.last_items(count).reversed())
+      else => route.append(List.filled_by(count, i => (x + dx * (i + 1), y + dy * (i + 1))))
+    }
+  }
+
+  noise = rng.below(3)
+  route.map(((x, y)) => (x + rng.between(-noise, noise), y + rng.between(-noise, noise)))
+}
+
+test "the rules hold for a wandering surveyor" {
+  var rng = random.new(u64(each(0..500)))
+  settings = Settings {
+    tolerance: rng.below(8),
+    pause_radius: rng.below(7),
+    pause_positions: rng.between(2, 8),
+    retrace_length: rng.below(4) * 15,
+    retrace_width: rng.below(6),
+  }
+
+  route = wander(edit rng)
+  var monuments = List<Int>(), landmarks = List<(Int, Int)>()
+  for number, (x, y) in route {
+    if rng.chance(0.03) { monuments.push(number) }
+    if rng.chance(0.1) {
+      landmarks.push((x + rng.between(-4, 4), y + rng.between(-4, 4)))
+    }
+  }
+
+  expect_rules(settings, route, monuments, landmarks)
+}
