@@ -1,5 +1,9 @@
 // Exact geometry on the survey grid. Nothing here rounds, so ties have one answer on every machine.
 
+import ./meaning { Fraction, is_within, is_within_at }
+
+part proofs/grid
+
 // These two limits are what lets a distance be compared exactly in 128 bits. In millimeters they
 // are a million kilometers and one kilometer.
 export const max_coordinate = 1_000_000_000_000
@@ -34,6 +38,9 @@ pub fn Point.is_near(self, other: Point, limit: Int) -> Bool {
 
 // Whether some part of the segment from a to b is at most `limit` away.
 pub fn Point.is_near_segment(self, a: Point, b: Point, limit: Distance) -> Bool {
+  claim if result { is_within(limit, self, a, b) }
+
+  proof nearest_point_is_within(limit, self, a, b)
   if dot(a, b, self) <= 0 { return @is_near(a, limit) }
   if dot(b, a, self) <= 0 { return @is_near(b, limit) }
 

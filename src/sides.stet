@@ -4,13 +4,20 @@
 // around it. Being exactly on the line counts as a third side.
 
 import ./grid { Bounds, Point, cross }
+import ./meaning { is_unmoved, lies_on, net_passes, passes, touches, turn }
+
+part proofs/sides
 
 pub fn keeps_side(path: [Point], landmark: Point) -> Bool {
   require path.size >= 2
+  claim result == is_unmoved(landmark, path)
 
   (first, last) = (path[0], path[path.size - 1])
   var total = 0
   for i in 1..path.size {
+    invariant total == net_passes(path[..i], landmark)
+    invariant every k in 1..i { not lies_on(landmark, path[k - 1], path[k]) }
+
     if is_on(path[i - 1], path[i], landmark) { return is_on(first, last, landmark) }
     total += crossing(path[i - 1], path[i], landmark)
   }
@@ -19,11 +26,15 @@ pub fn keeps_side(path: [Point], landmark: Point) -> Bool {
 }
 
 fn is_on(a: Point, b: Point, landmark: Point) -> Bool {
+  claim result == lies_on(landmark, a, b)
+
   Bounds.at(a).union(Bounds.at(b)).has(landmark) and cross(a, b, landmark) == 0
 }
 
 // 1 if the step from a to b passes east of the landmark going north, -1 going south, or else 0.
 fn crossing(a: Point, b: Point, landmark: Point) -> Int {
+  claim result == passes(a, b, landmark)
+
   if a.y <= landmark.y < b.y and cross(a, b, landmark) > 0 { return 1 }
   if b.y <= landmark.y < a.y and cross(a, b, landmark) < 0 { return -1 }
   0
@@ -41,10 +52,15 @@ pub type Envelope {
 
 pub fn Envelope.around(path: [Point]) -> Envelope {
   require path.size >= 2
+  claim every point in path { result.has(point) }
 
   (first, last) = (path[0], path[path.size - 1])
   var bounds = Bounds.at(first), right = i128(0), left = i128(0)
-  for point in path {
+  for at, point in path {
+    invariant every done in path[..at] {
+      bounds.has(done) and right <= cross(first, last, done) <= left
+    }
+
     offset = cross(first, last, point)
     bounds = bounds.union(Bounds.at(point))
     right = min(right, offset)

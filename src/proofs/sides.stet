@@ -1,0 +1,66 @@
+// Why a landmark that's outside a path's envelope needn't be looked at.
+
+part of sides
+
+pub proof fn outside_is_unmoved(envelope: Envelope, path: [Point], p: Point) {
+  require every point in path { envelope.has(point) }
+  claim envelope.has(p) or is_unmoved(p, path)
+
+  // Whichever of the envelope's six sides p is beyond, the path is all on the other side of it.
+  (first, last) = (envelope.first, envelope.last)
+  if p.x < envelope.bounds.low.x {
+    behind_is_unmoved(path, p, 1, 0)
+  } else if p.x > envelope.bounds.high.x {
+    behind_is_unmoved(path, p, -1, 0)
+  } else if p.y < envelope.bounds.low.y {
+    behind_is_unmoved(path, p, 0, 1)
+  } else if p.y > envelope.bounds.high.y {
+    behind_is_unmoved(path, p, 0, -1)
+  } else if cross(first, last, p) < envelope.right {
+    behind_is_unmoved(path, p, first.y - last.y, last.x - first.x)
+  } else if cross(first, last, p) > envelope.left {
+    behind_is_unmoved(path, p, last.y - first.y, first.x - last.x)
+  }
+}
+
+// How far a point is ahead of someone who stands at p and faces along (x, y).
+spec fn ahead(point: Point, p: Point, x: Int, y: Int) -> Int {
+  x * (point.x - p.x) + y * (point.y - p.y)
+}
+
+proof fn behind_is_unmoved(path: [Point], p: Point, x: Int, y: Int) {
+  require every point in path { ahead(point, p, x, y) > 0 }
+  claim is_unmoved(p, path)
+
+  if path.size >= 2 {
+    path_ahead(path, p, x, y)
+    step_ahead(path[0], path[path.size - 1], p, x, y)
+    prove every i in 1..path.size { not lies_on(p, path[i - 1], path[i]) } by {
+      step_ahead(path[i - 1], path[i], p, x, y)
+    }
+  }
+}
+
+// Anything that stays ahead of p passes it only on the side that's faced, so just its ends count.
+spec fn passes_ahead(a: Point, b: Point, p: Point, x: Int) -> Int {
+  if x > 0 { Int(b.y > p.y) - Int(a.y > p.y) } else { 0 }
+}
+
+proof fn path_ahead(path: [Point], p: Point, x: Int, y: Int) {
+  require path.size >= 1, every point in path { ahead(point, p, x, y) > 0 }
+  claim net_passes(path, p) == passes_ahead(path[0], path[path.size - 1], p, x)
+
+  if path.size >= 2 {
+    path_ahead(path[..path.size - 1], p, x, y)
+    step_ahead(path[path.size - 2], path[path.size - 1], p, x, y)
+  }
+}
+
+proof fn step_ahead(a: Point, b: Point, p: Point, x: Int, y: Int) {
+  require ahead(a, p, x, y) > 0, ahead(b, p, x, y) > 0
+  claim not lies_on(p, a, b)
+  claim passes(a, b, p) == passes_ahead(a, b, p, x)
+
+  prove x * turn(p, a, b) == ahead(a, p, x, y) * (b.y - p.y) - ahead(b, p, x, y) * (a.y - p.y)
+  prove y * turn(p, a, b) == ahead(b, p, x, y) * (a.x - p.x) - ahead(a, p, x, y) * (b.x - p.x)
+}
