@@ -3,6 +3,7 @@
 import ./src/grid { Distance, Point, max_coordinate, max_distance, point_at }
 import ./src/landmarks { Landmarks }
 import ./src/line { Line }
+import ./src/meaning { History, is_faithful, is_unbroken }
 import ./src/pauses { Pauses }
 import ./src/retracings { Retracings }
 import ./src/segment { Rules, Segment }
@@ -58,17 +59,34 @@ export fn Problem.message(self) -> Text {
 }
 
 // A walk in progress.
-pub type Walk {
-  rules: Rules,
-  trail: Trail,
-  pauses: Pauses,
-  retracings: Retracings,
-  line: Line,
-  has_finished: Bool = false,
+pub type Walk { rules: Rules, trail: Trail, stages: Stages, has_finished: Bool = false }
+  // No monument is left waiting to be settled.
+  claim @trail.has_no_monument_before(@trail.history.points.size)
+  claim every method { identical(@rules, old @rules) }
+
+spec fn Walk.history(self) -> History { @trail.history }
+
+// The number of the position where the settled line ends.
+spec fn Walk.reached(self) -> Int { @trail.first }
+
+spec fn Walk.are_faithful(self, segments: [Segment]) -> Bool {
+  every segment in segments {
+    is_faithful(segment, @history(), @rules.tolerance, @rules.landmarks.all())
+  }
 }
 
 // Begins a walk. The landmarks are copied, and can be in any order.
 export fn Walk.new(settings: Settings, landmarks: [Landmark]) -> Walk fails Problem {
+  claim if succeeds {
+    result.history().points.size == 0 and result.rules.tolerance == settings.tolerance
+  }
+
+  claim if succeeds {
+    every landmark in landmarks {
+      any point in result.rules.landmarks.all() { point.x == landmark.x and point.y == landmark.y }
+    }
+  }
+
   tolerance = Distance.of(settings.tolerance) else fail :bad_tolerance
   pause_radius = Distance.of(settings.pause_radius) else fail :bad_pause_radius
   if settings.pause_positions < 2 { fail :bad_pause_positions }
@@ -77,39 +95,80 @@ export fn Walk.new(settings: Settings, landmarks: [Landmark]) -> Walk fails Prob
 
   var points = List<Point>()
   for index, landmark in landmarks {
+    invariant points.size == index and every i in 0..index {
+      points[i].x == landmarks[i].x and points[i].y == landmarks[i].y
+    }
+
     points.push(point_at(landmark.x, landmark.y) else fail :landmark_off_grid(index))
   }
 
   Walk {
     rules: Rules { tolerance, landmarks: Landmarks.new(points) },
     trail: Trail.new(),
-    pauses: Pauses.new(pause_radius, settings.pause_positions),
-    retracings: Retracings.new(retrace_length, retrace_width),
-    line: Line.new(),
+    stages: Stages {
+      pauses: Pauses.new(pause_radius, settings.pause_positions),
+      retracings: Retracings.new(retrace_length, retrace_width),
+      line: Line.new(),
+    },
   }
 }
 
 // Adds the next position, and returns the segments that it settles, which are usually none. A
 // position that's refused gets no number, and the walk can go on.
 export fn Walk.push(edit self, x: Int, y: Int, is_monument: Bool) -> List<Segment> fails Problem {
+  claim succeeds
+    == (-max_coordinate <= x <= max_coordinate and -max_coordinate <= y <= max_coordinate)
+  claim if fails { identical(self, old self) }
+  claim if succeeds {
+    @history().points == old @history().points + [Point { x, y }]
+      and @history().is_monument == old @history().is_monument + [is_monument]
+  }
+
+  claim if succeeds {
+    @are_faithful(result) and is_unbroken(result, old @reached(), @reached())
+  }
+
+  claim if succeeds and is_monument { @reached() == @history().points.size - 1 }
+
   point = point_at(x, y) else fail :position_off_grid
   @trail.add(point, is_monument)
-  @settle(is_closing: is_monument)
+  @stages.settle(edit @trail, @rules, is_closing: is_monument)
 }
 
 // Returns the rest of the line, up to the last position. If more are pushed, it goes on from there.
 // A walk of just one position gives a segment from that position to itself.
 export fn Walk.finish(edit self) -> List<Segment> {
+  spec count = old @history().points.size
+
+  claim @history() == old @history() and @reached() == max(count - 1, 0)
+  claim @are_faithful(result)
+  claim if count == 1 and not old @has_finished {
+    result.size == 1
+  } else {
+    is_unbroken(result, old @reached(), @reached())
+  }
+
   if @trail.end() == 0 { return [] }
   is_lone_position = @trail.end() == 1 and not @has_finished
   @has_finished = true
-  if is_lone_position { [Segment.between(@trail, 0, 0)] } else { @settle(is_closing: true) }
+  if is_lone_position {
+    [Segment.between(@trail, 0, 0)]
+  } else {
+    @stages.settle(edit @trail, @rules, is_closing: true)
+  }
 }
 
-fn Walk.settle(edit self, is_closing: Bool) -> List<Segment> {
-  moving = @pauses.sift(edit @trail, @rules.landmarks, is_closing)
-  @line.offer(@retracings.sift(moving, edit @trail, @rules.landmarks, is_closing))
-  segments = @line.settle(@trail, @rules, is_closing)
-  if segments.last() is some(last) { @trail.forget_before(last.to.number) }
+// Positions pass through these in turn. The first two only mark positions to leave out, and the
+// line checks each segment against all that was walked, so the claims don't depend on their
+// guesses.
+type Stages { pauses: Pauses, retracings: Retracings, line: Line }
+
+fn Stages.settle(edit self, edit trail: Trail, rules: Rules, is_closing: Bool) -> List<Segment> {
+  proved require trail.has_no_monument_before(trail.history.points.size - 1)
+
+  moving = @pauses.sift(edit trail, rules.landmarks, is_closing)
+  @line.offer(@retracings.sift(moving, edit trail, rules.landmarks, is_closing))
+  segments = @line.settle(trail, rules, is_closing)
+  if segments.last() is some(last) { trail.forget_before(last.to.number) }
   segments
 }

@@ -3,6 +3,7 @@
 // From the last vertex, it tries shortcuts over 2, 4, 8, ... positions until the rules refuse one,
 // and then bisects. So a segment of n positions costs about n log n steps, and can be any length.
 
+import ./meaning { is_faithful, is_unbroken }
 import ./segment { Rules, Segment }
 import ./trail { Trail }
 
@@ -24,8 +25,22 @@ pub fn Line.offer(edit self, numbers: [Size]) {
 // Returns the segments that can be settled, starting from the trail's first position. If
 // `is_closing`, they go all the way to its last.
 pub fn Line.settle(edit self, trail: Trail, rules: Rules, is_closing: Bool) -> List<Segment> {
+  proved require trail.has_no_monument_before(trail.history.points.size - 1)
+  spec reached = if result.last() is some(last) { last.to.number } else { trail.first }
+
+  claim is_unbroken(result, trail.first, reached)
+  claim if is_closing { reached >= trail.end() - 1 }
+  claim every segment in result {
+    is_faithful(segment, trail.history, rules.tolerance, rules.landmarks.all())
+  }
+
   var segments = List<Segment>(), from = trail.first
   while if is_closing { from < trail.end() - 1 } else { @reach <= @candidates.size } {
+    invariant is_unbroken(segments, trail.first, from)
+    invariant every segment in segments {
+      is_faithful(segment, trail.history, rules.tolerance, rules.landmarks.all())
+    }
+
     count = min(@reach, @candidates.size)
     var to = @candidates[count - 1]
     if not rules.allow(trail, from, to) {
@@ -46,6 +61,8 @@ pub fn Line.settle(edit self, trail: Trail, rules: Rules, is_closing: Bool) -> L
 
 // Returns where a segment can end, given that a shortcut over `too_many` candidates was refused.
 fn Line.bisect(self, trail: Trail, rules: Rules, from: Size, too_many: Size) -> Size {
+  claim result == from + 1 or rules.allow(trail, from, result)
+
   // A step to the very next position isn't a shortcut, so it's always allowed.
   var to = from + 1, allowed = 0, refused = too_many
   while refused - allowed > 1 {

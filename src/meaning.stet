@@ -1,7 +1,52 @@
-// What "within the tolerance" and "on the same side" mean in the claims. This calls none of the
-// code that it judges, and its arithmetic is exact.
+// What the claims' words mean. This calls none of the code that it judges, and it never overflows.
 
 import ./grid { Point }
+import ./segment { Report, Segment }
+import ./trail { Vertex }
+
+// All that has been pushed, by position number. Only proofs keep this.
+pub spec data History { points: List<Point>, is_monument: List<Bool> }
+
+// Whether the segments lead from one position to another, always forward and with no gap.
+pub spec fn is_unbroken(segments: [Segment], from: Int, to: Int) -> Bool {
+  if segments.size == 0 { return from == to }
+  segments[0].from.number == from
+    and segments[segments.size - 1].to.number == to
+    and every i in 1..segments.size { segments[i - 1].to.number == segments[i].from.number }
+    and every segment in segments { segment.from.number < segment.to.number }
+}
+
+// Whether a segment may stand for its stretch of the walk. Its ends are exactly as they were
+// pushed, it skips no monument, what it doesn't report is within the tolerance, and it moves no
+// landmark.
+pub spec fn is_faithful(
+  segment: Segment,
+  history: History,
+  tolerance: Int,
+  landmarks: [Point],
+) -> Bool {
+  (from, to) = (segment.from, segment.to)
+  from.number <= to.number
+    and was_pushed(from, history)
+    and was_pushed(to, history)
+    and every number in from.number + 1..to.number { not history.is_monument[number] }
+    and every number in from.number + 1..to.number {
+      is_reported(number, segment.reports)
+        or is_within(tolerance, history.points[number], from.point, to.point)
+    }
+    and every landmark in landmarks {
+      is_unmoved(landmark, history.points[from.number..to.number + 1])
+    }
+}
+
+pub spec fn was_pushed(vertex: Vertex, history: History) -> Bool {
+  history.points.get(vertex.number) == vertex.point
+    and history.is_monument.get(vertex.number) == vertex.is_monument
+}
+
+pub spec fn is_reported(number: Int, reports: [Report]) -> Bool {
+  any report in reports { report.first <= number <= report.last }
+}
 
 // Whether some point of the segment from a to b is at most `limit` from p.
 pub spec fn is_within(limit: Int, p: Point, a: Point, b: Point) -> Bool {

@@ -29,6 +29,8 @@ pub fn Pauses.sift(
   landmarks: Landmarks,
   is_closing: Bool,
 ) -> List<Size> {
+  claim trail.history == old trail.history and trail.first == old trail.first
+
   var kept = List<Size>()
   while @start < trail.end() {
     anchor = trail.point(@start)

@@ -39,6 +39,8 @@ pub fn Retracings.sift(
   landmarks: Landmarks,
   is_closing: Bool,
 ) -> List<Size> {
+  claim trail.history == old trail.history and trail.first == old trail.first
+
   if @steps.is_empty() { @add(trail, trail.first) }
   for number in numbers { @add(trail, number) }
 

@@ -2,6 +2,7 @@
 
 import ./grid { Distance }
 import ./landmarks { Landmarks }
+import ./meaning { is_reported, is_unmoved, is_within, was_pushed }
 import ./trail { Reason, Trail, Vertex }
 
 // A run of positions that needn't be within the tolerance. It includes `first` and `last`.
@@ -16,8 +17,20 @@ pub data Segment {
 }
 
 pub fn Segment.between(trail: Trail, from: Size, to: Size) -> Segment {
+  claim result.from.number == from and was_pushed(result.from, trail.history)
+  claim result.to.number == to and was_pushed(result.to, trail.history)
+  claim every number in from + 1..to {
+    trail.roles[number - trail.first].is_kept or is_reported(number, result.reports)
+  }
+
   var reports = List<Report>()
   for number in from + 1..to {
+    invariant every done in from + 1..number {
+      trail.roles[done - trail.first].is_kept or is_reported(done, reports)
+    }
+
+    invariant every report in reports { report.first <= report.last }
+
     reason = trail.role(number).reason else continue
     if edit reports.last() is some(report)
         and report.reason == reason
@@ -35,6 +48,18 @@ pub data Rules { tolerance: Distance, landmarks: Landmarks }
 
 // Whether one segment may stand for the positions between two of the trail's.
 pub fn Rules.allow(self, trail: Trail, from: Size, to: Size) -> Bool {
+  spec walked = trail.history.points
+
+  claim if result {
+    from < to
+      and every number in from + 1..to {
+        if trail.roles[number - trail.first].is_kept {
+          is_within(@tolerance, walked[number], walked[from], walked[to])
+        }
+      }
+      and every landmark in @landmarks.all() { is_unmoved(landmark, walked[from..to + 1]) }
+  }
+
   (a, b) = (trail.point(from), trail.point(to))
   for number in from + 1..to {
     if trail.role(number).is_kept and not trail.point(number).is_near_segment(a, b, @tolerance) {

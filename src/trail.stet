@@ -1,6 +1,7 @@
 // The unsettled part of a walk: the line's last vertex, and every position since.
 
 import ./grid { Point }
+import ./meaning { History }
 
 // A position that's on the line. Positions are numbered from 0, in the order that they were pushed.
 pub data Vertex { number: Size, point: Point, is_monument: Bool }
@@ -22,7 +23,12 @@ pub type Trail {
   pub readonly points: List<Point> = [],
   pub readonly is_monument: List<Bool> = [],
   pub readonly roles: List<Role> = [],
+  pub readonly history: ProofOnly<History> = proof_only(History { points: [], is_monument: [] }),
 } where is_monument.size == points.size and roles.size == points.size
+  claim @first == 0 or @points.size > 0
+  claim @history.points.size == @first + @points.size and @history.points[@first..] == @points
+  claim @history.is_monument.size == @first + @points.size
+    and @history.is_monument[@first..] == @is_monument
 
 pub fn Trail.new() -> Trail { Trail {} }
 
@@ -33,6 +39,9 @@ pub fn Trail.add(edit self, point: Point, is_monument: Bool) {
   @points.push(point)
   @is_monument.push(is_monument)
   @roles.push(:walked)
+  @history = proof_only(
+    History { points: @history.points + [point], is_monument: @history.is_monument + [is_monument] }
+  )
 }
 
 pub fn Trail.point(self, number: Size) -> Point { @points[number - @first] }
@@ -48,9 +57,16 @@ pub fn Trail.role(self, number: Size) -> Role { @roles[number - @first] }
 pub fn Trail.set_role(edit self, number: Size, role: Role) { @roles[number - @first] = role }
 
 pub fn Trail.forget_before(edit self, number: Size) {
+  require @first <= number < @end()
+
   count = number - @first
   @points.remove_range(0, count)
   @is_monument.remove_range(0, count)
   @roles.remove_range(0, count)
   @first = number
+}
+
+// Whether there's no monument after the first position and before `end`.
+pub spec fn Trail.has_no_monument_before(self, end: Int) -> Bool {
+  every number in @first + 1..end { @history.is_monument.get(number) == false }
 }
