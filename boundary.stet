@@ -63,6 +63,8 @@ pub type Walk { rules: Rules, trail: Trail, stages: Stages, has_finished: Bool =
   // No monument is left waiting to be settled.
   claim @trail.has_no_monument_before(@trail.history.points.size)
   claim every method { identical(@rules, old @rules) }
+  claim every method except [finish] { @has_finished == old @has_finished }
+  claim if @has_finished { @trail.history.points.size > 0 }
 
 spec fn Walk.history(self) -> History { @trail.history }
 
