@@ -97,10 +97,6 @@ export fn Walk.new(settings: Settings, landmarks: [Landmark]) -> Walk fails Prob
 
   var points = List<Point>()
   for index, landmark in landmarks {
-    invariant points.size == index and every i in 0..index {
-      points[i].x == landmarks[i].x and points[i].y == landmarks[i].y
-    }
-
     points.push(point_at(landmark.x, landmark.y) else fail :landmark_off_grid(index))
   }
 

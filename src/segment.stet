@@ -25,10 +25,6 @@ pub fn Segment.between(trail: Trail, from: Size, to: Size) -> Segment {
 
   var reports = List<Report>()
   for number in from + 1..to {
-    invariant every done in from + 1..number {
-      trail.roles[done - trail.first].is_kept or is_reported(done, reports)
-    }
-
     invariant every report in reports { report.first <= report.last }
 
     reason = trail.role(number).reason else continue

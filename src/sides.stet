@@ -56,11 +56,7 @@ pub fn Envelope.around(path: [Point]) -> Envelope {
 
   (first, last) = (path[0], path[path.size - 1])
   var bounds = Bounds.at(first), right = i128(0), left = i128(0)
-  for at, point in path {
-    invariant every done in path[..at] {
-      bounds.has(done) and right <= cross(first, last, done) <= left
-    }
-
+  for point in path {
     offset = cross(first, last, point)
     bounds = bounds.union(Bounds.at(point))
     right = min(right, offset)

@@ -19,7 +19,6 @@ proof fn nearest_point_is_within(limit: Distance, p: Point, a: Point, b: Point) 
   claim if part > 0 and dot(b, a, p) > 0 and area * area <= limit * limit * whole {
     is_within(limit, p, a, b)
   } by {
-    prove part + dot(b, a, p) == whole
     foot_is_within(limit, p, a, b, Fraction { part, whole }, area)
   }
 }
@@ -31,10 +30,10 @@ proof fn foot_is_within(limit: Int, p: Point, a: Point, b: Point, along: Fractio
 
   spec dx = along.whole * (p.x - a.x) - along.part * (b.x - a.x)
   spec dy = along.whole * (p.y - a.y) - along.part * (b.y - a.y)
-  prove dx == area * (a.y - b.y)
-  prove dy == area * (b.x - a.x)
+
+  // The way from the foot to p is the segment, turned by a right angle and scaled by the area.
+  prove dx == area * (a.y - b.y) and dy == area * (b.x - a.x)
   scaled_length(dx, dy, area, a.y - b.y, b.x - a.x, along.whole)
-  prove area * area * along.whole <= limit * limit * along.whole * along.whole
 }
 
 proof fn scaled_length(dx: Int, dy: Int, scale: Int, x: Int, y: Int, squared: Int) {

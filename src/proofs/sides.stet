@@ -13,9 +13,9 @@ pub proof fn outside_is_unmoved(envelope: Envelope, path: [Point], p: Point) {
   } else if p.x > envelope.bounds.high.x {
     behind_is_unmoved(path, p, -1, 0)
   } else if p.y < envelope.bounds.low.y {
-    behind_is_unmoved(path, p, 0, 1)
+    behind_is_unmoved(path, p, 0, 1)  // The path is all to the north.
   } else if p.y > envelope.bounds.high.y {
-    behind_is_unmoved(path, p, 0, -1)
+    behind_is_unmoved(path, p, 0, -1)  // The path is all to the south.
   } else if cross(first, last, p) < envelope.right {
     behind_is_unmoved(path, p, first.y - last.y, last.x - first.x)
   } else if cross(first, last, p) > envelope.left {
