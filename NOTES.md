@@ -19,3 +19,20 @@
 5. Real border isn't thrown away: only standing still is reported as a pause, and only a short
    there-and-back as a retracing.
 6. Bad input is refused, and costs neither the field program nor the walk so far.
+
+## Other rules
+- A pause collapses to its position nearest the mean, or to the monument or end of the walk at which
+  it begins or ends. Positions before and after a monument count as two pauses.
+- A pause that holds a vertex is reported in parts, one with each segment. Pauses that touch are
+  reported as one.
+- A there-and-back no deeper than twice `retrace_width` is a corner, and only the tolerance applies.
+- A long retracing stays, tip and all. But one ends wherever its two ways are more than
+  `retrace_width` apart, so a wild reading near the tip can make the part beyond it a short one.
+- A side trip stays if it reaches a monument, or if removing it would move a landmark.
+- A pause during a retracing is still reported as a pause.
+- A reported position is within `tolerance + retrace_length` of the line, plus twice `pause_radius`
+  if it's in a pause.
+- A segment may settle only after as many positions again as it covers, and twice `retrace_length`
+  more. The line is short, but not the shortest possible, and nothing stops it from crossing itself.
+- A segment can have no length, as between two monuments at one place, or for a walk of one position.
+- A walk can go on after it's finished, from its last position. A refused position gets no number.
