@@ -3,7 +3,7 @@
 import ./src/grid { Distance, Point, max_coordinate, max_distance, point_at }
 import ./src/landmarks { Landmarks }
 import ./src/line { Line }
-import ./src/meaning { History, is_faithful, is_unbroken }
+import ./src/meaning { History, is_distance, is_faithful, is_on_grid, is_unbroken }
 import ./src/pauses { Pauses }
 import ./src/retracings { Retracings }
 import ./src/segment { Rules, Segment }
@@ -77,8 +77,30 @@ spec fn Walk.are_faithful(self, segments: [Segment]) -> Bool {
   }
 }
 
+spec fn Settings.are_valid(self) -> Bool {
+  is_distance(@tolerance)
+    and is_distance(@pause_radius)
+    and @pause_positions >= 2
+    and is_distance(@retrace_length)
+    and is_distance(@retrace_width)
+}
+
+spec fn Problem.is_true_of(self, settings: Settings, landmarks: [Landmark]) -> Bool {
+  match self {
+    :bad_tolerance => not is_distance(settings.tolerance)
+    :bad_pause_radius => not is_distance(settings.pause_radius)
+    :bad_pause_positions => settings.pause_positions < 2
+    :bad_retrace_length => not is_distance(settings.retrace_length)
+    :bad_retrace_width => not is_distance(settings.retrace_width)
+    :landmark_off_grid(index) => landmarks.get(index) is some(it) and not is_on_grid(it.x, it.y)
+    :position_off_grid => false
+  }
+}
+
 // Begins a walk. The landmarks are copied, and can be in any order.
 export fn Walk.new(settings: Settings, landmarks: [Landmark]) -> Walk fails Problem {
+  claim succeeds == (settings.are_valid() and every it in landmarks { is_on_grid(it.x, it.y) })
+  claim if fails problem { problem.is_true_of(settings, landmarks) }
   claim if succeeds {
     result.history().points.size == 0 and result.rules.tolerance == settings.tolerance
   }
@@ -114,8 +136,7 @@ export fn Walk.new(settings: Settings, landmarks: [Landmark]) -> Walk fails Prob
 // Adds the next position, and returns the segments that it settles, which are usually none. A
 // position that's refused gets no number, and the walk can go on.
 export fn Walk.push(edit self, x: Int, y: Int, is_monument: Bool) -> List<Segment> fails Problem {
-  claim succeeds
-    == (-max_coordinate <= x <= max_coordinate and -max_coordinate <= y <= max_coordinate)
+  claim succeeds == is_on_grid(x, y)
   claim if fails { identical(self, old self) }
   claim if succeeds {
     @history().points == old @history().points + [Point { x, y }]

@@ -7,6 +7,10 @@ import ./trail { Vertex }
 // All that has been pushed, by position number. Only proofs keep this.
 pub spec data History { points: List<Point>, is_monument: List<Bool> }
 
+// These are the limits that README.md promises, so they don't follow the code's constants.
+pub spec fn is_on_grid(x: Int, y: Int) -> Bool { max(x.abs(), y.abs()) <= 1_000_000_000_000 }
+pub spec fn is_distance(length: Int) -> Bool { 0 <= length <= 1_000_000 }
+
 // Whether the segments lead from one position to another, always forward and with no gap.
 pub spec fn is_unbroken(segments: [Segment], from: Int, to: Int) -> Bool {
   if segments.size == 0 { return from == to }
