@@ -21,8 +21,8 @@ pub spec fn is_unbroken(segments: [Segment], from: Int, to: Int) -> Bool {
 }
 
 // Whether a segment may stand for its stretch of the walk. Its ends are exactly as they were
-// pushed, it skips no monument, what it doesn't report is within the tolerance, and it moves no
-// landmark.
+// pushed, its reports are in order, it skips no monument, what it doesn't report is within the
+// tolerance, and it moves no landmark.
 pub spec fn is_faithful(
   segment: Segment,
   history: History,
@@ -33,6 +33,7 @@ pub spec fn is_faithful(
   from.number <= to.number
     and was_pushed(from, history)
     and was_pushed(to, history)
+    and are_in_order(segment.reports, from.number, to.number)
     and every number in from.number + 1..to.number { not history.is_monument[number] }
     and every number in from.number + 1..to.number {
       is_reported(number, segment.reports)
@@ -46,6 +47,14 @@ pub spec fn is_faithful(
 pub spec fn was_pushed(vertex: Vertex, history: History) -> Bool {
   history.points.get(vertex.number) == vertex.point
     and history.is_monument.get(vertex.number) == vertex.is_monument
+}
+
+// Whether the reports are strictly between two positions, none is empty, and each ends before any
+// later one begins.
+pub spec fn are_in_order(reports: [Report], from: Int, to: Int) -> Bool {
+  every i, report in reports {
+    from < report.first <= report.last < to and every j in 0..i { reports[j].last < report.first }
+  }
 }
 
 pub spec fn is_reported(number: Int, reports: [Report]) -> Bool {

@@ -2,7 +2,7 @@
 
 import ./grid { Distance }
 import ./landmarks { Landmarks }
-import ./meaning { is_reported, is_unmoved, is_within, was_pushed }
+import ./meaning { are_in_order, is_reported, is_unmoved, is_within, was_pushed }
 import ./trail { Reason, Trail, Vertex }
 
 // A run of positions that needn't be within the tolerance. It includes `first` and `last`.
@@ -19,13 +19,14 @@ pub data Segment {
 pub fn Segment.between(trail: Trail, from: Size, to: Size) -> Segment {
   claim result.from.number == from and was_pushed(result.from, trail.history)
   claim result.to.number == to and was_pushed(result.to, trail.history)
+  claim are_in_order(result.reports, from, to)
   claim every number in from + 1..to {
     trail.roles[number - trail.first].is_kept or is_reported(number, result.reports)
   }
 
   var reports = List<Report>()
   for number in from + 1..to {
-    invariant every report in reports { report.first <= report.last }
+    invariant are_in_order(reports, from, number)
 
     reason = trail.role(number).reason else continue
     if edit reports.last() is some(report)
