@@ -9,9 +9,15 @@ import ./grid { Bounds, Distance, Point }
 import ./landmarks { Landmarks }
 import ./trail { Trail }
 
-// A position that's been kept so far. If it's a foot, `covers` holds what was removed for it, so
-// that a long stretch can't be eaten away a little at a time.
-type Step { number: Size, point: Point, covers: Bounds }
+// A position that's been kept so far. If it's a foot, it stands for those from `first` to `last`,
+// and `covers` holds them, so that a long or a wide stretch can't be eaten away a little at a time.
+type Step { number: Size, point: Point, first: Size, last: Size, covers: Bounds }
+
+fn Step.absorb(edit self, other: Step) {
+  @first = min(@first, other.first)
+  @last = max(@last, other.last)
+  @covers = @covers.union(other.covers)
+}
 
 // Indexes of steps. All those from `first` to `last` have been matched.
 type Zip { first: Size, tip: Size, foot: Size, last: Size }
@@ -45,7 +51,7 @@ pub fn Retracings.sift(
   for number in numbers { @add(trail, number) }
 
   while @zip.tip < @steps.size - 1 and (@zip.last < @steps.size - 1 or is_closing) {
-    match @next_match() {
+    match @next_match(trail) {
       some(index) if @is_near(index, @zip.tip, @length) => @extend_zip(index)
       some(_) => @skip_zip()  // It's a long retracing, so even its tip stays.
       none => if @is_removable(landmarks) { @remove_zip(edit trail) } else { @skip_zip() }
@@ -57,7 +63,7 @@ pub fn Retracings.sift(
 
 fn Retracings.add(edit self, trail: Trail, number: Size) {
   point = trail.point(number)
-  @steps.push(Step { number, point, covers: Bounds.at(point) })
+  @steps.push(Step { number, point, first: number, last: number, covers: Bounds.at(point) })
 }
 
 fn Retracings.is_near(self, a: Size, b: Size, limit: Int) -> Bool {
@@ -71,11 +77,13 @@ fn Retracings.is_farther(self, a: Size, b: Size) -> Bool {
 }
 
 // Returns the step just before the zip or just after it, if one is beside the other way.
-fn Retracings.next_match(self) -> Size? {
+fn Retracings.next_match(self, trail: Trail) -> Size? {
   Zip { first, last, .. } = @zip
   (before, after) = (max(first - 1, 0), min(last + 1, @steps.size - 1))
-  matches_before = before < first and @is_match(before, last, after)
-  matches_after = after > last and @is_match(after, first, before)
+  matches_before =
+    before < first and @is_match(before, last, after) and @was_passed(trail, before, after)
+  matches_after =
+    after > last and @is_match(after, first, before) and @was_passed(trail, after, before + 1)
   if matches_before and matches_after {
     // Keep the zip's two ends level.
     return if @is_farther(after, before) { before } else { after }
@@ -88,6 +96,13 @@ fn Retracings.next_match(self) -> Size? {
 fn Retracings.is_match(self, index: Size, a: Size, b: Size) -> Bool {
   @steps[index].point.is_near_segment(@steps[a].point, @steps[b].point, @width)
     and (@is_farther(index, @zip.foot) or @is_near(index, @zip.foot, 2 * @width))
+}
+
+// Whether a step is beside the leg that was really walked to reach step `to`. Next to a foot, the
+// straight line between two steps is a shortcut that nobody walked.
+fn Retracings.was_passed(self, trail: Trail, index: Size, to: Size) -> Bool {
+  (a, b) = (trail.point(@steps[to - 1].last), trail.point(@steps[to].first))
+  @steps[index].point.is_near_segment(a, b, @width)
 }
 
 fn Retracings.extend_zip(edit self, index: Size) {
@@ -123,9 +138,7 @@ fn Retracings.can_join(self, from: Size, to: Size, landmarks: Landmarks) -> Bool
 fn Retracings.remove_zip(edit self, edit trail: Trail) {
   (before, after) = @zip_neighbors()
   foot = @zip.foot
-  for index in before + 1..after {
-    @steps[foot].covers = @steps[foot].covers.union(@steps[index].covers)
-  }
+  for index in before + 1..after { @steps[foot].absorb(@steps[index]) }
 
   if foot < after { @remove_between(foot, after, edit trail) }
   if before < foot { @remove_between(before, foot, edit trail) }

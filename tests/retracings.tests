@@ -94,6 +94,12 @@ test "a sharp corner, or a small bay with another way out, is real border" {
   expect reports(simplify(settings, paced(corners, each(strides)))).is_empty()
 }
 
+test "a hairpin isn't eaten away beyond where its two ways part" {
+  route = [(0, 0), (500, 0), (480, 7), (460, 14), (440, 21), (420, 28), (0, 175)]
+  expect reports(simplify(settings, route)) == [(:retracing, 1, 1)]
+  expect reports(simplify(settings, route.reversed())) == [(:retracing, 5, 5)]
+}
+
 test "a spur to a monument, or around a landmark, stays" {
   segments = if each(true, false) {
     simplify(settings, spur(60), monuments: [2])

@@ -26,6 +26,58 @@ fn is_in_pause(settings: Settings, walked: [Point], number: Size) -> Bool {
   false
 }
 
+// Whether the walk turned back at `tip`, and passed the position both on its way out and on its way
+// back. A leg counts only while the walk has stayed near the tip, so a later visit doesn't.
+fn is_retraced_at(
+  settings: Settings,
+  walked: [Point],
+  paused: [Bool],
+  number: Int,
+  tip: Int,
+) -> Bool {
+  (turn, length, width) = (walked[tip], settings.retrace_length, settings.retrace_width)
+  if not is_within(length, walked[number], turn, turn) { return false }
+
+  var first = tip, last = tip
+  while first > 0 and (paused[first] or is_within(2 * length, walked[first], turn, turn)) {
+    first -= 1
+  }
+
+  while last < walked.size - 1
+      and (paused[last] or is_within(2 * length, walked[last], turn, turn)) {
+    last += 1
+  }
+
+  var is_deep = false, is_passed_twice = number == tip
+  for at in first..=last {
+    (start, end) = if at < tip { (tip, last) } else { (first, tip) }
+    for leg in start..end {
+      // A leg to or from a pause ends at whichever position stands for it.
+      limit = width + if paused[leg] or paused[leg + 1] { 2 * settings.pause_radius } else { 0 }
+      if is_within(limit, walked[at], walked[leg], walked[leg + 1]) {
+        if not is_within(width, walked[at], turn, turn) { is_deep = true }
+        if at == number { is_passed_twice = true }
+        break
+      }
+    }
+  }
+
+  is_deep and is_passed_twice
+}
+
+fn is_retraced(settings: Settings, walked: [Point], paused: [Bool], number: Int) -> Bool {
+  // Any position may be the tip, but the nearest are the likeliest.
+  for offset in 0..walked.size {
+    for tip in [number - offset, number + offset] {
+      if 0 <= tip < walked.size and is_retraced_at(settings, walked, paused, number, tip) {
+        return true
+      }
+    }
+  }
+
+  false
+}
+
 fn expect_rules(
   settings: Settings,
   route: [(Int, Int)],
@@ -58,13 +110,17 @@ fn expect_rules(
     }
   }
 
-  // Even what's reported is never far from the line.
+  // What's reported is what it's said to be, and is never far from the line.
+  paused = List.filled_by(walked.size, number => is_in_pause(settings, walked, number))
   for (reason, first, last) in reports(segments) {
     scribble = if reason == :pause { 2 * settings.pause_radius } else { 0 }
     limit = settings.tolerance + settings.retrace_length + scribble
     for number in first..=last {
       expect segments.any(it => is_within(limit, walked[number], it.from.point, it.to.point))
-      if reason == :pause { expect is_in_pause(settings, walked, number) }
+      match reason {
+        :pause => { expect paused[number] }
+        :retracing => { expect is_retraced(settings, walked, paused, number) }
+      }
     }
   }
 }
@@ -130,4 +186,30 @@ test "the rules hold for a wandering surveyor" {
   }
 
   expect_rules(settings, route, monuments, landmarks)
+}
+
+// Each leg turns almost back along the one before, at a pace of its own.
+fn switchbacks(edit rng: random.Rng) -> List<(Int, Int)> {
+  var route: List<(Int, Int)> = [(0, 0)]
+  for leg in 0..6 {
+    (x, y) = route[route.size - 1]
+    dx = rng.between(20, 150) * if leg % 2 == 0 { 1 } else { -1 }
+    (dy, count) = (rng.between(-40, 40), rng.between(1, 8))
+    for i in 1..=count { route.push((x + dx * i / count, y + dy * i / count)) }
+  }
+
+  route
+}
+
+test "the rules hold on switchbacks" {
+  var rng = random.new(u64(each(0..1000)))
+  settings = Settings {
+    tolerance: rng.below(8),
+    pause_radius: rng.below(7),
+    pause_positions: rng.between(2, 8),
+    retrace_length: rng.between(40, 120),
+    retrace_width: rng.below(10),
+  }
+
+  expect_rules(settings, switchbacks(edit rng), [], [])
 }
