@@ -28,6 +28,7 @@
 - A there-and-back no deeper than twice `retrace_width` is a corner, and only the tolerance applies.
 - A long retracing stays, tip and all. But one ends wherever its two ways are more than
   `retrace_width` apart, so a wild reading near the tip can make the part beyond it a short one.
+- Very rarely, noise or a sharp angle with the border hides a short retracing. It then stays.
 - A side trip stays if it reaches a monument, or if removing it would move a landmark.
 - A pause during a retracing is still reported as a pause.
 - A reported position is within `tolerance + retrace_length` of the line, plus twice `pause_radius`

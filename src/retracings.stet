@@ -54,7 +54,7 @@ pub fn Retracings.sift(
     match @next_match(trail) {
       some(index) if @is_near(index, @zip.tip, @length) => @extend_zip(index)
       some(_) => @skip_zip()  // It's a long retracing, so even its tip stays.
-      none => if @is_removable(landmarks) { @remove_zip(edit trail) } else { @skip_zip() }
+      none => if @is_removable(landmarks) { @remove_zip(edit trail) } else { @try_next_tip() }
     }
   }
 
@@ -80,10 +80,8 @@ fn Retracings.is_farther(self, a: Size, b: Size) -> Bool {
 fn Retracings.next_match(self, trail: Trail) -> Size? {
   Zip { first, last, .. } = @zip
   (before, after) = (max(first - 1, 0), min(last + 1, @steps.size - 1))
-  matches_before =
-    before < first and @is_match(before, last, after) and @was_passed(trail, before, after)
-  matches_after =
-    after > last and @is_match(after, first, before) and @was_passed(trail, after, before + 1)
+  matches_before = before < first and @is_match(trail, before, after)
+  matches_after = after > last and @is_match(trail, after, before + 1)
   if matches_before and matches_after {
     // Keep the zip's two ends level.
     return if @is_farther(after, before) { before } else { after }
@@ -92,17 +90,13 @@ fn Retracings.next_match(self, trail: Trail) -> Size? {
   if matches_before { before } else if matches_after { after } else { none }
 }
 
-// Whether a step is beside the leg from a to b, and hasn't headed back toward the tip.
-fn Retracings.is_match(self, index: Size, a: Size, b: Size) -> Bool {
-  @steps[index].point.is_near_segment(@steps[a].point, @steps[b].point, @width)
-    and (@is_farther(index, @zip.foot) or @is_near(index, @zip.foot, 2 * @width))
-}
-
-// Whether a step is beside the leg that was really walked to reach step `to`. Next to a foot, the
-// straight line between two steps is a shortcut that nobody walked.
-fn Retracings.was_passed(self, trail: Trail, index: Size, to: Size) -> Bool {
+// Whether a step is beside the leg that was walked to reach step `to`, and hasn't headed back
+// toward the tip. Next to a foot, the straight line between two steps is a shortcut that nobody
+// walked.
+fn Retracings.is_match(self, trail: Trail, index: Size, to: Size) -> Bool {
   (a, b) = (trail.point(@steps[to - 1].last), trail.point(@steps[to].first))
   @steps[index].point.is_near_segment(a, b, @width)
+    and (@is_farther(index, @zip.foot) or @is_near(index, @zip.foot, 2 * @width))
 }
 
 fn Retracings.extend_zip(edit self, index: Size) {
@@ -113,6 +107,12 @@ fn Retracings.extend_zip(edit self, index: Size) {
 
 // A tip inside the zip would mostly repeat its matches, and trying each would take quadratic time.
 fn Retracings.skip_zip(edit self) { @zip = Zip.at(max(@zip.last, @zip.tip + 1)) }
+
+// A zip can jam because the walk turned back a little after the supposed tip, at the foot.
+fn Retracings.try_next_tip(edit self) {
+  is_jammed = @zip.last < @steps.size - 1
+  if is_jammed and @zip.foot > @zip.tip { @zip = Zip.at(@zip.foot) } else { @skip_zip() }
+}
 
 // The steps on either side of those that the zip would remove. The very first and last always stay.
 fn Retracings.zip_neighbors(self) -> (Size, Size) {

@@ -1,21 +1,8 @@
 import random
 import /boundary { Settings, Walk }
-import ./walks { reports, simplify, vertices, with_tolerance }
+import ./walks { paced, reports, simplify, vertices, with_tolerance }
 
 const settings = Settings { ..with_tolerance(10), retrace_length: 100, retrace_width: 8 }
-
-// Walks from corner to corner, with a position about every `stride`.
-fn paced(corners: [(Int, Int)], stride: Int) -> List<(Int, Int)> {
-  var route: List<(Int, Int)> = [corners[0]]
-  for i in 1..corners.size {
-    (x, y) = corners[i - 1]
-    (dx, dy) = (corners[i].0 - x, corners[i].1 - y)
-    count = (dx * dx + dy * dy).isqrt().ceil_div(stride)
-    for k in 1..=count { route.push((x + dx * k / count, y + dy * k / count)) }
-  }
-
-  route
-}
 
 fn spur(depth: Int) -> List<(Int, Int)> { [(0, 0), (500, 0), (500, depth), (502, 0), (1000, 0)] }
 
@@ -51,7 +38,12 @@ test "overshooting a corner is removed" {
 test "going back along the line and then on again is a retracing" {
   segments = simplify(settings, [(0, 0), (500, 0), (450, 3), (500, 0), (500, 500)])
   expect vertices(segments) == [(0, 0), (500, 0), (500, 500)]
-  expect reports(segments) == [(:retracing, 1, 1)]
+  expect reports(segments) == [(:retracing, 1, 2)]
+}
+
+test "a spur that slants back beside the border is removed whole" {
+  route = [(0, 0), (263, 0), (300, -1), (273, -5), (247, -14), (274, -5), (300, 1), (600, 0)]
+  expect vertices(simplify(settings, route)) == [(0, 0), (600, 0)]
 }
 
 test "a forked side trip is removed whole" {

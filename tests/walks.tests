@@ -15,6 +15,19 @@ pub fn with_tolerance(tolerance: Int) -> Settings {
   }
 }
 
+// Walks from corner to corner, with a position about every `stride`.
+pub fn paced(corners: [(Int, Int)], stride: Int) -> List<(Int, Int)> {
+  var route: List<(Int, Int)> = [corners[0]]
+  for i in 1..corners.size {
+    (x, y) = corners[i - 1]
+    (dx, dy) = (corners[i].0 - x, corners[i].1 - y)
+    count = (dx * dx + dy * dy).isqrt().ceil_div(stride)
+    for k in 1..=count { route.push((x + dx * k / count, y + dy * k / count)) }
+  }
+
+  route
+}
+
 pub fn simplify(
   settings: Settings,
   route: [(Int, Int)],
