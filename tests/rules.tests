@@ -78,6 +78,47 @@ fn is_retraced(settings: Settings, walked: [Point], paused: [Bool], number: Int)
   false
 }
 
+// Returns the first and last position of each pause. From each position in turn, a run goes on
+// while it stays within the radius, up to the next monument. If it's long enough, it's a pause.
+fn find_pauses(settings: Settings, walked: [Point], monuments: [Int]) -> List<(Int, Int)> {
+  var pauses = List<(Int, Int)>(), first = 0
+  while first < walked.size {
+    var last = first
+    while walked.get(last + 1) is some(next)
+        and is_within(settings.pause_radius, next, walked[first], walked[first]) {
+      last += 1
+      if monuments.has(last) { break }
+    }
+
+    if last - first + 1 < settings.pause_positions {
+      first += 1
+    } else {
+      pauses.push((first, last))
+      first = if monuments.has(last) { last } else { last + 1 }
+    }
+  }
+
+  pauses
+}
+
+// With no landmark in the way, each pause is reported whole, and leaves one vertex at most.
+fn expect_pauses_collapse(settings: Settings, route: [(Int, Int)], monuments: [Int]) {
+  segments = simplify(settings, route, monuments)
+  line = [0] + segments.map(segment => Int(segment.to.number))
+  var expected = List<Int>()
+  for (first, last) in find_pauses(settings, route.map(((x, y)) => Point { x, y }), monuments) {
+    fixed = [first, last].count(end => end == 0 or end == route.size - 1 or monuments.has(end))
+    expect line.count(number => first <= number <= last) <= max(fixed, 1)
+    for number in first..=last {
+      if not line.has(number) { expected.push(number) }
+    }
+  }
+
+  pauses = reports(segments).filter(((reason, _, _)) => reason == :pause)
+  expect pauses.flat_map(((_, first, last)) => List.filled_by(last - first + 1, i => first + i))
+    == expected
+}
+
 fn expect_rules(
   settings: Settings,
   route: [(Int, Int)],
@@ -109,6 +150,8 @@ fn expect_rules(
       previous = report.last
     }
   }
+
+  expect_pauses_collapse(settings, route, monuments)
 
   // What's reported is what it's said to be, and is never far from the line.
   paused = List.filled_by(walked.size, number => is_in_pause(settings, walked, number))
