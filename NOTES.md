@@ -33,7 +33,10 @@
 - A pause during a retracing is still reported as a pause.
 - A reported position is within `tolerance + retrace_length` of the line, plus twice `pause_radius`
   if it's in a pause.
-- A segment may settle only after as many positions again as it covers, and twice `retrace_length`
-  more. The line is short, but not the shortest possible, and nothing stops it from crossing itself.
+- Segments settle in order, each by the time that the walk has left behind as many unreported
+  positions again as it covers. Positions are left behind in order too, at twice `retrace_length` as
+  the crow flies, plus up to twice `retrace_width` and twice `pause_radius`. Until the surveyor is
+  known not to be pausing, that's measured from the position before.
+- The line is short, but not the shortest possible, and nothing stops it from crossing itself.
 - A segment can have no length, as between two monuments at one place, or for a walk of one position.
 - A walk can go on after it's finished, from its last position. A refused position gets no number.

@@ -64,12 +64,14 @@ fn Line.bisect(self, trail: Trail, rules: Rules, from: Size, too_many: Size) -> 
   claim result == from + 1 or rules.allow(trail, from, result)
 
   // A step to the very next position isn't a shortcut, so it's always allowed.
-  var to = from + 1, allowed = 0, refused = too_many
+  var to = from + 1
+
+  // Halving the whole reach starts from the last shortcut that was allowed, so that isn't lost.
+  var allowed = 0, refused = @reach
   while refused - allowed > 1 {
     middle = (allowed + refused) / 2
-    candidate = @candidates[middle - 1]
-    if rules.allow(trail, from, candidate) {
-      (to, allowed) = (candidate, middle)
+    if middle < too_many and rules.allow(trail, from, @candidates[middle - 1]) {
+      (to, allowed) = (@candidates[middle - 1], middle)
     } else {
       refused = middle
     }

@@ -38,6 +38,12 @@ test "segments settle during the walk, and at once at a monument" {
   expect walk.finish().is_empty()
 }
 
+test "a monument doesn't undo a shortcut that was already allowed" {
+  route = [(0, 0), (10, 0), (20, -1), (30, 1), (40, 0), (40, 50), (40, 100)]
+  expect vertices(simplify(with_tolerance(1), route, monuments: [6]))
+    == [(0, 0), (40, 0), (40, 100)]
+}
+
 test "an empty walk has no line, and a lone monument still appears" {
   expect simplify(with_tolerance(1), []).is_empty()
   segments = simplify(with_tolerance(1), [(3, 4)], monuments: [0])

@@ -1,8 +1,9 @@
 // Checks the rules in NOTES.md on whole walks, from nothing but what went in and what came out.
 
 import random
-import /boundary { Settings }
+import /boundary { Landmark, Settings, Walk }
 import /src/grid { Point }
+import /src/segment { Segment }
 import ./model { distance_to_segment, is_same_side, rounding_error }
 import ./walks { reports, simplify }
 
@@ -10,17 +11,15 @@ fn is_within(limit: Int, point: Point, a: Point, b: Point) -> Bool {
   distance_to_segment(point, a, b) <= F64(limit) + rounding_error
 }
 
+fn stays_near(radius: Int, run: [Point]) -> Bool {
+  run.all(point => is_within(radius, point, run[0], run[0]))
+}
+
 // Whether the position is in a long enough run that stays near the run's first position.
 fn is_in_pause(settings: Settings, walked: [Point], number: Size) -> Bool {
   for start in reverse 0..number + 1 {
-    anchor = walked[start]
     end = max(number + 1, start + settings.pause_positions)
-    if end <= walked.size
-        and walked[start..end].all(
-          point => is_within(settings.pause_radius, point, anchor, anchor)
-        ) {
-      return true
-    }
+    if end <= walked.size and stays_near(settings.pause_radius, walked[start..end]) { return true }
   }
 
   false
@@ -119,6 +118,44 @@ fn expect_pauses_collapse(settings: Settings, route: [(Int, Int)], monuments: [I
     == expected
 }
 
+// Pushes the route again, and checks after each position that the next of its segments isn't
+// overdue.
+fn expect_prompt_settling(
+  settings: Settings,
+  walked: [Point],
+  monuments: [Int],
+  landmarks: [(Int, Int)],
+  segments: [Segment],
+) {
+  var is_reported = List.filled(walked.size, false)
+  for (_, first, last) in reports(segments) {
+    for number in first..=last { is_reported[number] = true }
+  }
+
+  reach = 2 * (settings.retrace_length + settings.retrace_width + settings.pause_radius)
+  var walk = Walk.new(settings, landmarks.map(((x, y)) => Landmark { x, y }))
+  var settled = 0, standing_since = 0, left_behind = 0
+  for now, here in walked {
+    settled += walk.push(here.x, here.y, monuments.has(now)).size
+    while not stays_near(settings.pause_radius, walked[standing_since..now + 1]) {
+      standing_since += 1
+    }
+
+    // Until the surveyor is known not to be pausing, the walk is where it was just before.
+    latest = walked[max(standing_since - 1, 0)..now + 1]
+    if monuments.has(now) { left_behind = now }
+    while latest.all(point => not is_within(reach, walked[left_behind], point, point)) {
+      left_behind += 1
+    }
+
+    next = segments.get(settled) else continue
+    if left_behind > next.to.number {
+      beyond = is_reported[next.to.number + 1..left_behind].count(it => not it)
+      expect beyond < next.to.number - next.from.number
+    }
+  }
+}
+
 fn expect_rules(
   settings: Settings,
   route: [(Int, Int)],
@@ -152,6 +189,7 @@ fn expect_rules(
   }
 
   expect_pauses_collapse(settings, route, monuments)
+  expect_prompt_settling(settings, walked, monuments, landmarks, segments)
 
   // What's reported is what it's said to be, and is never far from the line.
   paused = List.filled_by(walked.size, number => is_in_pause(settings, walked, number))
@@ -210,7 +248,7 @@ fn wander(edit rng: random.Rng) -> List<(Int, Int)> {
 }
 
 test "the rules hold for a wandering surveyor" {
-  var rng = random.new(u64(each(0..500)))
+  var rng = random.new(u64(each(0..1000)))
   settings = Settings {
     tolerance: rng.below(8),
     pause_radius: rng.below(7),
