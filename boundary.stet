@@ -1,5 +1,8 @@
 // Simplifies a surveyor's positions into a boundary line, as they arrive.
 
+// A panic would abort the field program, and lose the unsettled walk.
+must not panic
+
 import ./src/grid { Distance, Point, max_coordinate, max_distance, point_at }
 import ./src/landmarks { Landmarks }
 import ./src/line { Line }
@@ -7,7 +10,7 @@ import ./src/meaning { History, is_distance, is_faithful, is_on_grid, is_unbroke
 import ./src/pauses { Pauses }
 import ./src/retracings { Retracings }
 import ./src/segment { Rules, Segment }
-import ./src/trail { Trail }
+import ./src/trail { Trail, leads }
 
 // What callers pass in has plain Ints, since a number outside a type's range would abort a C
 // program.
@@ -65,6 +68,7 @@ pub type Walk { rules: Rules, trail: Trail, stages: Stages, has_finished: Bool =
   claim every method { identical(@rules, old @rules) }
   claim every method except [finish] { @has_finished == old @has_finished }
   claim if @has_finished { @trail.history.points.size > 0 }
+  claim @stages.fit(@trail)
 
 spec fn Walk.history(self) -> History { @trail.history }
 
@@ -136,6 +140,9 @@ export fn Walk.new(settings: Settings, landmarks: [Landmark]) -> Walk fails Prob
 // Adds the next position, and returns the segments that it settles, which are usually none. A
 // position that's refused gets no number, and the walk can go on.
 export fn Walk.push(edit self, x: Int, y: Int, is_monument: Bool) -> List<Segment> fails Problem {
+  // At a million positions a second, the numbers would last for 2,000 years.
+  require @trail.end() < 1 << 56
+
   claim succeeds == is_on_grid(x, y)
   claim if fails { identical(self, old self) }
   claim if succeeds {
@@ -182,8 +189,18 @@ export fn Walk.finish(edit self) -> List<Segment> {
 // guesses.
 type Stages { pauses: Pauses, retracings: Retracings, line: Line }
 
+// Each stage has been given all that the one before it has kept.
+spec fn Stages.fit(self, trail: Trail) -> Bool {
+  @pauses.fit(trail)
+    and @retracings.fit(trail)
+    and @retracings.last_given() == @pauses.last_kept
+    and leads(@line.waiting(), trail.first, @retracings.last_kept())
+}
+
 fn Stages.settle(edit self, edit trail: Trail, rules: Rules, is_closing: Bool) -> List<Segment> {
   proved require trail.has_no_monument_before(trail.history.points.size - 1)
+  proved require trail.end() > 0 and @fit(trail)
+  claim @fit(trail)
 
   moving = @pauses.sift(edit trail, rules.landmarks, is_closing)
   @line.offer(@retracings.sift(moving, edit trail, rules.landmarks, is_closing))

@@ -40,6 +40,7 @@ pub fn Landmarks.allow_shortcut(self, path: [Point]) -> Bool {
 
 // Returns some landmarks, which include all that are inside the bounds.
 fn Landmarks.level_with(self, bounds: Bounds) -> [Point] {
+  proved require bounds.low.x <= bounds.high.x and bounds.low.y <= bounds.high.y
   claim every landmark in @all() {
     if bounds.has(landmark) { result.has(landmark) }
   }

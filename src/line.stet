@@ -5,7 +5,7 @@
 
 import ./meaning { is_faithful, is_unbroken }
 import ./segment { Rules, Segment }
-import ./trail { Trail }
+import ./trail { Trail, leads }
 
 const first_reach = 2
 
@@ -18,7 +18,11 @@ pub type Line {
 
 pub fn Line.new() -> Line { Line {} }
 
+pub spec fn Line.waiting(self) -> [Size] { @candidates.items() }
+
 pub fn Line.offer(edit self, numbers: [Size]) {
+  claim @waiting() == old @waiting() + numbers
+
   for number in numbers { @candidates.push_back(number) }
 }
 
@@ -26,9 +30,13 @@ pub fn Line.offer(edit self, numbers: [Size]) {
 // `is_closing`, they go all the way to its last.
 pub fn Line.settle(edit self, trail: Trail, rules: Rules, is_closing: Bool) -> List<Segment> {
   proved require trail.has_no_monument_before(trail.history.points.size - 1)
+  spec offered = (old @waiting()).last() else trail.first
+  proved require leads(@waiting(), trail.first, offered) and trail.has(offered)
+  proved require if is_closing { offered == trail.end() - 1 }
   spec reached = if result.last() is some(last) { last.to.number } else { trail.first }
 
   claim is_unbroken(result, trail.first, reached)
+  claim leads(@waiting(), reached, offered)
   claim if is_closing { reached >= trail.end() - 1 }
   claim every segment in result {
     is_faithful(segment, trail.history, rules.tolerance, rules.landmarks.all())
@@ -36,6 +44,7 @@ pub fn Line.settle(edit self, trail: Trail, rules: Rules, is_closing: Bool) -> L
 
   var segments = List<Segment>(), from = trail.first
   while if is_closing { from < trail.end() - 1 } else { @reach <= @candidates.size } {
+    invariant leads(@waiting(), from, offered)
     invariant is_unbroken(segments, trail.first, from)
     invariant every segment in segments {
       is_faithful(segment, trail.history, rules.tolerance, rules.landmarks.all())
@@ -61,6 +70,9 @@ pub fn Line.settle(edit self, trail: Trail, rules: Rules, is_closing: Bool) -> L
 
 // Returns where a segment can end, given that a shortcut over `too_many` candidates was refused.
 fn Line.bisect(self, trail: Trail, rules: Rules, from: Size, too_many: Size) -> Size {
+  proved require trail.has(from) and 0 < too_many <= @candidates.size
+  proved require every number in @waiting() { from < number < trail.end() }
+  claim result == from + 1 or @waiting().has(result)
   claim result == from + 1 or rules.allow(trail, from, result)
 
   // A step to the very next position isn't a shortcut, so it's always allowed.

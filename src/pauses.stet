@@ -2,22 +2,29 @@
 //
 // A pause is a long enough run of positions that are all within a radius of the first of them.
 
-import ./grid { Distance, Point }
+import ./grid { Distance, Point, max_coordinate }
 import ./landmarks { Landmarks }
-import ./trail { Trail }
+import ./trail { Trail, leads }
 
 pub type Pauses {
   radius: Distance,
   min_positions: Int,
   // The latest position that was kept. The walk's first always is.
-  last_kept: Size = 0,
+  pub readonly last_kept: Size = 0,
   // The positions in start..end may yet become a pause. Those before them are decided. A pause can
   // begin at a monument or the walk's start, and `start` is then the same as `last_kept`.
   start: Size = 0,
   end: Size = 0,
+} where min_positions >= 2
+
+pub spec fn Pauses.fit(self, trail: Trail) -> Bool {
+  trail.first <= @last_kept <= @start <= @end <= trail.end()
+    and (@start < trail.end() or @start == 0)
 }
 
 pub fn Pauses.new(radius: Distance, min_positions: Int) -> Pauses {
+  proved require min_positions >= 2
+
   Pauses { radius, min_positions }
 }
 
@@ -29,10 +36,18 @@ pub fn Pauses.sift(
   landmarks: Landmarks,
   is_closing: Bool,
 ) -> List<Size> {
+  proved require trail.end() > 0 and @fit(trail)
   claim trail.history == old trail.history and trail.first == old trail.first
+  claim @fit(trail) and leads(result, old @last_kept, @last_kept)
+  claim if is_closing { @last_kept == trail.end() - 1 }
 
   var kept = List<Size>()
   while @start < trail.end() {
+    invariant trail.history == old trail.history and trail.first == old trail.first
+    invariant trail.first <= @last_kept <= @start <= @end <= trail.end()
+    invariant @start < trail.end() or (is_closing and @last_kept == trail.end() - 1)
+    invariant leads(kept, old @last_kept, @last_kept)
+
     anchor = trail.point(@start)
     while @end < trail.end() and trail.point(@end).is_near(anchor, @radius) { @end += 1 }
     if @end == trail.end() and not is_closing { break }
@@ -60,6 +75,11 @@ pub fn Pauses.sift(
 
 // Returns the positions that are left of the pause. Only a landmark can make that more than one.
 fn Pauses.collapse(self, trail: Trail, landmarks: Landmarks) -> List<Size> {
+  proved require @fit(trail) and @end - @start >= 2
+  claim leads(result, @last_kept, result.last() else @last_kept)
+  claim every number in result { @start <= number < @end }
+  claim if @end == trail.end() { result.last() == @end - 1 }
+
   // If the pause ends or begins at a monument, or at an end of the walk, that position stands for
   // it.
   first = max(@start, @last_kept + 1)
@@ -77,8 +97,16 @@ fn Pauses.collapse(self, trail: Trail, landmarks: Landmarks) -> List<Size> {
 
 // Returns the index of the point that's nearest to their mean.
 fn find_middle(points: [Point]) -> Size {
+  proved require points.size > 0
+  claim result < points.size
+
   var x = i128(0), y = i128(0)
-  for point in points { (x, y) = (x + point.x, y + point.y) }
+  for count, point in points {
+    invariant x.abs() <= count * max_coordinate and y.abs() <= count * max_coordinate
+
+    (x, y) = (x + point.x, y + point.y)
+  }
+
   mean = Point { x: Int(x / points.size), y: Int(y / points.size) }
   points.find_min_by(point => point.squared_distance(mean)) else panic("a pause isn't empty")
 }
@@ -86,8 +114,18 @@ fn find_middle(points: [Point]) -> Size {
 // Think of a string that runs from `from`, through start..to, and on to `to`. This pulls it tight,
 // and returns the positions in between that are still needed to take it around the landmarks.
 fn pull_tight(trail: Trail, landmarks: Landmarks, from: Size, start: Size, to: Size) -> List<Size> {
+  proved require trail.first <= from < start <= to < trail.end()
+  claim every i, number in result {
+    start <= number < to and every j in 0..i { result[j] < number }
+  }
+
   var string: List<Size> = [from]
-  for next in start..=to {
+  for next in start..to + 1 {
+    invariant string.first() == from and (next == start or string.size >= 2)
+    invariant every i in 1..string.size {
+      start <= string[i] < next and every j in 0..i { string[j] < string[i] }
+    }
+
     while string is [.., before, corner] and landmarks.allow_shortcut([
       trail.point(before),
       trail.point(corner),

@@ -7,7 +7,7 @@
 
 import ./grid { Bounds, Distance, Point }
 import ./landmarks { Landmarks }
-import ./trail { Trail }
+import ./trail { Trail, leads }
 
 // A position that's been kept so far. If it's a foot, it stands for those from `first` to `last`,
 // and `covers` holds them, so that a long or a wide stretch can't be eaten away a little at a time.
@@ -32,6 +32,34 @@ pub type Retracings {
   zip: Zip = Zip.at(1),
 }
 
+// The latest position that's sure to be kept, and the latest that has come in.
+pub spec fn Retracings.last_kept(self) -> Int { @steps.first()?.number else 0 }
+pub spec fn Retracings.last_given(self) -> Int { @steps.last()?.number else 0 }
+
+// Whether the steps are in order on the trail, and the zip is among them.
+pub spec fn Retracings.fit(self, trail: Trail) -> Bool { @steps_fit(trail) and @zip_fits() }
+
+spec fn Retracings.steps_fit(self, trail: Trail) -> Bool {
+  every i, step in @steps {
+    step.first <= step.number <= step.last <= @last_given()
+      and trail.has(step.number)
+      and every j in 0..i { @steps[j].last < step.first }
+  }
+}
+
+spec fn Retracings.zip_fits(self) -> Bool {
+  Zip { first, tip, foot, last } = @zip
+  1 <= tip
+    and first <= tip <= last
+    and first <= foot <= last
+    and (last < @steps.size or first == last == 1)
+}
+
+// Whether there's also a step after the tip.
+spec fn Retracings.can_zip(self, trail: Trail) -> Bool {
+  @fit(trail) and @zip.tip < @steps.size - 1
+}
+
 pub fn Retracings.new(length: Distance, width: Distance) -> Retracings {
   Retracings { length, width }
 }
@@ -45,12 +73,26 @@ pub fn Retracings.sift(
   landmarks: Landmarks,
   is_closing: Bool,
 ) -> List<Size> {
+  spec given = numbers.last() else old @last_given()
+  proved require @fit(trail) and trail.first <= @last_kept()
+  proved require leads(numbers, @last_given(), given) and trail.has(given)
   claim trail.history == old trail.history and trail.first == old trail.first
+  claim @fit(trail) and @last_given() == given and leads(result, old @last_kept(), @last_kept())
+  claim if is_closing { @last_kept() == given }
 
   if @steps.is_empty() { @add(trail, trail.first) }
-  for number in numbers { @add(trail, number) }
+  for at, number in numbers {
+    invariant @fit(trail) and @steps.size > 0 and @last_kept() == old @last_kept()
+    invariant @last_given() == if at == 0 { old @last_given() } else { numbers[at - 1] }
+
+    @add(trail, number)
+  }
 
   while @zip.tip < @steps.size - 1 and (@zip.last < @steps.size - 1 or is_closing) {
+    invariant trail.history == old trail.history and trail.first == old trail.first
+    invariant @fit(trail) and @steps.size > 0
+    invariant @last_kept() == old @last_kept() and @last_given() == given
+
     match @next_match(trail) {
       some(index) if @is_near(index, @zip.tip, @length) => @extend_zip(index)
       some(_) => @skip_zip()  // It's a long retracing, so even its tip stays.
@@ -62,22 +104,34 @@ pub fn Retracings.sift(
 }
 
 fn Retracings.add(edit self, trail: Trail, number: Size) {
+  proved require @fit(trail) and trail.has(number) and (@steps.is_empty() or number > @last_given())
+  claim @fit(trail)
+
   point = trail.point(number)
   @steps.push(Step { number, point, first: number, last: number, covers: Bounds.at(point) })
 }
 
 fn Retracings.is_near(self, a: Size, b: Size, limit: Int) -> Bool {
+  proved require a < @steps.size and b < @steps.size
+
   @steps[a].point.is_near(@steps[b].point, limit)
 }
 
 // Whether step a is farther from the tip than step b.
 fn Retracings.is_farther(self, a: Size, b: Size) -> Bool {
+  proved require a < @steps.size and b < @steps.size and @zip.tip < @steps.size
+
   tip = @steps[@zip.tip].point
   @steps[a].point.squared_distance(tip) > @steps[b].point.squared_distance(tip)
 }
 
 // Returns the step just before the zip or just after it, if one is beside the other way.
 fn Retracings.next_match(self, trail: Trail) -> Size? {
+  proved require @can_zip(trail)
+  claim if result is some(index) {
+    index < @steps.size and (index == @zip.first - 1 or index == @zip.last + 1)
+  }
+
   Zip { first, last, .. } = @zip
   (before, after) = (max(first - 1, 0), min(last + 1, @steps.size - 1))
   matches_before = before < first and @is_match(trail, before, after)
@@ -94,32 +148,46 @@ fn Retracings.next_match(self, trail: Trail) -> Size? {
 // toward the tip. Next to a foot, the straight line between two steps is a shortcut that nobody
 // walked.
 fn Retracings.is_match(self, trail: Trail, index: Size, to: Size) -> Bool {
+  proved require @can_zip(trail) and index < @steps.size and 0 < to < @steps.size
+
   (a, b) = (trail.point(@steps[to - 1].last), trail.point(@steps[to].first))
   @steps[index].point.is_near_segment(a, b, @width)
     and (@is_farther(index, @zip.foot) or @is_near(index, @zip.foot, 2 * @width))
 }
 
 fn Retracings.extend_zip(edit self, index: Size) {
+  proved require @zip_fits() and @zip.last < @steps.size and index < @steps.size
+
   if @is_farther(index, @zip.foot) { @zip.foot = index }
   @zip.first = min(@zip.first, index)
   @zip.last = max(@zip.last, index)
 }
 
 // A tip inside the zip would mostly repeat its matches, and trying each would take quadratic time.
-fn Retracings.skip_zip(edit self) { @zip = Zip.at(max(@zip.last, @zip.tip + 1)) }
+fn Retracings.skip_zip(edit self) {
+  proved require @zip.tip < @steps.size
+
+  @zip = Zip.at(max(@zip.last, @zip.tip + 1))
+}
 
 // A zip can jam because the walk turned back a little after the supposed tip, at the foot.
 fn Retracings.try_next_tip(edit self) {
+  proved require @zip_fits() and @zip.last < @steps.size
+
   is_jammed = @zip.last < @steps.size - 1
   if is_jammed and @zip.foot > @zip.tip { @zip = Zip.at(@zip.foot) } else { @skip_zip() }
 }
 
 // The steps on either side of those that the zip would remove. The very first and last always stay.
 fn Retracings.zip_neighbors(self) -> (Size, Size) {
+  proved require @steps.size > 0
+
   (max(@zip.first - 1, 0), min(@zip.last + 1, @steps.size - 1))
 }
 
 fn Retracings.is_removable(self, landmarks: Landmarks) -> Bool {
+  proved require @zip_fits() and @zip.tip < @steps.size - 1
+
   // The two sides of any corner match for a little way, though nothing was retraced.
   foot = @zip.foot
   matched = @steps[@zip.first..@zip.last + 1]
@@ -132,13 +200,28 @@ fn Retracings.is_removable(self, landmarks: Landmarks) -> Bool {
 }
 
 fn Retracings.can_join(self, from: Size, to: Size, landmarks: Landmarks) -> Bool {
+  proved require from <= to < @steps.size
+
   from == to or landmarks.allow_shortcut(@steps[from..to + 1].map(step => step.point))
 }
 
 fn Retracings.remove_zip(edit self, edit trail: Trail) {
+  proved require @can_zip(trail)
+  claim trail.history == old trail.history and trail.first == old trail.first
+  claim @fit(trail) and @steps.size > 0
+  claim @last_kept() == old @last_kept() and @last_given() == old @last_given()
+
   (before, after) = @zip_neighbors()
   foot = @zip.foot
-  for index in before + 1..after { @steps[foot].absorb(@steps[index]) }
+  for index in before + 1..after {
+    invariant @steps.size == old @steps.size and @steps[foot].number == (old @steps)[foot].number
+    invariant every i, step in old @steps { i == foot or @steps[i] == step }
+    invariant @steps[foot].first
+      == (old @steps)[if index == before + 1 { foot } else { min(foot, before + 1) }].first
+    invariant @steps[foot].last == (old @steps)[max(foot, index - 1)].last
+
+    @steps[foot].absorb(@steps[index])
+  }
 
   if foot < after { @remove_between(foot, after, edit trail) }
   if before < foot { @remove_between(before, foot, edit trail) }
@@ -146,6 +229,9 @@ fn Retracings.remove_zip(edit self, edit trail: Trail) {
 }
 
 fn Retracings.remove_between(edit self, from: Size, to: Size, edit trail: Trail) {
+  proved require from < to < @steps.size and every step in @steps { trail.has(step.number) }
+  claim trail.history == old trail.history and trail.first == old trail.first
+
   for step in @steps[from + 1..to] {
     // A pause on the way is still reported as a pause.
     trail.set_role(
@@ -160,6 +246,8 @@ fn Retracings.remove_between(edit self, from: Size, to: Size, edit trail: Trail)
 // No retracing is more than twice the length across, so a step that's been left that far behind is
 // safe.
 fn Retracings.release(edit self, is_closing: Bool) -> List<Size> {
+  proved require @zip_fits() and @steps.size > 0
+
   var count = if is_closing { @steps.size - 1 } else { 0 }
   while not is_closing
       and count + 1 < @zip.first
@@ -174,5 +262,7 @@ fn Retracings.release(edit self, is_closing: Bool) -> List<Size> {
 }
 
 fn Zip.moved_back(self, count: Size) -> Zip {
+  proved require count <= @first and count <= @tip and count <= @foot and count <= @last
+
   Zip { first: @first - count, tip: @tip - count, foot: @foot - count, last: @last - count }
 }

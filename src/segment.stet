@@ -17,6 +17,7 @@ pub data Segment {
 }
 
 pub fn Segment.between(trail: Trail, from: Size, to: Size) -> Segment {
+  proved require trail.has(from) and trail.has(to)
   claim result.from.number == from and was_pushed(result.from, trail.history)
   claim result.to.number == to and was_pushed(result.to, trail.history)
   claim are_in_order(result.reports, from, to)
@@ -45,6 +46,7 @@ pub data Rules { tolerance: Distance, landmarks: Landmarks }
 
 // Whether one segment may stand for the positions between two of the trail's.
 pub fn Rules.allow(self, trail: Trail, from: Size, to: Size) -> Bool {
+  proved require trail.first <= from < to < trail.end()
   spec walked = trail.history.points
 
   claim if result {

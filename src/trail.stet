@@ -25,6 +25,7 @@ pub type Trail {
   pub readonly roles: List<Role> = [],
   pub readonly history: ProofOnly<History> = proof_only(History { points: [], is_monument: [] }),
 } where is_monument.size == points.size and roles.size == points.size
+  claim @first + @points.size <= 1 << 56
   claim @first == 0 or @points.size > 0
   claim @history.points.size == @first + @points.size and @history.points[@first..] == @points
   claim @history.is_monument.size == @first + @points.size
@@ -35,7 +36,11 @@ pub fn Trail.new() -> Trail { Trail {} }
 // The number that the next position will get.
 pub fn Trail.end(self) -> Size { @first + @points.size }
 
+pub spec fn Trail.has(self, number: Int) -> Bool { @first <= number < @first + @points.size }
+
 pub fn Trail.add(edit self, point: Point, is_monument: Bool) {
+  proved require @end() < 1 << 56
+
   @points.push(point)
   @is_monument.push(is_monument)
   @roles.push(:walked)
@@ -44,17 +49,35 @@ pub fn Trail.add(edit self, point: Point, is_monument: Bool) {
   )
 }
 
-pub fn Trail.point(self, number: Size) -> Point { @points[number - @first] }
+pub fn Trail.point(self, number: Size) -> Point {
+  proved require @has(number)
 
-pub fn Trail.path(self, from: Size, to: Size) -> [Point] { @points[from - @first..to - @first + 1] }
+  @points[number - @first]
+}
+
+pub fn Trail.path(self, from: Size, to: Size) -> [Point] {
+  proved require @first <= from <= to < @end()
+
+  @points[from - @first..to - @first + 1]
+}
 
 pub fn Trail.vertex(self, number: Size) -> Vertex {
+  proved require @has(number)
+
   Vertex { number, point: @point(number), is_monument: @is_monument[number - @first] }
 }
 
-pub fn Trail.role(self, number: Size) -> Role { @roles[number - @first] }
+pub fn Trail.role(self, number: Size) -> Role {
+  proved require @has(number)
 
-pub fn Trail.set_role(edit self, number: Size, role: Role) { @roles[number - @first] = role }
+  @roles[number - @first]
+}
+
+pub fn Trail.set_role(edit self, number: Size, role: Role) {
+  proved require @has(number)
+
+  @roles[number - @first] = role
+}
 
 pub fn Trail.forget_before(edit self, number: Size) {
   require @first <= number < @end()
@@ -69,4 +92,12 @@ pub fn Trail.forget_before(edit self, number: Size) {
 // Whether there's no monument after the first position and before `end`.
 pub spec fn Trail.has_no_monument_before(self, end: Int) -> Bool {
   every number in @first + 1..end { @history.is_monument.get(number) == false }
+}
+
+// Whether the numbers come after `from`, in order, and end at `to`.
+pub spec fn leads(numbers: [Size], from: Int, to: Int) -> Bool {
+  if numbers.size == 0 { return from == to }
+  numbers[numbers.size - 1] == to and every i, number in numbers {
+    from < number <= to and every j in 0..i { numbers[j] < number }
+  }
 }
