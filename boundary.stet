@@ -1,7 +1,9 @@
 // Simplifies a surveyor's positions into a boundary line, as they arrive.
 
-// A panic would abort the field program, and lose the unsettled walk.
+// A panic or a hang would cost the field program its unsettled walk.
 must not panic
+must terminate
+must be proved
 
 import ./src/grid { Distance, Point, max_coordinate, max_distance, point_at }
 import ./src/landmarks { Landmarks }

@@ -53,6 +53,12 @@ spec fn Retracings.zip_fits(self) -> Bool {
     and first <= tip <= last
     and first <= foot <= last
     and (last < @steps.size or first == last == 1)
+    and every i in first..min(last + 1, @steps.size) { @depth(i) <= @depth(foot) }
+}
+
+// The square of a step's distance from the tip.
+spec fn Retracings.depth(self, index: Int) -> Int {
+  @steps[index].point.squared_distance(@steps[@zip.tip].point)
 }
 
 // Whether there's also a step after the tip.
@@ -92,6 +98,7 @@ pub fn Retracings.sift(
     invariant trail.history == old trail.history and trail.first == old trail.first
     invariant @fit(trail) and @steps.size > 0
     invariant @last_kept() == old @last_kept() and @last_given() == given
+    decreases (@steps.size, @steps.size - @zip.tip, @steps.size - (@zip.last - @zip.first))
 
     match @next_match(trail) {
       some(index) if @is_near(index, @zip.tip, @length) => @extend_zip(index)
@@ -187,6 +194,7 @@ fn Retracings.zip_neighbors(self) -> (Size, Size) {
 
 fn Retracings.is_removable(self, landmarks: Landmarks) -> Bool {
   proved require @zip_fits() and @zip.tip < @steps.size - 1
+  claim if result { @zip.foot != @zip.tip }
 
   // The two sides of any corner match for a little way, though nothing was retraced.
   foot = @zip.foot
@@ -206,9 +214,9 @@ fn Retracings.can_join(self, from: Size, to: Size, landmarks: Landmarks) -> Bool
 }
 
 fn Retracings.remove_zip(edit self, edit trail: Trail) {
-  proved require @can_zip(trail)
+  proved require @can_zip(trail) and @zip.foot != @zip.tip
   claim trail.history == old trail.history and trail.first == old trail.first
-  claim @fit(trail) and @steps.size > 0
+  claim @fit(trail) and 0 < @steps.size < old @steps.size
   claim @last_kept() == old @last_kept() and @last_given() == old @last_given()
 
   (before, after) = @zip_neighbors()
