@@ -31,8 +31,8 @@
 - Very rarely, noise or a sharp angle with the border hides a short retracing. It then stays.
 - A side trip stays if it reaches a monument, or if removing it would move a landmark.
 - A pause during a retracing is still reported as a pause.
-- A reported position is within `tolerance + retrace_length` of the line, plus twice `pause_radius`
-  if it's in a pause.
+- A reported position is within `tolerance + retrace_length` of its segment, plus twice
+  `pause_radius` if it's in a pause.
 - Segments settle in order, each by the time that the walk has left behind as many unreported
   positions again as it covers. Positions are left behind in order too, at twice `retrace_length` as
   the crow flies, plus up to twice `retrace_width` and twice `pause_radius`. Until the surveyor is

@@ -7,6 +7,7 @@ must be proved
 
 import ./src/grid { Distance, Point, max_coordinate, max_distance, point_at }
 import ./src/landmarks { Landmarks }
+import ./src/limits { Limits, PauseSize }
 import ./src/line { Line }
 import ./src/meaning { History, is_distance, is_faithful, is_on_grid, is_unbroken }
 import ./src/pauses { Pauses }
@@ -79,7 +80,7 @@ spec fn Walk.reached(self) -> Int { @trail.first }
 
 spec fn Walk.are_faithful(self, segments: [Segment]) -> Bool {
   every segment in segments {
-    is_faithful(segment, @history(), @rules.tolerance, @rules.landmarks.all())
+    is_faithful(segment, @history(), @rules.limits, @rules.landmarks.all())
   }
 }
 
@@ -89,6 +90,14 @@ spec fn Settings.are_valid(self) -> Bool {
     and @pause_positions >= 2
     and is_distance(@retrace_length)
     and is_distance(@retrace_width)
+}
+
+spec fn Settings.equal(self, limits: Limits) -> Bool {
+  @tolerance == limits.tolerance
+    and @pause_radius == limits.pause_radius
+    and @pause_positions == limits.pause_positions
+    and @retrace_length == limits.retrace_length
+    and @retrace_width == limits.retrace_width
 }
 
 spec fn Problem.is_true_of(self, settings: Settings, landmarks: [Landmark]) -> Bool {
@@ -108,7 +117,7 @@ export fn Walk.new(settings: Settings, landmarks: [Landmark]) -> Walk fails Prob
   claim succeeds == (settings.are_valid() and every it in landmarks { is_on_grid(it.x, it.y) })
   claim if fails problem { problem.is_true_of(settings, landmarks) }
   claim if succeeds {
-    result.history().points.size == 0 and result.rules.tolerance == settings.tolerance
+    result.history().points.size == 0 and settings.equal(result.rules.limits)
   }
 
   claim if succeeds {
@@ -117,11 +126,13 @@ export fn Walk.new(settings: Settings, landmarks: [Landmark]) -> Walk fails Prob
     }
   }
 
-  tolerance = Distance.of(settings.tolerance) else fail :bad_tolerance
-  pause_radius = Distance.of(settings.pause_radius) else fail :bad_pause_radius
-  if settings.pause_positions < 2 { fail :bad_pause_positions }
-  retrace_length = Distance.of(settings.retrace_length) else fail :bad_retrace_length
-  retrace_width = Distance.of(settings.retrace_width) else fail :bad_retrace_width
+  limits = Limits {
+    tolerance: Distance.of(settings.tolerance) else fail :bad_tolerance,
+    pause_radius: Distance.of(settings.pause_radius) else fail :bad_pause_radius,
+    pause_positions: PauseSize.of(settings.pause_positions) else fail :bad_pause_positions,
+    retrace_length: Distance.of(settings.retrace_length) else fail :bad_retrace_length,
+    retrace_width: Distance.of(settings.retrace_width) else fail :bad_retrace_width,
+  }
 
   var points = List<Point>()
   for index, landmark in landmarks {
@@ -129,11 +140,11 @@ export fn Walk.new(settings: Settings, landmarks: [Landmark]) -> Walk fails Prob
   }
 
   Walk {
-    rules: Rules { tolerance, landmarks: Landmarks.new(points) },
+    rules: Rules { limits, landmarks: Landmarks.new(points) },
     trail: Trail.new(),
     stages: Stages {
-      pauses: Pauses.new(pause_radius, settings.pause_positions),
-      retracings: Retracings.new(retrace_length, retrace_width),
+      pauses: Pauses.new(limits.pause_radius, limits.pause_positions),
+      retracings: Retracings.new(limits.retrace_length, limits.retrace_width),
       line: Line.new(),
     },
   }

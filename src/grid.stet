@@ -12,6 +12,11 @@ export const max_distance = 1_000_000
 pub type Coordinate = Int where -max_coordinate <= it <= max_coordinate
 pub type Distance = Int where 0 <= it <= max_distance
 
+// How far a position may be from a segment, which can be the sum of four distances.
+pub type Leeway = Int where 0 <= it <= max_leeway
+
+const max_leeway = 4 * max_distance
+
 // A place on the grid.
 pub data Point { x: Coordinate, y: Coordinate }
 
@@ -37,7 +42,7 @@ pub fn Point.is_near(self, other: Point, limit: Int) -> Bool {
 }
 
 // Whether some part of the segment from a to b is at most `limit` away.
-pub fn Point.is_near_segment(self, a: Point, b: Point, limit: Distance) -> Bool {
+pub fn Point.is_near_segment(self, a: Point, b: Point, limit: Leeway) -> Bool {
   claim if result { is_within(limit, self, a, b) }
 
   proof nearest_point_is_within(limit, self, a, b)
@@ -47,7 +52,7 @@ pub fn Point.is_near_segment(self, a: Point, b: Point, limit: Distance) -> Bool 
   // The area is the distance times the segment's length. One that's too large to square is beyond
   // any limit, since no segment is as long as 3 * max_coordinate.
   area = cross(a, b, self).abs()
-  area <= 3 * max_coordinate * max_distance
+  area <= 3 * max_coordinate * max_leeway
     and area * area <= i128(limit * limit) * a.squared_distance(b)
 }
 

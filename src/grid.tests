@@ -25,6 +25,12 @@ test "distances are exact across the whole grid" {
   expect at(7, 7).is_near_segment(a, b, 0) and not at(7, 8).is_near_segment(a, b, 0)
 }
 
+test "the widest leeway is exact too" {
+  (a, b) = (at(-max_coordinate, -max_coordinate), at(max_coordinate, max_coordinate))
+  expect at(0, 5_656_854).is_near_segment(a, b, max_leeway)
+  expect not at(0, 5_656_855).is_near_segment(a, b, max_leeway)
+}
+
 test "bounds grow to hold both parts" {
   bounds = Bounds.at(at(1, 5)).union(Bounds.at(at(3, 2)))
   expect bounds == Bounds { low: at(1, 2), high: at(3, 5) }

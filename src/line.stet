@@ -4,7 +4,7 @@
 // and then bisects. So a segment of n positions costs about n log n steps, and can be any length.
 
 import ./meaning { is_faithful, is_unbroken }
-import ./segment { Rules, Segment }
+import ./segment { Rules, Segment, permitted_is_faithful }
 import ./trail { Trail, leads }
 
 const first_reach = 2
@@ -39,7 +39,7 @@ pub fn Line.settle(edit self, trail: Trail, rules: Rules, is_closing: Bool) -> L
   claim leads(@waiting(), reached, offered)
   claim if is_closing { reached >= trail.end() - 1 }
   claim every segment in result {
-    is_faithful(segment, trail.history, rules.tolerance, rules.landmarks.all())
+    is_faithful(segment, trail.history, rules.limits, rules.landmarks.all())
   }
 
   var segments = List<Segment>(), from = trail.first
@@ -47,7 +47,7 @@ pub fn Line.settle(edit self, trail: Trail, rules: Rules, is_closing: Bool) -> L
     invariant leads(@waiting(), from, offered)
     invariant is_unbroken(segments, trail.first, from)
     invariant every segment in segments {
-      is_faithful(segment, trail.history, rules.tolerance, rules.landmarks.all())
+      is_faithful(segment, trail.history, rules.limits, rules.landmarks.all())
     }
 
     count = min(@reach, @candidates.size)
@@ -59,7 +59,9 @@ pub fn Line.settle(edit self, trail: Trail, rules: Rules, is_closing: Bool) -> L
       continue
     }
 
-    segments.push(Segment.between(trail, from, to))
+    segment = Segment.between(trail, from, to)
+    proof permitted_is_faithful(rules, trail, segment)
+    segments.push(segment)
     while @candidates.first() is some(number) and number <= to { @candidates.pop_front() }
     @reach = first_reach
     from = to
@@ -73,7 +75,7 @@ fn Line.bisect(self, trail: Trail, rules: Rules, from: Size, too_many: Size) -> 
   proved require trail.has(from) and 0 < too_many <= @candidates.size
   proved require every number in @waiting() { from < number < trail.end() }
   claim result == from + 1 or @waiting().has(result)
-  claim result == from + 1 or rules.allow(trail, from, result)
+  claim result == from + 1 or rules.permit(trail, from, result)
 
   // A step to the very next position isn't a shortcut, so it's always allowed.
   var to = from + 1

@@ -1,8 +1,9 @@
 // What the claims' words mean. This calls none of the code that it judges, and it never overflows.
 
 import ./grid { Point }
+import ./limits { Limits }
 import ./segment { Report, Segment }
-import ./trail { Vertex }
+import ./trail { Reason, Vertex }
 
 // All that has been pushed, by position number. Only proofs keep this.
 pub spec data History { points: List<Point>, is_monument: List<Bool> }
@@ -22,11 +23,11 @@ pub spec fn is_unbroken(segments: [Segment], from: Int, to: Int) -> Bool {
 
 // Whether a segment may stand for its stretch of the walk. Its ends are exactly as they were
 // pushed, its reports are in order, it skips no monument, what it doesn't report is within the
-// tolerance, and it moves no landmark.
+// tolerance, what it reports is still near, and it moves no landmark.
 pub spec fn is_faithful(
   segment: Segment,
   history: History,
-  tolerance: Int,
+  limits: Limits,
   landmarks: [Point],
 ) -> Bool {
   (from, to) = (segment.from, segment.to)
@@ -37,7 +38,12 @@ pub spec fn is_faithful(
     and every number in from.number + 1..to.number { not history.is_monument[number] }
     and every number in from.number + 1..to.number {
       is_reported(number, segment.reports)
-        or is_within(tolerance, history.points[number], from.point, to.point)
+        or is_within(limits.tolerance, history.points[number], from.point, to.point)
+    }
+    and every report in segment.reports {
+      every number in report.first..report.last + 1 {
+        is_within(farthest(report.reason, limits), history.points[number], from.point, to.point)
+      }
     }
     and every landmark in landmarks {
       is_unmoved(landmark, history.points[from.number..to.number + 1])
@@ -55,6 +61,13 @@ pub spec fn are_in_order(reports: [Report], from: Int, to: Int) -> Bool {
   every i, report in reports {
     from < report.first <= report.last < to and every j in 0..i { reports[j].last < report.first }
   }
+}
+
+// How far from its segment a reported position can be.
+pub spec fn farthest(reason: Reason, limits: Limits) -> Int {
+  limits.tolerance
+    + limits.retrace_length
+    + if reason == :pause { 2 * limits.pause_radius } else { 0 }
 }
 
 pub spec fn is_reported(number: Int, reports: [Report]) -> Bool {

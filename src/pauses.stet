@@ -4,27 +4,26 @@
 
 import ./grid { Distance, Point, max_coordinate }
 import ./landmarks { Landmarks }
+import ./limits { PauseSize }
 import ./trail { Trail, leads }
 
 pub type Pauses {
   radius: Distance,
-  min_positions: Int,
+  min_positions: PauseSize,
   // The latest position that was kept. The walk's first always is.
   pub readonly last_kept: Size = 0,
   // The positions in start..end may yet become a pause. Those before them are decided. A pause can
   // begin at a monument or the walk's start, and `start` is then the same as `last_kept`.
   start: Size = 0,
   end: Size = 0,
-} where min_positions >= 2
+}
 
 pub spec fn Pauses.fit(self, trail: Trail) -> Bool {
   trail.first <= @last_kept <= @start <= @end <= trail.end()
     and (@start < trail.end() or @start == 0)
 }
 
-pub fn Pauses.new(radius: Distance, min_positions: Int) -> Pauses {
-  proved require min_positions >= 2
-
+pub fn Pauses.new(radius: Distance, min_positions: PauseSize) -> Pauses {
   Pauses { radius, min_positions }
 }
 

@@ -197,7 +197,8 @@ fn expect_rules(
     scribble = if reason == :pause { 2 * settings.pause_radius } else { 0 }
     limit = settings.tolerance + settings.retrace_length + scribble
     for number in first..=last {
-      expect segments.any(it => is_within(limit, walked[number], it.from.point, it.to.point))
+      own = segments.first_where(it => it.to.number > number) else panic("the line is unbroken")
+      expect is_within(limit, walked[number], own.from.point, own.to.point)
       match reason {
         :pause => { expect paused[number] }
         :retracing => { expect is_retraced(settings, walked, paused, number) }

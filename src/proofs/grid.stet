@@ -3,7 +3,7 @@
 part of grid
 
 // The nearest point of a segment is one of its ends, or the foot of the perpendicular.
-proof fn nearest_point_is_within(limit: Distance, p: Point, a: Point, b: Point) {
+proof fn nearest_point_is_within(limit: Leeway, p: Point, a: Point, b: Point) {
   spec part = dot(a, b, p)
   spec whole = dot(a, b, b)
   spec area = cross(a, b, p)
