@@ -71,7 +71,7 @@ pub type Walk { rules: Rules, trail: Trail, stages: Stages, has_finished: Bool =
   claim every method { identical(@rules, old @rules) }
   claim every method except [finish] { @has_finished == old @has_finished }
   claim if @has_finished { @trail.history.points.size > 0 }
-  claim @stages.fit(@trail)
+  claim @rules.limits == @trail.history.limits and @stages.fit(@trail)
 
 spec fn Walk.history(self) -> History { @trail.history }
 
@@ -79,9 +79,7 @@ spec fn Walk.history(self) -> History { @trail.history }
 spec fn Walk.reached(self) -> Int { @trail.first }
 
 spec fn Walk.are_faithful(self, segments: [Segment]) -> Bool {
-  every segment in segments {
-    is_faithful(segment, @history(), @rules.limits, @rules.landmarks.all())
-  }
+  every segment in segments { is_faithful(segment, @history(), @rules.landmarks.all()) }
 }
 
 spec fn Settings.are_valid(self) -> Bool {
@@ -117,7 +115,7 @@ export fn Walk.new(settings: Settings, landmarks: [Landmark]) -> Walk fails Prob
   claim succeeds == (settings.are_valid() and every it in landmarks { is_on_grid(it.x, it.y) })
   claim if fails problem { problem.is_true_of(settings, landmarks) }
   claim if succeeds {
-    result.history().points.size == 0 and settings.equal(result.rules.limits)
+    result.history().points.size == 0 and settings.equal(result.history().limits)
   }
 
   claim if succeeds {
@@ -141,7 +139,7 @@ export fn Walk.new(settings: Settings, landmarks: [Landmark]) -> Walk fails Prob
 
   Walk {
     rules: Rules { limits, landmarks: Landmarks.new(points) },
-    trail: Trail.new(),
+    trail: Trail.new(proof_only(limits)),
     stages: Stages {
       pauses: Pauses.new(limits.pause_radius, limits.pause_positions),
       retracings: Retracings.new(limits.retrace_length, limits.retrace_width),
@@ -213,6 +211,7 @@ spec fn Stages.fit(self, trail: Trail) -> Bool {
 fn Stages.settle(edit self, edit trail: Trail, rules: Rules, is_closing: Bool) -> List<Segment> {
   proved require trail.has_no_monument_before(trail.history.points.size - 1)
   proved require trail.end() > 0 and @fit(trail)
+  proved require rules.limits == trail.history.limits
   claim @fit(trail)
 
   moving = @pauses.sift(edit trail, rules.landmarks, is_closing)

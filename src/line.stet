@@ -30,6 +30,7 @@ pub fn Line.offer(edit self, numbers: [Size]) {
 // `is_closing`, they go all the way to its last.
 pub fn Line.settle(edit self, trail: Trail, rules: Rules, is_closing: Bool) -> List<Segment> {
   proved require trail.has_no_monument_before(trail.history.points.size - 1)
+  proved require rules.limits == trail.history.limits
   spec offered = (old @waiting()).last() else trail.first
   proved require leads(@waiting(), trail.first, offered) and trail.has(offered)
   proved require if is_closing { offered == trail.end() - 1 }
@@ -38,16 +39,14 @@ pub fn Line.settle(edit self, trail: Trail, rules: Rules, is_closing: Bool) -> L
   claim is_unbroken(result, trail.first, reached)
   claim leads(@waiting(), reached, offered)
   claim if is_closing { reached >= trail.end() - 1 }
-  claim every segment in result {
-    is_faithful(segment, trail.history, rules.limits, rules.landmarks.all())
-  }
+  claim every segment in result { is_faithful(segment, trail.history, rules.landmarks.all()) }
 
   var segments = List<Segment>(), from = trail.first
   while if is_closing { from < trail.end() - 1 } else { @reach <= @candidates.size } {
     invariant leads(@waiting(), from, offered)
     invariant is_unbroken(segments, trail.first, from)
     invariant every segment in segments {
-      is_faithful(segment, trail.history, rules.limits, rules.landmarks.all())
+      is_faithful(segment, trail.history, rules.landmarks.all())
     }
 
     count = min(@reach, @candidates.size)

@@ -5,8 +5,8 @@ import ./limits { Limits }
 import ./segment { Report, Segment }
 import ./trail { Reason, Vertex }
 
-// All that has been pushed, by position number. Only proofs keep this.
-pub spec data History { points: List<Point>, is_monument: List<Bool> }
+// A walk's settings and all that has been pushed, by position number. Only proofs keep this.
+pub spec data History { limits: Limits, points: List<Point>, is_monument: List<Bool> }
 
 // These are the limits that README.md promises, so they don't follow the code's constants.
 pub spec fn is_on_grid(x: Int, y: Int) -> Bool { max(x.abs(), y.abs()) <= 1_000_000_000_000 }
@@ -23,14 +23,9 @@ pub spec fn is_unbroken(segments: [Segment], from: Int, to: Int) -> Bool {
 
 // Whether a segment may stand for its stretch of the walk. Its ends are exactly as they were
 // pushed, its reports are in order, it skips no monument, what it doesn't report is within the
-// tolerance, what it reports is still near, and it moves no landmark.
-pub spec fn is_faithful(
-  segment: Segment,
-  history: History,
-  limits: Limits,
-  landmarks: [Point],
-) -> Bool {
-  (from, to) = (segment.from, segment.to)
+// tolerance, what it reports is true and still near, and it moves no landmark.
+pub spec fn is_faithful(segment: Segment, history: History, landmarks: [Point]) -> Bool {
+  (from, to, limits) = (segment.from, segment.to, history.limits)
   from.number <= to.number
     and was_pushed(from, history)
     and was_pushed(to, history)
@@ -42,7 +37,13 @@ pub spec fn is_faithful(
     }
     and every report in segment.reports {
       every number in report.first..report.last + 1 {
-        is_within(farthest(report.reason, limits), history.points[number], from.point, to.point)
+        is_justified(report.reason, number, history)
+          and is_within(
+            farthest(report.reason, limits),
+            history.points[number],
+            from.point,
+            to.point,
+          )
       }
     }
     and every landmark in landmarks {
@@ -72,6 +73,31 @@ pub spec fn farthest(reason: Reason, limits: Limits) -> Int {
 
 pub spec fn is_reported(number: Int, reports: [Report]) -> Bool {
   any report in reports { report.first <= number <= report.last }
+}
+
+// Whether a position really is what it's reported to be.
+pub spec fn is_justified(reason: Reason, number: Int, history: History) -> Bool {
+  reason != :pause or is_in_pause(number, history)
+}
+
+pub spec fn is_in_pause(number: Int, history: History) -> Bool {
+  any run: Run { run.first <= number <= run.last and is_pause(run, history) }
+}
+
+pub spec data Run { first: Int, last: Int }
+
+// Whether enough positions in a row stay near the first of them.
+pub spec fn is_pause(run: Run, history: History) -> Bool {
+  History { limits, points, .. } = history
+  0 <= run.first <= run.last < points.size
+    and run.last - run.first + 1 >= limits.pause_positions
+    and every number in run.first..run.last + 1 {
+      are_near(limits.pause_radius, points[number], points[run.first])
+    }
+}
+
+pub spec fn are_near(limit: Int, a: Point, b: Point) -> Bool {
+  (b.x - a.x) * (b.x - a.x) + (b.y - a.y) * (b.y - a.y) <= limit * limit
 }
 
 // Whether some point of the segment from a to b is at most `limit` from p.

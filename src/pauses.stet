@@ -5,6 +5,7 @@
 import ./grid { Distance, Point, max_coordinate }
 import ./landmarks { Landmarks }
 import ./limits { PauseSize }
+import ./meaning { History, Run, are_near, is_in_pause, is_pause }
 import ./trail { Trail, leads }
 
 pub type Pauses {
@@ -21,6 +22,17 @@ pub type Pauses {
 pub spec fn Pauses.fit(self, trail: Trail) -> Bool {
   trail.first <= @last_kept <= @start <= @end <= trail.end()
     and (@start < trail.end() or @start == 0)
+    and @is_true_to(trail)
+}
+
+// Whether the undecided positions are near the first of them, and only pauses have been left out.
+spec fn Pauses.is_true_to(self, trail: Trail) -> Bool {
+  History { limits, points, .. } = trail.history
+  @radius == limits.pause_radius
+    and @min_positions == limits.pause_positions
+    and @end <= points.size
+    and every number in @start..@end { are_near(@radius, points[number], points[@start]) }
+    and every number in @last_kept + 1..@start { is_in_pause(number, trail.history) }
 }
 
 pub fn Pauses.new(radius: Distance, min_positions: PauseSize) -> Pauses {
@@ -45,13 +57,20 @@ pub fn Pauses.sift(
     invariant trail.history == old trail.history and trail.first == old trail.first
     invariant trail.first <= @last_kept <= @start <= @end <= trail.end()
     invariant @start < trail.end() or (is_closing and @last_kept == trail.end() - 1)
-    invariant leads(kept, old @last_kept, @last_kept)
+    invariant leads(kept, old @last_kept, @last_kept) and @is_true_to(trail)
 
     anchor = trail.point(@start)
-    while @end < trail.end() and trail.point(@end).is_near(anchor, @radius) { @end += 1 }
+    while @end < trail.end() and trail.point(@end).is_near(anchor, @radius) {
+      invariant @is_true_to(trail)
+
+      @end += 1
+    }
+
     if @end == trail.end() and not is_closing { break }
 
     if @end - @start >= @min_positions {
+      prove is_pause(Run { first: @start, last: @end - 1 }, trail.history)
+      prove every number in @start..@end { is_in_pause(number, trail.history) }
       for number in max(@start, @last_kept + 1)..@end { trail.set_role(number, :scribble) }
       for number in @collapse(trail, landmarks) {
         trail.set_role(number, :standing)

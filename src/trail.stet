@@ -1,7 +1,10 @@
 // The unsettled part of a walk: the line's last vertex, and every position since.
 
 import ./grid { Point }
-import ./meaning { History }
+import ./limits { Limits }
+import ./meaning { History, Run, is_in_pause, is_justified, is_pause }
+
+part proofs/trail
 
 // A position that's on the line. Positions are numbered from 0, in the order that they were pushed.
 pub data Vertex { number: Size, point: Point, is_monument: Bool }
@@ -18,20 +21,27 @@ pub table Role | is_kept: Bool | reason: Reason? {
   retraced     | false         | some(:retracing)
 }
 
+pub spec fn Role.is_true_of(self, number: Int, history: History) -> Bool {
+  if @reason is some(reason) { is_justified(reason, number, history) } else { true }
+}
+
 pub type Trail {
   pub readonly first: Size = 0,
   pub readonly points: List<Point> = [],
   pub readonly is_monument: List<Bool> = [],
   pub readonly roles: List<Role> = [],
-  pub readonly history: ProofOnly<History> = proof_only(History { points: [], is_monument: [] }),
+  pub readonly history: ProofOnly<History>,
 } where is_monument.size == points.size and roles.size == points.size
   claim @first + @points.size <= 1 << 56
   claim @first == 0 or @points.size > 0
   claim @history.points.size == @first + @points.size and @history.points[@first..] == @points
   claim @history.is_monument.size == @first + @points.size
     and @history.is_monument[@first..] == @is_monument
+  claim every index, role in @roles { role.is_true_of(@first + index, @history) }
 
-pub fn Trail.new() -> Trail { Trail {} }
+pub fn Trail.new(limits: ProofOnly<Limits>) -> Trail {
+  Trail { history: proof_only(History { limits, points: [], is_monument: [] }) }
+}
 
 // The number that the next position will get.
 pub fn Trail.end(self) -> Size { @first + @points.size }
@@ -45,8 +55,13 @@ pub fn Trail.add(edit self, point: Point, is_monument: Bool) {
   @is_monument.push(is_monument)
   @roles.push(:walked)
   @history = proof_only(
-    History { points: @history.points + [point], is_monument: @history.is_monument + [is_monument] }
+    History {
+      ..@history,
+      points: @history.points + [point],
+      is_monument: @history.is_monument + [is_monument],
+    }
   )
+  proof stays_justified(old @history, @history)
 }
 
 pub fn Trail.point(self, number: Size) -> Point {
@@ -74,7 +89,7 @@ pub fn Trail.role(self, number: Size) -> Role {
 }
 
 pub fn Trail.set_role(edit self, number: Size, role: Role) {
-  proved require @has(number)
+  proved require @has(number) and role.is_true_of(number, @history)
 
   @roles[number - @first] = role
 }

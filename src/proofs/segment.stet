@@ -6,10 +6,11 @@ pub proof fn permitted_is_faithful(rules: Rules, trail: Trail, segment: Segment)
   spec from = segment.from.number
   spec to = segment.to.number
 
+  require rules.limits == trail.history.limits
   require segment.agrees_with(trail), trail.has_no_monument_before(to)
   require to == from + 1 or rules.permit(trail, from, to)
 
-  claim is_faithful(segment, trail.history, rules.limits, rules.landmarks.all())
+  claim is_faithful(segment, trail.history, rules.landmarks.all())
 
   // What's kept of a pause is reported too, though it's held to the tolerance.
   prove every number in from + 1..to {
