@@ -11,7 +11,7 @@ import ./src/limits { Limits, PauseSize }
 import ./src/line { Line }
 import ./src/meaning { History, is_distance, is_faithful, is_on_grid, is_unbroken }
 import ./src/pauses { Pauses }
-import ./src/retracings { Retracings }
+import ./src/retracings { Retracings, steps_stay_true }
 import ./src/segment { Rules, Segment }
 import ./src/trail { Trail, leads }
 
@@ -169,6 +169,7 @@ export fn Walk.push(edit self, x: Int, y: Int, is_monument: Bool) -> List<Segmen
 
   point = point_at(x, y) else fail :position_off_grid
   @trail.add(point, is_monument)
+  proof steps_stay_true(@stages.retracings, old @trail.history, @trail.history)
   @stages.settle(edit @trail, @rules, is_closing: is_monument)
 }
 
@@ -204,6 +205,7 @@ type Stages { pauses: Pauses, retracings: Retracings, line: Line }
 spec fn Stages.fit(self, trail: Trail) -> Bool {
   @pauses.fit(trail)
     and @retracings.fit(trail)
+    and @retracings.are_true_to(trail.history)
     and @retracings.last_given() == @pauses.last_kept
     and leads(@line.waiting(), trail.first, @retracings.last_kept())
 }
@@ -212,7 +214,10 @@ fn Stages.settle(edit self, edit trail: Trail, rules: Rules, is_closing: Bool) -
   proved require trail.has_no_monument_before(trail.history.points.size - 1)
   proved require trail.end() > 0 and @fit(trail)
   proved require rules.limits == trail.history.limits
-  claim @fit(trail)
+  claim @fit(trail) and identical(trail.history, old trail.history)
+  claim is_unbroken(result, old trail.first, trail.first) and trail.first >= old trail.first
+  claim if is_closing { trail.first == trail.end() - 1 }
+  claim every segment in result { is_faithful(segment, trail.history, rules.landmarks.all()) }
 
   moving = @pauses.sift(edit trail, rules.landmarks, is_closing)
   @line.offer(@retracings.sift(moving, edit trail, rules.landmarks, is_closing))

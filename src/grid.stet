@@ -1,6 +1,6 @@
 // Exact geometry on the survey grid. Nothing here rounds, so ties have one answer on every machine.
 
-import ./meaning { Fraction, is_within, is_within_at }
+import ./meaning { Fraction, are_near, is_within, is_within_at }
 
 part proofs/grid
 

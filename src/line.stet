@@ -43,6 +43,7 @@ pub fn Line.settle(edit self, trail: Trail, rules: Rules, is_closing: Bool) -> L
 
   var segments = List<Segment>(), from = trail.first
   while if is_closing { from < trail.end() - 1 } else { @reach <= @candidates.size } {
+    decreases (trail.end() - from, max(2 * @candidates.size - @reach, 0))
     invariant leads(@waiting(), from, offered)
     invariant is_unbroken(segments, trail.first, from)
     invariant every segment in segments {

@@ -77,14 +77,19 @@ pub spec fn is_reported(number: Int, reports: [Report]) -> Bool {
 
 // Whether a position really is what it's reported to be.
 pub spec fn is_justified(reason: Reason, number: Int, history: History) -> Bool {
-  reason != :pause or is_in_pause(number, history)
+  match reason {
+    :pause => is_in_pause(number, history)
+    :retracing => is_retraced(number, history)
+  }
 }
 
 pub spec fn is_in_pause(number: Int, history: History) -> Bool {
-  any run: Run { run.first <= number <= run.last and is_pause(run, history) }
+  any run: Run { run.has(number) and is_pause(run, history) }
 }
 
 pub spec data Run { first: Int, last: Int }
+
+pub spec fn Run.has(self, number: Int) -> Bool { @first <= number <= @last }
 
 // Whether enough positions in a row stay near the first of them.
 pub spec fn is_pause(run: Run, history: History) -> Bool {
@@ -94,6 +99,57 @@ pub spec fn is_pause(run: Run, history: History) -> Bool {
     and every number in run.first..run.last + 1 {
       are_near(limits.pause_radius, points[number], points[run.first])
     }
+}
+
+// Whether a position is the tip of a retracing, or was passed on both of its ways.
+pub spec fn is_retraced(number: Int, history: History) -> Bool {
+  any trip: Trip { is_retraced_by(trip, number, history) }
+}
+
+// A run of positions that turns back at `tip`, and leaves the line at `foot`.
+pub spec data Trip { run: Run, tip: Int, foot: Int }
+
+pub spec fn is_retraced_by(trip: Trip, number: Int, history: History) -> Bool {
+  is_retracing(trip, history)
+    and trip.run.has(number)
+    and (number == trip.tip or is_passed_twice(number, trip.run, trip.tip, history))
+}
+
+// Whether a trip goes farther than the width and comes back, and is short apart from its pauses.
+pub spec fn is_retracing(trip: Trip, history: History) -> Bool {
+  Trip { run, tip, foot } = trip
+  is_short(run, foot, history)
+    and run.has(tip)
+    and not are_near(history.limits.retrace_width, history.points[foot], history.points[tip])
+    and is_passed_twice(foot, run, tip, history)
+}
+
+pub spec fn is_short(run: Run, foot: Int, history: History) -> Bool {
+  History { limits, points, .. } = history
+  0 <= run.first <= foot <= run.last < points.size and every number in run.first..run.last + 1 {
+    is_in_pause(number, history) or are_near(limits.retrace_length, points[number], points[foot])
+  }
+}
+
+// Whether a position on the way out is beside a leg of the way back, or the other way around.
+pub spec fn is_passed_twice(number: Int, run: Run, tip: Int, history: History) -> Bool {
+  any leg: Run {
+    is_beside(number, leg, history)
+      and if number < tip { tip <= leg.first <= run.last } else { run.first <= leg.last <= tip }
+  }
+}
+
+pub spec fn is_beside(number: Int, leg: Run, history: History) -> Bool {
+  History { limits, points, .. } = history
+  0 <= number < points.size
+    and is_leg(leg, history)
+    and is_within(limits.retrace_width, points[number], points[leg.first], points[leg.last])
+}
+
+// Whether the walk goes straight from a run's first position to its last, apart from any pause.
+pub spec fn is_leg(run: Run, history: History) -> Bool {
+  0 <= run.first < run.last < history.points.size
+    and every number in run.first + 1..run.last { is_in_pause(number, history) }
 }
 
 pub spec fn are_near(limit: Int, a: Point, b: Point) -> Bool {

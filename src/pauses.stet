@@ -50,6 +50,10 @@ pub fn Pauses.sift(
   proved require trail.end() > 0 and @fit(trail)
   claim trail.history == old trail.history and trail.first == old trail.first
   claim @fit(trail) and leads(result, old @last_kept, @last_kept)
+  claim every number in old @last_kept + 1..@last_kept {
+    result.has(number) or is_in_pause(number, trail.history)
+  }
+
   claim if is_closing { @last_kept == trail.end() - 1 }
 
   var kept = List<Size>()
@@ -58,6 +62,9 @@ pub fn Pauses.sift(
     invariant trail.first <= @last_kept <= @start <= @end <= trail.end()
     invariant @start < trail.end() or (is_closing and @last_kept == trail.end() - 1)
     invariant leads(kept, old @last_kept, @last_kept) and @is_true_to(trail)
+    invariant every number in old @last_kept + 1..@start {
+      kept.has(number) or is_in_pause(number, trail.history)
+    }
 
     anchor = trail.point(@start)
     while @end < trail.end() and trail.point(@end).is_near(anchor, @radius) {

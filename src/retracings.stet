@@ -5,9 +5,15 @@
 // the *foot*, where the two ways part. If that makes a short retracing, the foot is all that's kept
 // of it.
 
-import ./grid { Bounds, Distance, Point }
+import ./grid { Bounds, Distance, Point, inside_is_near, near_the_same }
 import ./landmarks { Landmarks }
-import ./trail { Trail, leads }
+import ./meaning {
+  History, Run, Trip, are_near, is_beside, is_in_pause, is_leg, is_passed_twice, is_retraced,
+  is_retraced_by, is_retracing, is_short,
+}
+import ./trail { Trail, grows_into, leads, pauses_and_legs_stay }
+
+part proofs/retracings
 
 // A position that's been kept so far. If it's a foot, it stands for those from `first` to `last`,
 // and `covers` holds them, so that a long or a wide stretch can't be eaten away a little at a time.
@@ -39,31 +45,13 @@ pub spec fn Retracings.last_given(self) -> Int { @steps.last()?.number else 0 }
 // Whether the steps are in order on the trail, and the zip is among them.
 pub spec fn Retracings.fit(self, trail: Trail) -> Bool { @steps_fit(trail) and @zip_fits() }
 
-spec fn Retracings.steps_fit(self, trail: Trail) -> Bool {
-  every i, step in @steps {
-    step.first <= step.number <= step.last <= @last_given()
-      and trail.has(step.number)
-      and every j in 0..i { @steps[j].last < step.first }
-  }
-}
-
-spec fn Retracings.zip_fits(self) -> Bool {
-  Zip { first, tip, foot, last } = @zip
-  1 <= tip
-    and first <= tip <= last
-    and first <= foot <= last
-    and (last < @steps.size or first == last == 1)
-    and every i in first..min(last + 1, @steps.size) { @depth(i) <= @depth(foot) }
-}
-
-// The square of a step's distance from the tip.
-spec fn Retracings.depth(self, index: Int) -> Int {
-  @steps[index].point.squared_distance(@steps[@zip.tip].point)
-}
-
-// Whether there's also a step after the tip.
-spec fn Retracings.can_zip(self, trail: Trail) -> Bool {
-  @fit(trail) and @zip.tip < @steps.size - 1
+// Whether what the steps stand for, and what the zip has matched, are true of the walk.
+pub spec fn Retracings.are_true_to(self, history: History) -> Bool {
+  @length == history.limits.retrace_length
+    and @width == history.limits.retrace_width
+    and every step in @steps { step.is_true_to(history) }
+    and @has_legs(history)
+    and @zip_is_matched(history)
 }
 
 pub fn Retracings.new(length: Distance, width: Distance) -> Retracings {
@@ -82,6 +70,12 @@ pub fn Retracings.sift(
   spec given = numbers.last() else old @last_given()
   proved require @fit(trail) and trail.first <= @last_kept()
   proved require leads(numbers, @last_given(), given) and trail.has(given)
+  proved require every number in @last_given() + 1..given {
+    numbers.has(number) or is_in_pause(number, trail.history)
+  }
+
+  proved require @are_true_to(trail.history)
+  claim @are_true_to(trail.history)
   claim trail.history == old trail.history and trail.first == old trail.first
   claim @fit(trail) and @last_given() == given and leads(result, old @last_kept(), @last_kept())
   claim if is_closing { @last_kept() == given }
@@ -90,6 +84,7 @@ pub fn Retracings.sift(
   for at, number in numbers {
     invariant @fit(trail) and @steps.size > 0 and @last_kept() == old @last_kept()
     invariant @last_given() == if at == 0 { old @last_given() } else { numbers[at - 1] }
+    invariant @are_true_to(trail.history)
 
     @add(trail, number)
   }
@@ -98,6 +93,7 @@ pub fn Retracings.sift(
     invariant trail.history == old trail.history and trail.first == old trail.first
     invariant @fit(trail) and @steps.size > 0
     invariant @last_kept() == old @last_kept() and @last_given() == given
+    invariant @are_true_to(trail.history)
     decreases (@steps.size, @steps.size - @zip.tip, @steps.size - (@zip.last - @zip.first))
 
     match @next_match(trail) {
@@ -107,12 +103,15 @@ pub fn Retracings.sift(
     }
   }
 
-  @release(is_closing)
+  @release(proof_only(trail), is_closing)
 }
 
 fn Retracings.add(edit self, trail: Trail, number: Size) {
   proved require @fit(trail) and trail.has(number) and (@steps.is_empty() or number > @last_given())
-  claim @fit(trail)
+  proved require @steps.is_empty()
+    or is_leg(Run { first: @last_given(), last: number }, trail.history)
+  proved require @are_true_to(trail.history)
+  claim @fit(trail) and @are_true_to(trail.history)
 
   point = trail.point(number)
   @steps.push(Step { number, point, first: number, last: number, covers: Bounds.at(point) })
@@ -134,7 +133,11 @@ fn Retracings.is_farther(self, a: Size, b: Size) -> Bool {
 
 // Returns the step just before the zip or just after it, if one is beside the other way.
 fn Retracings.next_match(self, trail: Trail) -> Size? {
-  proved require @can_zip(trail)
+  proved require @can_zip(trail) and @are_true_to(trail.history)
+  claim if result is some(index) {
+    is_passed_twice(@steps[index].number, @zipped(), @steps[@zip.tip].number, trail.history)
+  }
+
   claim if result is some(index) {
     index < @steps.size and (index == @zip.first - 1 or index == @zip.last + 1)
   }
@@ -156,6 +159,10 @@ fn Retracings.next_match(self, trail: Trail) -> Size? {
 // walked.
 fn Retracings.is_match(self, trail: Trail, index: Size, to: Size) -> Bool {
   proved require @can_zip(trail) and index < @steps.size and 0 < to < @steps.size
+  proved require @are_true_to(trail.history)
+  claim if result {
+    is_beside(@steps[index].number, @steps[to - 1].leg_to(@steps[to]), trail.history)
+  }
 
   (a, b) = (trail.point(@steps[to - 1].last), trail.point(@steps[to].first))
   @steps[index].point.is_near_segment(a, b, @width)
@@ -194,12 +201,20 @@ fn Retracings.zip_neighbors(self) -> (Size, Size) {
 
 fn Retracings.is_removable(self, landmarks: Landmarks) -> Bool {
   proved require @zip_fits() and @zip.tip < @steps.size - 1
-  claim if result { @zip.foot != @zip.tip }
+  claim if result { @zip_is_short_and_deep() }
 
   // The two sides of any corner match for a little way, though nothing was retraced.
   foot = @zip.foot
   matched = @steps[@zip.first..@zip.last + 1]
   if matched.all(step => step.point.is_near(@steps[foot].point, 2 * @width)) { return false }
+
+  prove every step in matched {
+    if are_near(@width, @steps[foot].point, @steps[@zip.tip].point) {
+      step.point.is_near(@steps[foot].point, 2 * @width)
+    }
+  } by {
+    near_the_same(@width, step.point, @steps[foot].point, @steps[@zip.tip].point)
+  }
 
   (before, after) = @zip_neighbors()
   @steps[before + 1..after].all(step => step.covers.is_near(@steps[foot].point, @length))
@@ -214,31 +229,41 @@ fn Retracings.can_join(self, from: Size, to: Size, landmarks: Landmarks) -> Bool
 }
 
 fn Retracings.remove_zip(edit self, edit trail: Trail) {
-  proved require @can_zip(trail) and @zip.foot != @zip.tip
+  proved require @can_zip(trail) and @zip_is_short_and_deep() and @are_true_to(trail.history)
+  claim @are_true_to(trail.history)
   claim trail.history == old trail.history and trail.first == old trail.first
   claim @fit(trail) and 0 < @steps.size < old @steps.size
   claim @last_kept() == old @last_kept() and @last_given() == old @last_given()
 
   (before, after) = @zip_neighbors()
   foot = @zip.foot
+  proof zipped_is_retraced(self, trail)
   for index in before + 1..after {
     invariant @steps.size == old @steps.size and @steps[foot].number == (old @steps)[foot].number
     invariant every i, step in old @steps { i == foot or @steps[i] == step }
     invariant @steps[foot].first
       == (old @steps)[if index == before + 1 { foot } else { min(foot, before + 1) }].first
     invariant @steps[foot].last == (old @steps)[max(foot, index - 1)].last
+    invariant @steps[foot].point == (old @steps)[foot].point
+    invariant @steps[foot].holds((old @steps)[foot])
+    invariant every i in before + 1..index { @steps[foot].holds((old @steps)[i]) }
 
     @steps[foot].absorb(@steps[index])
   }
 
+  spec merged = @steps[foot]
+  proof foot_is_true(old self, trail, merged)
   if foot < after { @remove_between(foot, after, edit trail) }
   if before < foot { @remove_between(before, foot, edit trail) }
   @zip = Zip.at(before + 1)
+  proof foot_fills_gap(old self, self, trail, merged)
 }
 
 fn Retracings.remove_between(edit self, from: Size, to: Size, edit trail: Trail) {
   proved require from < to < @steps.size and every step in @steps { trail.has(step.number) }
+  proved require every i in from + 1..to { is_retraced(@steps[i].number, trail.history) }
   claim trail.history == old trail.history and trail.first == old trail.first
+  claim @steps == (old @steps)[..from + 1] + (old @steps)[to..]
 
   for step in @steps[from + 1..to] {
     // A pause on the way is still reported as a pause.
@@ -253,8 +278,11 @@ fn Retracings.remove_between(edit self, from: Size, to: Size, edit trail: Trail)
 
 // No retracing is more than twice the length across, so a step that's been left that far behind is
 // safe.
-fn Retracings.release(edit self, is_closing: Bool) -> List<Size> {
-  proved require @zip_fits() and @steps.size > 0
+fn Retracings.release(edit self, trail: ProofOnly<Trail>, is_closing: Bool) -> List<Size> {
+  proved require @fit(trail) and @are_true_to(trail.history) and @steps.size > 0
+  claim @fit(trail) and @are_true_to(trail.history)
+  claim @last_given() == old @last_given() and leads(result, old @last_kept(), @last_kept())
+  claim if is_closing { @last_kept() == @last_given() }
 
   var count = if is_closing { @steps.size - 1 } else { 0 }
   while not is_closing

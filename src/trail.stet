@@ -2,7 +2,9 @@
 
 import ./grid { Point }
 import ./limits { Limits }
-import ./meaning { History, Run, is_in_pause, is_justified, is_pause }
+import ./meaning {
+  History, Run, Trip, is_beside, is_in_pause, is_justified, is_pause, is_retraced, is_retraced_by,
+}
 
 part proofs/trail
 
