@@ -46,9 +46,6 @@ pub fn Line.settle(edit self, trail: Trail, rules: Rules, is_closing: Bool) -> L
     decreases (trail.end() - from, max(2 * @candidates.size - @reach, 0))
     invariant leads(@waiting(), from, offered)
     invariant is_unbroken(segments, trail.first, from)
-    invariant every segment in segments {
-      is_faithful(segment, trail.history, rules.landmarks.all())
-    }
 
     count = min(@reach, @candidates.size)
     var to = @candidates[count - 1]

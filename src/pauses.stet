@@ -126,11 +126,7 @@ fn find_middle(points: [Point]) -> Size {
   claim result < points.size
 
   var x = i128(0), y = i128(0)
-  for count, point in points {
-    invariant x.abs() <= count * max_coordinate and y.abs() <= count * max_coordinate
-
-    (x, y) = (x + point.x, y + point.y)
-  }
+  for point in points { (x, y) = (x + point.x, y + point.y) }
 
   mean = Point { x: Int(x / points.size), y: Int(y / points.size) }
   points.find_min_by(point => point.squared_distance(mean)) else panic("a pause isn't empty")

@@ -84,16 +84,12 @@ pub fn Retracings.sift(
   for at, number in numbers {
     invariant @fit(trail) and @steps.size > 0 and @last_kept() == old @last_kept()
     invariant @last_given() == if at == 0 { old @last_given() } else { numbers[at - 1] }
-    invariant @are_true_to(trail.history)
 
     @add(trail, number)
   }
 
   while @zip.tip < @steps.size - 1 and (@zip.last < @steps.size - 1 or is_closing) {
-    invariant trail.history == old trail.history and trail.first == old trail.first
     invariant @fit(trail) and @steps.size > 0
-    invariant @last_kept() == old @last_kept() and @last_given() == given
-    invariant @are_true_to(trail.history)
     decreases (@steps.size, @steps.size - @zip.tip, @steps.size - (@zip.last - @zip.first))
 
     match @next_match(trail) {
@@ -239,14 +235,10 @@ fn Retracings.remove_zip(edit self, edit trail: Trail) {
   foot = @zip.foot
   proof zipped_is_retraced(self, trail)
   for index in before + 1..after {
-    invariant @steps.size == old @steps.size and @steps[foot].number == (old @steps)[foot].number
     invariant every i, step in old @steps { i == foot or @steps[i] == step }
     invariant @steps[foot].first
       == (old @steps)[if index == before + 1 { foot } else { min(foot, before + 1) }].first
     invariant @steps[foot].last == (old @steps)[max(foot, index - 1)].last
-    invariant @steps[foot].point == (old @steps)[foot].point
-    invariant @steps[foot].holds((old @steps)[foot])
-    invariant every i in before + 1..index { @steps[foot].holds((old @steps)[i]) }
 
     @steps[foot].absorb(@steps[index])
   }

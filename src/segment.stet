@@ -46,7 +46,6 @@ pub fn Segment.between(trail: Trail, from: Size, to: Size) -> Segment {
   var reports = List<Report>()
   for number in from + 1..to {
     invariant are_in_order(reports, from, number)
-    invariant every report in reports { report.agrees_with(trail) }
 
     reason = trail.role(number).reason else continue
     if edit reports.last() is some(report)

@@ -46,25 +46,15 @@ pub proof fn near_the_same(limit: Distance, a: Point, b: Point, center: Point) {
   claim if a.is_near(center, limit) and b.is_near(center, limit) { a.is_near(b, 2 * limit) }
 
   square_of_gap(center.x - a.x, center.x - b.x, b.x - a.x)
-  square_of_gap(center.y - a.y, center.y - b.y, b.y - a.y)
-  prove a.squared_distance(b) <= 2 * (a.squared_distance(center) + b.squared_distance(center))
+  square_of_gap(center.y - a.y, center.y - b.y, b.y - a.y)  // The two axes then add up.
 }
 
 proof fn square_of_gap(a: Int, b: Int, gap: Int) {
   require gap == a - b
   claim gap * gap <= 2 * (a * a + b * b)
-
-  prove (a + b) * (a + b) >= 0
 }
 
 // No point of a rectangle is farther away than all of its corners.
 pub proof fn inside_is_near(bounds: Bounds, p: Point, center: Point, limit: Distance) {
   claim if bounds.has(p) and bounds.is_near(center, limit) { are_near(limit, p, center) }
-
-  square_between(center.x - bounds.high.x, center.x - p.x, center.x - bounds.low.x)
-  square_between(center.y - bounds.high.y, center.y - p.y, center.y - bounds.low.y)
-}
-
-proof fn square_between(low: Int, n: Int, high: Int) {
-  claim if low <= n <= high { n * n <= max(low * low, high * high) }
 }

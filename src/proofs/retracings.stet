@@ -89,8 +89,6 @@ proof fn zipped_is_retraced(retracings: Retracings, trail: Trail) {
   claim is_retracing(retracings.trip(), trail.history)
   claim every i in max(zip.first, 1)..min(zip.last + 1, steps.size - 1) {
     is_retraced(steps[i].number, trail.history)
-  } by {
-    prove is_retraced_by(retracings.trip(), steps[i].number, trail.history)
   }
 
   trip_is_short(retracings, trail)

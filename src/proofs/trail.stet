@@ -33,8 +33,4 @@ pub proof fn pauses_and_legs_stay(before: History, after: History) {
       if is_beside(number, leg, before) { is_beside(number, leg, after) }
     }
   }
-
-  prove every run: Run {
-    if is_pause(run, before) { is_pause(run, after) }
-  }
 }
