@@ -2,7 +2,7 @@
 //
 // A pause is a long enough run of positions that are all within a radius of the first of them.
 
-import ./grid { Distance, Point, max_coordinate }
+import ./grid { Distance, Point }
 import ./landmarks { Landmarks }
 import ./limits { PauseSize }
 import ./meaning { History, Run, are_near, is_in_pause, is_pause }

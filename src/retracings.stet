@@ -36,6 +36,8 @@ pub type Retracings {
   // The first of these is already decided, and the rest may yet be removed.
   steps: List<Step> = [],
   zip: Zip = Zip.at(1),
+  // Up to this position, a jammed zip has had its one retry. More could take quadratic time.
+  retried_to: Size = 0,
 }
 
 // The latest position that's sure to be kept, and the latest that has come in.
@@ -184,8 +186,14 @@ fn Retracings.skip_zip(edit self) {
 fn Retracings.try_next_tip(edit self) {
   proved require @zip_fits() and @zip.last < @steps.size
 
-  is_jammed = @zip.last < @steps.size - 1
-  if is_jammed and @zip.foot > @zip.tip { @zip = Zip.at(@zip.foot) } else { @skip_zip() }
+  Zip { tip, foot, last, .. } = @zip
+  is_jammed = last < @steps.size - 1
+  if is_jammed and foot > tip and @steps[tip].number >= @retried_to {
+    @retried_to = @steps[last].number
+    @zip = Zip.at(foot)
+  } else {
+    @skip_zip()
+  }
 }
 
 // The steps on either side of those that the zip would remove. The very first and last always stay.

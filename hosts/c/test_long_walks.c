@@ -60,6 +60,12 @@ static boundary_Vertex standing_over_a_well(int64_t i) {
 
 static boundary_Vertex too_shaky_for_a_pause(int64_t i) { return near(i % 2 * 1600, 0, 100); }
 
+// The shaking dies down, and then the surveyor walks on.
+static boundary_Vertex shaky_then_away(int64_t i) {
+  int64_t left = position_count - 100 - i;
+  return left > 0 ? near(i % 2 * (1600 + left / 4000), 0, 20) : near(0, left * 5000, 0);
+}
+
 static boundary_Vertex pacing(int64_t i) { return near(1000 * (i % 20 < 10 ? i % 20 : 20 - i % 20), 0, 100); }
 
 static boundary_Vertex circling_a_house(int64_t i) {
@@ -82,6 +88,13 @@ static void check_vertex(boundary_Vertex vertex) {
 static void check_segment(const boundary_Segment *segment) {
   check_vertex(segment->from);
   check_vertex(segment->to);
+  int64_t previous = segment->from.number;
+  for (size_t i = 0; i < segment->reports.size; i++) {
+    boundary_Report run = segment->reports.data[i];
+    assert(previous < run.first && run.first <= run.last && run.last < segment->to.number);
+    previous = run.last;
+  }
+
   size_t report = 0;
   for (int64_t i = segment->from.number + 1; i < segment->to.number; i++) {
     assert(!route[i].is_monument);
@@ -134,6 +147,7 @@ int main(void) {
   test("straight then zigzag", straight_then_zigzag, 470000);
   test("standing over a well", standing_over_a_well, position_count / 100);
   test("too shaky for a pause", too_shaky_for_a_pause, position_count);
+  test("shaky, then away", shaky_then_away, position_count);
   test("pacing", pacing, position_count / 100);
   test("circling a house", circling_a_house, position_count / 3);
 }
