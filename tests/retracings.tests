@@ -102,6 +102,16 @@ test "a spur to a monument, or around a landmark, stays" {
   expect vertices(segments).has((500, 60)) and reports(segments).is_empty()
 }
 
+test "a spur around a landmark stays at any pace, whichever way holds its foot" {
+  route = paced([(0, 0), (500, 0), (502, 60), (506, -3), (1000, 0)], each(strides))
+  segments = simplify(
+    settings,
+    if each(true, false) { route } else { route.reversed() },
+    landmarks: [(503, 10)],
+  )
+  expect reports(segments).is_empty() and segments.size <= 4
+}
+
 test "a side trip from a monument, or past one and back, is removed" {
   route = [(0, 0), (550, 0), (500, 0), (500, -60), (500, 0), (500, 500)]
   expect vertices(simplify(settings, route, monuments: [2])) == [(0, 0), (500, 0), (500, 500)]
