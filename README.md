@@ -70,21 +70,47 @@ process, unless you use the header's `boundary_TRY`.
 
 ## What's proved
 
-These hold for every call that returns. Their claims are in boundary.stet, and src/meaning.stet
-defines the words that they use.
+The claims are in boundary.stet, and src/meaning.stet defines the words that they use.
 
 - Every monument is a vertex, with its exact coordinates, and pushing one settles the line up to it.
 - No segment moves a listed landmark to the other side, onto the line or off it. That's judged
   against every position that the segment stands for, including pauses and retracings.
-- Every position that isn't reported is within the tolerance of its own segment.
+- Every position that isn't reported is within the tolerance of its own segment. One that's reported
+  is within `tolerance + retrace_length` of it, plus twice `pause_radius` for a pause.
+- A position is reported as a pause only if it's in a run of at least `pause_positions` that all stay
+  within `pause_radius` of the first.
+- A position is reported as a retracing only if it's on a short there-and-back, where it's the tip,
+  or is within `retrace_width` of a leg that was walked on the other way. The trip's foot is beside
+  the other way too, and is more than that width from the tip. All of the trip is within
+  `retrace_length` of the foot. Pauses don't count toward that length, and a leg may cut across one.
+- A segment's reports are in order, don't overlap, and are strictly between its vertices. So every
+  number in a segment is that of a position that was pushed, and is safe to use as an index.
 - The segments join up, from the first position to the last once the walk is finished, and their
   vertices are positions that were pushed, in order.
+- A walk is begun exactly when its distances and landmarks are within the limits above and
+  `pause_positions` is at least 2. A refusal names a setting or a landmark that's really wrong.
 - A position is refused exactly when it's off the grid, and that changes nothing.
+- Every call ends, and none panics. That leaves out running out of memory or stack, and a caller that
+  misuses a pointer or a handle.
+
+## What's checked at run time
+
+Either of these aborts the process.
+
+- Pushing a 2⁵⁶th position. At a million a second, that would take 2,000 years.
+- Asking for the message of a `Problem` that isn't a valid one.
 
 ## What's only tested
 
-- Which positions are reported as pauses and retracings, and that even those are near the line.
-- That the line has few vertices, and that they settle during the walk.
-- That bad settings and landmarks are refused, the speed, and the C caller.
-- That every call returns. The library's own indexes are checked at run time, so a bug there would
-  abort, and not give a wrong line.
+The proofs limit what may be dropped, so a line that kept every position would satisfy them. These
+are tested on generated walks and on examples:
+
+- That every pause is reported, and collapses to one vertex unless a landmark, or a monument at each
+  end, needs more.
+- That short retracings are removed. The search isn't perfect: of 300,000 generated side trips, with
+  noise and uneven strides, 3 stayed in the line.
+- That a long retracing keeps its tip. The proofs would let it lose `retrace_length` of its end.
+- That segments settle as soon as NOTES.md says.
+
+Only examples test that the line has few vertices, which position stands for a pause, the speed, and
+the C caller.

@@ -197,8 +197,8 @@ export fn Walk.finish(edit self) -> List<Segment> {
 }
 
 // Positions pass through these in turn. The first two only mark positions to leave out, and the
-// line checks each segment against all that was walked, so the claims don't depend on their
-// guesses.
+// line checks each segment against all that was walked, so the claims about distances and
+// sides don't depend on their guesses.
 type Stages { pauses: Pauses, retracings: Retracings, line: Line }
 
 // Each stage has been given all that the one before it has kept.
