@@ -97,7 +97,7 @@ The claims are in boundary.stet, and src/meaning.stet defines the words that the
 
 Either of these aborts the process.
 
-- Pushing a 2⁵⁶th position. At a million a second, that would take 2,000 years.
+- Pushing more than 2⁵⁶ positions. At a million a second, that would take 2,000 years.
 - Asking for the message of a `Problem` that isn't a valid one.
 
 ## What's only tested

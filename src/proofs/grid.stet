@@ -45,6 +45,7 @@ proof fn scaled_length(dx: Int, dy: Int, scale: Int, x: Int, y: Int, squared: In
 pub proof fn near_the_same(limit: Distance, a: Point, b: Point, center: Point) {
   claim if a.is_near(center, limit) and b.is_near(center, limit) { a.is_near(b, 2 * limit) }
 
+  square_of_gap(center.x - a.x, center.x - b.x, b.x - a.x)  // Each axis is bounded by itself.
   square_of_gap(center.y - a.y, center.y - b.y, b.y - a.y)  // The two axes then add up.
 }
 
