@@ -21,6 +21,12 @@ test "a long spur stays, tip and all" {
   expect vertices(segments).any(((_, y)) => y >= depth - 10)
 }
 
+test "a long spur that hooks back at its end keeps the hook" {
+  way_out: List<(Int, Int)> = [(500, 0), (500, 400), (540, 400), (540, 340)]
+  route = paced([(0, 0)] + way_out + way_out.reversed()[1..] + [(1000, 0)], each(strides))
+  expect reports(simplify(settings, route)).is_empty()
+}
+
 test "noise doesn't change which spurs are removed" {
   var rng = random.new(u64(each(0..40)))
   depth = each(60, 400)
