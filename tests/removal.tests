@@ -75,3 +75,54 @@ test "long side trips all stay" {
     }
   }
 }
+
+// Corners that lead on from `stem` in a few legs, turning by up to 120 degrees at each.
+fn winding(stem: Int, edit rng: random.Rng) -> List<(Int, Int)> {
+  var corners: List<(Int, Int)> = [(0, 0), (0, stem)], heading = tau / 4.0
+  for _ in 0..rng.between(1, 5) {
+    heading += (rng.float() - 0.5) * tau * 2.0 / 3.0
+    corners.push(ahead(corners[corners.size - 1], heading, rng.between(4 * width, 8 * width)))
+  }
+
+  corners
+}
+
+// Whether a way comes back so near to itself that it has a there-and-back or a loop of its own.
+fn meets_itself(corners: [(Int, Int)]) -> Bool {
+  points = paced(corners, 1).map(((x, y)) => Point { x, y })
+  for i, point in points {
+    if points[min(i + 7 * width, points.size)..].any(it => it.is_near(point, 3 * width)) {
+      return true
+    }
+  }
+
+  false
+}
+
+// A border along the x axis, with one side trip along the corners and back.
+fn survey_along(corners: [(Int, Int)], edit rng: random.Rng) -> List<(Int, Int)> {
+  var route: List<(Int, Int)> = [(-5 * length, 0)]
+  for corner in corners + corners.reversed()[1..] + [(5 * length, 0)] {
+    walk_to(edit route, corner, edit rng)
+  }
+
+  shake = rng.between(0, noise)
+  route.map(((x, y)) => (x + rng.between(-shake, shake), y + rng.between(-shake, shake)))
+}
+
+test "a long side trip stays whole, however it winds" {
+  var rng = random.new(u64(each(0..300)))
+  corners = winding(4 * length, edit rng)
+  if meets_itself(corners) { return }
+  segments = simplify(settings, survey_along(corners, edit rng))
+  expect reports(segments).all(((reason, _, _)) => reason == :pause)
+}
+
+test "a short side trip is removed, however it winds" {
+  var rng = random.new(u64(each(0..1000)))
+  corners = winding(4 * width, edit rng)
+  is_short =
+    corners[1..].all(((x, y)) => y >= 4 * width and x * x + y * y <= (length - 2 * width).pow(2))
+  if meets_itself(corners) or not is_short { return }
+  expect simplify(settings, survey_along(corners, edit rng)).size == 1
+}
