@@ -1,11 +1,10 @@
 // Removes short stretches that the surveyor walked out along and then came back along.
 //
 // It supposes that the walk turned back at some position, the *tip*, and matches the way out with
-// the way back from there, like closing a zip. The match that's farthest from the tip is
-// the *foot*, where the two ways part. If that makes a short retracing, the foot is all that's kept
-// of it.
+// the way back from there, like closing a zip. The match that's farthest along is the *foot*, where
+// the two ways part. If that makes a short retracing, the foot is all that's kept of it.
 
-import ./grid { Bounds, Distance, Point, inside_is_near, near_the_same }
+import ./grid { Bounds, Distance, Point, inside_is_near }
 import ./landmarks { Landmarks }
 import ./meaning {
   History, Run, Trip, are_near, is_beside, is_in_pause, is_leg, is_passed_twice, is_retraced,
@@ -25,10 +24,11 @@ fn Step.absorb(edit self, other: Step) {
   @covers = @covers.union(other.covers)
 }
 
-// Indexes of steps. All those from `first` to `last` have been matched.
-type Zip { first: Size, tip: Size, foot: Size, last: Size }
+// Indexes of steps. All those from `first` to `last` have been matched. Progress is measured from
+// `bend`, which starts at the tip, and moves up to the foot whenever the ways curve back toward it.
+type Zip { first: Size, tip: Size, bend: Size, foot: Size, last: Size }
 
-fn Zip.at(tip: Size) -> Zip { Zip { first: tip, tip, foot: tip, last: tip } }
+fn Zip.at(tip: Size) -> Zip { Zip { first: tip, tip, bend: tip, foot: tip, last: tip } }
 
 pub type Retracings {
   length: Distance,
@@ -95,7 +95,7 @@ pub fn Retracings.sift(
     decreases (@steps.size, @steps.size - @zip.tip, @steps.size - (@zip.last - @zip.first))
 
     match @next_match(trail) {
-      some(index) if @is_near(index, @zip.tip, @length) => @extend_zip(index)
+      some(index) if @is_near(index, @zip.tip, 2 * @length) => @extend_zip(index)
       some(_) => @skip_zip()  // It's a long retracing, so even its tip stays.
       none => if @is_removable(landmarks) { @remove_zip(edit trail) } else { @try_next_tip() }
     }
@@ -121,12 +121,11 @@ fn Retracings.is_near(self, a: Size, b: Size, limit: Int) -> Bool {
   @steps[a].point.is_near(@steps[b].point, limit)
 }
 
-// Whether step a is farther from the tip than step b.
-fn Retracings.is_farther(self, a: Size, b: Size) -> Bool {
-  proved require a < @steps.size and b < @steps.size and @zip.tip < @steps.size
+// The square of a step's distance from the bend.
+fn Retracings.depth(self, index: Size) -> i128 {
+  proved require index < @steps.size and @zip.bend < @steps.size
 
-  tip = @steps[@zip.tip].point
-  @steps[a].point.squared_distance(tip) > @steps[b].point.squared_distance(tip)
+  @steps[index].point.squared_distance(@steps[@zip.bend].point)
 }
 
 // Returns the step just before the zip or just after it, if one is beside the other way.
@@ -146,14 +145,43 @@ fn Retracings.next_match(self, trail: Trail) -> Size? {
   matches_after = after > last and @is_match(trail, after, before + 1)
   if matches_before and matches_after {
     // Keep the zip's two ends level.
-    return if @is_farther(after, before) { before } else { after }
+    return if @depth(after) > @depth(before) { before } else { after }
   }
 
-  if matches_before { before } else if matches_after { after } else { none }
+  if matches_before { return before }
+  if matches_after { return after }
+  if before < first and @is_behind(trail, before) { return before }
+  if after > last and @is_behind(trail, after) { return after }
+  none
 }
 
-// Whether a step is beside the leg that was walked to reach step `to`, and hasn't headed back
-// toward the tip. Next to a foot, the straight line between two steps is a shortcut that nobody
+// Around a corner, one end of the zip can get ahead. This returns whether the step at the other end
+// is beside a leg that it has just passed. It tries 1, 2, 4, ... legs back, as there can be many.
+fn Retracings.is_behind(self, trail: Trail, index: Size) -> Bool {
+  proved require @can_zip(trail) and @are_true_to(trail.history)
+  proved require index < @steps.size and (index == @zip.first - 1 or index == @zip.last + 1)
+  claim if result {
+    is_passed_twice(@steps[index].number, @zipped(), @steps[@zip.tip].number, trail.history)
+  }
+
+  // So near the tip, a slow walk straight on would pass for a retracing.
+  Zip { first, tip, foot, last, .. } = @zip
+  if @is_near(foot, tip, 2 * @width) { return false }
+
+  is_way_out = index < tip
+  var back = 1
+  while back <= if is_way_out { last - tip } else { tip - first } {
+    passed = if is_way_out { last + 1 - back } else { first - 1 + back }
+    if not @is_near(index, passed, 2 * @width) { break }
+    if @is_match(trail, index, if is_way_out { passed } else { passed + 1 }) { return true }
+    back *= 2
+  }
+
+  false
+}
+
+// Whether a step is beside the leg that was walked to reach step `to`, and hasn't turned back
+// along the zip. Next to a foot, the straight line between two steps is a shortcut that nobody
 // walked.
 fn Retracings.is_match(self, trail: Trail, index: Size, to: Size) -> Bool {
   proved require @can_zip(trail) and index < @steps.size and 0 < to < @steps.size
@@ -164,13 +192,34 @@ fn Retracings.is_match(self, trail: Trail, index: Size, to: Size) -> Bool {
 
   (a, b) = (trail.point(@steps[to - 1].last), trail.point(@steps[to].first))
   @steps[index].point.is_near_segment(a, b, @width)
-    and (@is_farther(index, @zip.foot) or @is_near(index, @zip.foot, 2 * @width))
+    and not (@heads_back(index) and @is_on_zip(index))
+}
+
+// Whether a step has clearly left the foot, and is no farther from the bend.
+fn Retracings.heads_back(self, index: Size) -> Bool {
+  proved require @zip_fits() and @zip.last < @steps.size and index < @steps.size
+
+  @depth(index) <= @depth(@zip.foot) and not @is_near(index, @zip.foot, 2 * @width)
+}
+
+// Whether a step is beside the way from the tip to the foot.
+fn Retracings.is_on_zip(self, index: Size) -> Bool {
+  proved require @zip_fits() and @zip.last < @steps.size and index < @steps.size
+
+  for at in min(@zip.tip, @zip.foot)..max(@zip.tip, @zip.foot) {
+    if @steps[index].point.is_near_segment(@steps[at].point, @steps[at + 1].point, @width) {
+      return true
+    }
+  }
+
+  false
 }
 
 fn Retracings.extend_zip(edit self, index: Size) {
   proved require @zip_fits() and @zip.last < @steps.size and index < @steps.size
 
-  if @is_farther(index, @zip.foot) { @zip.foot = index }
+  if @heads_back(index) { @zip.bend = @zip.foot }
+  if @depth(index) > @depth(@zip.foot) { @zip.foot = index }
   @zip.first = min(@zip.first, index)
   @zip.last = max(@zip.last, index)
 }
@@ -211,14 +260,7 @@ fn Retracings.is_removable(self, landmarks: Landmarks) -> Bool {
   foot = @zip.foot
   matched = @steps[@zip.first..@zip.last + 1]
   if matched.all(step => step.point.is_near(@steps[foot].point, 2 * @width)) { return false }
-
-  prove every step in matched {
-    if are_near(@width, @steps[foot].point, @steps[@zip.tip].point) {
-      step.point.is_near(@steps[foot].point, 2 * @width)
-    }
-  } by {
-    near_the_same(@width, step.point, @steps[foot].point, @steps[@zip.tip].point)
-  }
+  if @is_near(foot, @zip.tip, @width) { return false }
 
   (before, after) = @zip_neighbors()
   @steps[before + 1..after].all(step => step.covers.is_near(@steps[foot].point, @length))
@@ -298,7 +340,13 @@ fn Retracings.release(edit self, trail: ProofOnly<Trail>, is_closing: Bool) -> L
 }
 
 fn Zip.moved_back(self, count: Size) -> Zip {
-  proved require count <= @first and count <= @tip and count <= @foot and count <= @last
+  proved require count <= @first and @first <= min(min(@tip, @bend), min(@foot, @last))
 
-  Zip { first: @first - count, tip: @tip - count, foot: @foot - count, last: @last - count }
+  Zip {
+    first: @first - count,
+    tip: @tip - count,
+    bend: @bend - count,
+    foot: @foot - count,
+    last: @last - count,
+  }
 }

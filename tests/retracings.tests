@@ -27,6 +27,12 @@ test "a long spur that hooks back at its end keeps the hook" {
   expect reports(simplify(settings, route)).is_empty()
 }
 
+test "a short spur is removed even if it's farther across than the length" {
+  way_out: List<(Int, Int)> = [(500, 0), (500, 30), (565, 30), (565, 60), (435, 60)]
+  route = paced([(0, 0)] + way_out + way_out.reversed()[1..] + [(1000, 0)], each(strides))
+  expect vertices(simplify(settings, route)) == [(0, 0), (1000, 0)]
+}
+
 test "noise doesn't change which spurs are removed" {
   var rng = random.new(u64(each(0..40)))
   depth = each(60, 400)

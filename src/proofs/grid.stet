@@ -41,19 +41,6 @@ proof fn scaled_length(dx: Int, dy: Int, scale: Int, x: Int, y: Int, squared: In
   claim dx * dx + dy * dy == scale * scale * squared
 }
 
-// Two points that are near a third are within twice that distance of each other.
-pub proof fn near_the_same(limit: Distance, a: Point, b: Point, center: Point) {
-  claim if a.is_near(center, limit) and b.is_near(center, limit) { a.is_near(b, 2 * limit) }
-
-  square_of_gap(center.x - a.x, center.x - b.x, b.x - a.x)  // Each axis is bounded by itself.
-  square_of_gap(center.y - a.y, center.y - b.y, b.y - a.y)  // The two axes then add up.
-}
-
-proof fn square_of_gap(a: Int, b: Int, gap: Int) {
-  require gap == a - b
-  claim gap * gap <= 2 * (a * a + b * b)
-}
-
 // No point of a rectangle is farther away than all of its corners.
 pub proof fn inside_is_near(bounds: Bounds, p: Point, center: Point, limit: Distance) {
   claim if bounds.has(p) and bounds.is_near(center, limit) { are_near(limit, p, center) }

@@ -11,17 +11,12 @@ spec fn Retracings.steps_fit(self, trail: Trail) -> Bool {
 }
 
 spec fn Retracings.zip_fits(self) -> Bool {
-  Zip { first, tip, foot, last } = @zip
+  Zip { first, tip, bend, foot, last } = @zip
   1 <= tip
     and first <= tip <= last
+    and first <= bend <= last
     and first <= foot <= last
     and (last < @steps.size or first == last == 1)
-    and every i in first..min(last + 1, @steps.size) { @depth(i) <= @depth(foot) }
-}
-
-// The square of a step's distance from the tip.
-spec fn Retracings.depth(self, index: Int) -> Int {
-  @steps[index].point.squared_distance(@steps[@zip.tip].point)
 }
 
 // Whether there's also a step after the tip.
