@@ -37,6 +37,8 @@ check 'a position off the grid' '' '0 0\n9223372036854775807 0\n7 7\n' 1 \
   "stdin:2: the position $off_grid\n#0 (0, 0) -> #1 (7, 7)\n"
 check 'a landmark off the grid' '0 0\n0 1000000000001\n' '' 1 "the landmark at index 1 $off_grid\n"
 check 'a bad tolerance' '' '' 1 'the tolerance must be from 0 to 1000000\n' -t -1
+check 'a garbled position' '' '0 0\n9000 0\n9000 nan\n9000 9000 monument\n' 1 \
+  'stdin:3: expected X Y [monument], in whole numbers\n#0 (0, 0) -> #1 (9000, 0)\n#1 (9000, 0) -> #2 (9000, 9000) monument\n'
 for line in '1' '1.5 2' '1 2 monumnet' '1 2 monument 3' '99999999999999999999 0'; do
   check "the line $line" '' "$line\n" 1 'stdin:1: expected X Y [monument], in whole numbers\n'
 done
