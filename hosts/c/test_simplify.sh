@@ -37,8 +37,27 @@ check 'a position off the grid' '' '0 0\n9223372036854775807 0\n7 7\n' 1 \
   "stdin:2: the position $off_grid\n#0 (0, 0) -> #1 (7, 7)\n"
 check 'a landmark off the grid' '0 0\n0 1000000000001\n' '' 1 "the landmark at index 1 $off_grid\n"
 check 'a bad tolerance' '' '' 1 'the tolerance must be from 0 to 1000000\n' -t -1
+
+# Wherever a line is garbled, it's named, and the walk comes out as if it weren't there. A landmark
+# can't be skipped like that, since the line might then be drawn on its wrong side.
+garbled='expected X Y [monument], in whole numbers'
 check 'a garbled position' '' '0 0\n9000 0\n9000 nan\n9000 9000 monument\n' 1 \
-  'stdin:3: expected X Y [monument], in whole numbers\n#0 (0, 0) -> #1 (9000, 0)\n#1 (9000, 0) -> #2 (9000, 9000) monument\n'
-for line in '1' '1.5 2' '1 2 monumnet' '1 2 monument 3' '99999999999999999999 0'; do
-  check "the line $line" '' "$line\n" 1 'stdin:1: expected X Y [monument], in whole numbers\n'
+  "stdin:3: $garbled\n#0 (0, 0) -> #1 (9000, 0)\n#1 (9000, 0) -> #2 (9000, 9000) monument\n"
+for line in '1' '1.5 2' '1 2 monumnet' '1 2 monument 3' '99999999999999999999 0' \
+    '1 2\0 monument' '\0 1 2 monument' '# A note\0 1 2 monument'; do
+  check "the line $line" '' "$line\n" 1 "stdin:1: $garbled\n"
+  check "$line first" '' "$line\n0 0\n7 7\n" 1 "stdin:1: $garbled\n#0 (0, 0) -> #1 (7, 7)\n"
+  check "$line between" '' "0 0\n$line\n7 7\n" 1 "stdin:2: $garbled\n#0 (0, 0) -> #1 (7, 7)\n"
+  check "$line last" '' "0 0\n7 7\n$line" 1 "stdin:3: $garbled\n#0 (0, 0) -> #1 (7, 7)\n"
+  check "the landmark $line" "$line\n" '0 0\n7 7\n' 1 "$work/landmarks:1: $garbled\n"
 done
+
+# A read that fails still leaves the walk so far. This pipe stays open, and fails once it's empty.
+mkfifo "$work/receiver"
+exec 3<> "$work/receiver"
+printf '0 0\n7 7\n' >&3
+dd iflag=nonblock count=0 <&3 2> /dev/null
+status=0
+"$simplify" /dev/null <&3 > "$work/actual" 2> "$work/errors" || status=$?
+[ "$status $(cat "$work/actual")" = '1 #0 (0, 0) -> #1 (7, 7)' ] && grep -q '^stdin: ' "$work/errors" ||
+  { echo 'failed: a read that fails'; exit 1; }
