@@ -19,6 +19,8 @@ dist/simplify demo/landmarks.txt < demo/walk.txt
 #16 (40400, 10000) -> #19 (40000, 40000) monument
 ```
 Positions are numbered from 0. Each segment comes with the pauses and retracings that it stands for.
+This caller names and skips a position that's garbled or off the grid, and then ends with status 1.
+A bad landmark stops it before the walk begins.
 
 ## Call it from C
 

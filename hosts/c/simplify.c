@@ -34,27 +34,41 @@ static bool parse_number(const char *word, int64_t *number) {
   return errno == 0 && end != word && *end == '\0';
 }
 
-typedef struct { FILE *file; const char *name; size_t line_number; char *line; size_t capacity; } Input;
+typedef struct {
+  FILE *file;
+  const char *name;
+  size_t line_number;
+  char *line;
+  size_t capacity;
+  bool has_failed;  // Some of it was unreadable or refused, and a message has said so.
+} Input;
+
 typedef struct { int64_t x, y; bool is_monument; } Row;
 
-// Reads a line of the form "X Y" or "X Y monument". Returns false at the end of the input.
+// Reads the next line of the form "X Y" or "X Y monument". Returns false when there are no more.
 static bool read_row(Input *input, Row *row) {
   const char *blank = " \t\r\n";
-  while (getline(&input->line, &input->capacity, input->file) >= 0) {
+  for (ssize_t size; (size = getline(&input->line, &input->capacity, input->file)) >= 0;) {
+    if (ferror(input->file)) break;  // The line may have lost its end.
+
     input->line_number++;
+    bool is_text = !memchr(input->line, '\0', size);
     const char *x = strtok(input->line, blank);
-    if (!x || x[0] == '#') continue;
+    if (is_text && (!x || x[0] == '#')) continue;
 
     const char *y = strtok(NULL, blank), *mark = strtok(NULL, blank);
     row->is_monument = mark != NULL;
     bool is_mark_valid = !mark || (strcmp(mark, "monument") == 0 && !strtok(NULL, blank));
-    if (parse_number(x, &row->x) && parse_number(y, &row->y) && is_mark_valid) return true;
+    if (is_text && parse_number(x, &row->x) && parse_number(y, &row->y) && is_mark_valid) return true;
 
     fprintf(stderr, "%s:%zu: expected X Y [monument], in whole numbers\n", input->name, input->line_number);
-    exit(1);
+    input->has_failed = true;
   }
 
-  if (!feof(input->file)) fail_with_errno(input->name);
+  if (!feof(input->file)) {
+    perror(input->name);
+    input->has_failed = true;
+  }
   free(input->line);
   return false;
 }
@@ -74,6 +88,7 @@ static boundary_Walk begin_walk(const boundary_Settings *settings, const char *l
     landmarks[count++] = (boundary_Landmark){.x = row.x, .y = row.y};
   }
   fclose(input.file);
+  if (input.has_failed) exit(1);  // A landmark that's missing could end up on the wrong side.
 
   boundary_WalkOrProblem begun = boundary_Walk_new(settings, (boundary_LandmarkSlice){landmarks, count});
   free(landmarks);
@@ -130,7 +145,6 @@ int main(int argc, char **argv) {
 
   boundary_Walk walk = begin_walk(&settings, argv[optind]);
   Input input = {.file = stdin, .name = "stdin"};
-  int status = 0;
   for (Row row; read_row(&input, &row);) {
     boundary_SegmentListOrProblem pushed = boundary_Walk_push(&walk, row.x, row.y, row.is_monument);
     if (pushed.kind == boundary_SegmentListOrProblem_ok) {
@@ -139,11 +153,11 @@ int main(int argc, char **argv) {
       // One wild reading needn't end the day's walk.
       fprintf(stderr, "%s:%zu: ", input.name, input.line_number);
       print_problem(&pushed.failed);
-      status = 1;
+      input.has_failed = true;
     }
   }
 
   print_and_free(boundary_Walk_finish(&walk));
   boundary_drop_Walk(&walk);
-  return status;
+  return input.has_failed ? 1 : 0;
 }
