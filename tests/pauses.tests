@@ -19,6 +19,13 @@ test "a pause at a corner collapses to its middle" {
   expect reports(segments) == [(:pause, 1, 3), (:pause, 5, 5)]
 }
 
+test "the last step toward a stop doesn't cut its pause short" {
+  stop: List<(Int, Int)> = [(100, 0), (100, 3), (100, -3), (98, 0), (104, 5), (104, -4)]
+  segments = simplify(settings, start + [(91, 0)] + stop + [(200, 0)])
+  expect vertices(segments) == [(0, 0), (200, 0)]
+  expect reports(segments) == [(:pause, 1, 7)]
+}
+
 test "a scribble that's too brief or too wide isn't a pause" {
   stricter =
     each(Settings { ..settings, pause_positions: 6 }, Settings { ..settings, pause_radius: 9 })
