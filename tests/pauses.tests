@@ -1,3 +1,4 @@
+import random
 import /boundary { Settings, Walk }
 import ./walks { reports, simplify, vertices, with_tolerance }
 
@@ -24,6 +25,17 @@ test "the last step toward a stop doesn't cut its pause short" {
   segments = simplify(settings, start + [(91, 0)] + stop + [(200, 0)])
   expect vertices(segments) == [(0, 0), (200, 0)]
   expect reports(segments) == [(:pause, 1, 7)]
+}
+
+test "a stop leaves one vertex at most, however it's reached and left" {
+  var rng = random.new(u64(each(0..2000)))
+  (stride, gap) = (rng.between(4, 12), rng.between(1, 12))
+  toward = List.filled_by(5, i => (-gap - stride * (4 - i), 0))
+  stop = List.filled_by(rng.between(5, 30), _ => (rng.between(-3, 3), rng.between(-3, 3)))
+  away = List.filled_by(5, i => (0, gap + stride * i))
+
+  segments = simplify(Settings { ..settings, tolerance: 0 }, toward + stop + away)
+  expect segments.count(it => toward.size <= it.to.number < toward.size + stop.size) <= 1
 }
 
 test "a scribble that's too brief or too wide isn't a pause" {

@@ -118,6 +118,26 @@ fn expect_pauses_collapse(settings: Settings, route: [(Int, Int)], monuments: [I
     == expected
 }
 
+// Wherever it begins, a run that's just long enough to be a pause is reported, or is on the line.
+fn expect_no_pause_missed(
+  settings: Settings,
+  walked: [Point],
+  monuments: [Int],
+  segments: [Segment],
+) {
+  for first in 0..walked.size - settings.pause_positions + 1 {
+    last = first + settings.pause_positions - 1
+    if monuments.any(number => first < number < last) { continue }
+    if not stays_near(settings.pause_radius, walked[first..last + 1]) { continue }
+
+    for segment in segments {
+      for number in max(first, segment.from.number + 1)..min(last + 1, segment.to.number) {
+        expect segment.reports.any(it => it.reason == :pause and it.first <= number <= it.last)
+      }
+    }
+  }
+}
+
 // Pushes the route again, and checks after each position that the next of its segments isn't
 // overdue.
 fn expect_prompt_settling(
@@ -189,6 +209,7 @@ fn expect_rules(
   }
 
   expect_pauses_collapse(settings, route, monuments)
+  expect_no_pause_missed(settings, walked, monuments, segments)
   expect_prompt_settling(settings, walked, monuments, landmarks, segments)
 
   // What's reported is what it's said to be, and is never far from the line.
