@@ -23,6 +23,8 @@
 ## Other rules
 - A pause collapses to its position nearest the mean, or to the monument or end of the walk at which
   it begins or ends. Positions before and after a monument count as two pauses.
+- A pause may overlap the one before. It then needs no position of its own while it stays within
+  `pause_radius` of the one that was kept.
 - A pause that holds a vertex is reported in parts, one with each segment. Pauses that touch are
   reported as one.
 - A there-and-back no deeper than twice `retrace_width` is a corner, and only the tolerance applies.

@@ -67,7 +67,7 @@ export fn Problem.message(self) -> Text {
 // A walk in progress.
 pub type Walk { rules: Rules, trail: Trail, stages: Stages, has_finished: Bool = false }
   // No monument is left waiting to be settled.
-  claim @trail.has_no_monument_before(@trail.history.points.size)
+  claim @trail.has_no_monument_between(@reached(), @trail.end())
   claim every method { identical(@rules, old @rules) }
   claim every method except [finish] { @has_finished == old @has_finished }
   claim if @has_finished { @trail.history.points.size > 0 }
@@ -76,7 +76,7 @@ pub type Walk { rules: Rules, trail: Trail, stages: Stages, has_finished: Bool =
 spec fn Walk.history(self) -> History { @trail.history }
 
 // The number of the position where the settled line ends.
-spec fn Walk.reached(self) -> Int { @trail.first }
+spec fn Walk.reached(self) -> Int { @stages.line.reached }
 
 spec fn Walk.are_faithful(self, segments: [Segment]) -> Bool {
   every segment in segments { is_faithful(segment, @history(), @rules.landmarks.all()) }
@@ -207,21 +207,22 @@ spec fn Stages.fit(self, trail: Trail) -> Bool {
     and @retracings.fit(trail)
     and @retracings.are_true_to(trail.history)
     and @retracings.last_given() == @pauses.last_kept
-    and leads(@line.waiting(), trail.first, @retracings.last_kept())
+    and trail.first <= @line.reached
+    and leads(@line.waiting(), @line.reached, @retracings.last_kept())
 }
 
 fn Stages.settle(edit self, edit trail: Trail, rules: Rules, is_closing: Bool) -> List<Segment> {
-  proved require trail.has_no_monument_before(trail.history.points.size - 1)
+  proved require trail.has_no_monument_between(@line.reached, trail.end() - 1)
   proved require trail.end() > 0 and @fit(trail)
   proved require rules.limits == trail.history.limits
   claim @fit(trail) and identical(trail.history, old trail.history)
-  claim is_unbroken(result, old trail.first, trail.first) and trail.first >= old trail.first
-  claim if is_closing { trail.first == trail.end() - 1 }
+  claim is_unbroken(result, old @line.reached, @line.reached) and @line.reached >= old @line.reached
+  claim if is_closing { @line.reached == trail.end() - 1 }
   claim every segment in result { is_faithful(segment, trail.history, rules.landmarks.all()) }
 
   moving = @pauses.sift(edit trail, rules.landmarks, is_closing)
   @line.offer(@retracings.sift(moving, edit trail, rules.landmarks, is_closing))
   segments = @line.settle(trail, rules, is_closing)
-  if segments.last() is some(last) { trail.forget_before(last.to.number) }
+  if not segments.is_empty() { trail.forget_before(min(@line.reached, @pauses.start)) }
   segments
 }

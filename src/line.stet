@@ -10,6 +10,8 @@ import ./trail { Trail, leads }
 const first_reach = 2
 
 pub type Line {
+  // The number of the last vertex.
+  pub readonly reached: Size = 0,
   // The positions after the last vertex that may become vertices, in order.
   candidates: Deque<Size> = Deque(),
   // How many of them the next shortcut to be tried will cover.
@@ -26,26 +28,25 @@ pub fn Line.offer(edit self, numbers: [Size]) {
   for number in numbers { @candidates.push_back(number) }
 }
 
-// Returns the segments that can be settled, starting from the trail's first position. If
-// `is_closing`, they go all the way to its last.
+// Returns the segments that can be settled, starting from the last vertex. If `is_closing`, they go
+// all the way to the trail's last position.
 pub fn Line.settle(edit self, trail: Trail, rules: Rules, is_closing: Bool) -> List<Segment> {
-  proved require trail.has_no_monument_before(trail.history.points.size - 1)
+  proved require trail.has_no_monument_between(@reached, trail.end() - 1)
   proved require rules.limits == trail.history.limits
-  spec offered = (old @waiting()).last() else trail.first
-  proved require leads(@waiting(), trail.first, offered) and trail.has(offered)
+  spec offered = (old @waiting()).last() else old @reached
+  proved require leads(@waiting(), @reached, offered) and trail.has(@reached) and trail.has(offered)
   proved require if is_closing { offered == trail.end() - 1 }
-  spec reached = if result.last() is some(last) { last.to.number } else { trail.first }
 
-  claim is_unbroken(result, trail.first, reached)
-  claim leads(@waiting(), reached, offered)
-  claim if is_closing { reached >= trail.end() - 1 }
+  claim is_unbroken(result, old @reached, @reached) and @reached >= old @reached
+  claim leads(@waiting(), @reached, offered)
+  claim if is_closing { @reached >= trail.end() - 1 }
   claim every segment in result { is_faithful(segment, trail.history, rules.landmarks.all()) }
 
-  var segments = List<Segment>(), from = trail.first
+  var segments = List<Segment>(), from = @reached
   while if is_closing { from < trail.end() - 1 } else { @reach <= @candidates.size } {
     decreases (trail.end() - from, max(2 * @candidates.size - @reach, 0))
     invariant leads(@waiting(), from, offered)
-    invariant is_unbroken(segments, trail.first, from)
+    invariant is_unbroken(segments, @reached, from)
 
     count = min(@reach, @candidates.size)
     var to = @candidates[count - 1]
@@ -64,6 +65,7 @@ pub fn Line.settle(edit self, trail: Trail, rules: Rules, is_closing: Bool) -> L
     from = to
   }
 
+  @reached = from
   segments
 }
 

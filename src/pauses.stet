@@ -1,6 +1,8 @@
 // Collapses the scribbles that a receiver makes while the surveyor stands still.
 //
 // A pause is a long enough run of positions that are all within a radius of the first of them.
+// That may be a step on the way to the stop, and the run then ends partway through the scribble. So
+// the next run may begin among its last few positions.
 
 import ./grid { Distance, Point }
 import ./landmarks { Landmarks }
@@ -13,26 +15,32 @@ pub type Pauses {
   min_positions: PauseSize,
   // The latest position that was kept. The walk's first always is.
   pub readonly last_kept: Size = 0,
-  // The positions in start..end may yet become a pause. Those before them are decided. A pause can
-  // begin at a monument or the walk's start, and `start` is then the same as `last_kept`.
-  start: Size = 0,
+  // The latest position that was kept or left out.
+  decided: Size = 0,
+  // The positions in start..end may yet become a pause. The first few may be decided already, if
+  // they're the end of the last pause, or if one is a monument or the walk's start.
+  pub readonly start: Size = 0,
   end: Size = 0,
 }
 
 pub spec fn Pauses.fit(self, trail: Trail) -> Bool {
-  trail.first <= @last_kept <= @start <= @end <= trail.end()
-    and (@start < trail.end() or @start == 0)
+  trail.first <= @last_kept <= @decided
+    and trail.first <= @start <= @end <= trail.end()
+    and (max(@start, @decided) < trail.end() or @start == @decided == 0)
+    and (@decided == @last_kept or @decided < trail.end() - 1)
     and @is_true_to(trail)
 }
 
-// Whether the undecided positions are near the first of them, and only pauses have been left out.
+// Whether the run is near its first position and would be a pause only with some that are
+// undecided, and only pauses have been left out.
 spec fn Pauses.is_true_to(self, trail: Trail) -> Bool {
   History { limits, points, .. } = trail.history
   @radius == limits.pause_radius
     and @min_positions == limits.pause_positions
+    and @start <= @decided + 1 < @start + @min_positions
     and @end <= points.size
     and every number in @start..@end { are_near(@radius, points[number], points[@start]) }
-    and every number in @last_kept + 1..@start { is_in_pause(number, trail.history) }
+    and every number in @last_kept + 1..@decided + 1 { is_in_pause(number, trail.history) }
 }
 
 pub fn Pauses.new(radius: Distance, min_positions: PauseSize) -> Pauses {
@@ -57,12 +65,15 @@ pub fn Pauses.sift(
   claim if is_closing { @last_kept == trail.end() - 1 }
 
   var kept = List<Size>()
-  while @start < trail.end() {
+  while not is_closing or @decided < trail.end() - 1 {
+    decreases trail.end() - @start
     invariant trail.history == old trail.history and trail.first == old trail.first
-    invariant trail.first <= @last_kept <= @start <= @end <= trail.end()
-    invariant @start < trail.end() or (is_closing and @last_kept == trail.end() - 1)
+    invariant trail.first <= @last_kept <= @decided < trail.end()
+    invariant trail.first <= @start <= @end <= trail.end()
+    invariant @decided == @last_kept or @decided < trail.end() - 1
+    invariant is_closing or @start < trail.end()
     invariant leads(kept, old @last_kept, @last_kept) and @is_true_to(trail)
-    invariant every number in old @last_kept + 1..@start {
+    invariant every number in old @last_kept + 1..@decided + 1 {
       kept.has(number) or is_in_pause(number, trail.history)
     }
 
@@ -78,19 +89,21 @@ pub fn Pauses.sift(
     if @end - @start >= @min_positions {
       prove is_pause(Run { first: @start, last: @end - 1 }, trail.history)
       prove every number in @start..@end { is_in_pause(number, trail.history) }
-      for number in max(@start, @last_kept + 1)..@end { trail.set_role(number, :scribble) }
+      for number in @decided + 1..@end { trail.set_role(number, :scribble) }
       for number in @collapse(trail, landmarks) {
         trail.set_role(number, :standing)
         kept.push(number)
       }
 
-      @start = @end
-    } else {
-      if @start > @last_kept { kept.push(@start) }
-      @start += 1
-      @end = @start
+      @decided = @end - 1
+      @start = @end - @min_positions
+    } else if @start > @decided {
+      kept.push(@start)
+      @decided = @start
     }
 
+    @start += 1
+    @end = @start
     if kept.last() is some(number) { @last_kept = number }
   }
 
@@ -100,22 +113,27 @@ pub fn Pauses.sift(
 
 // Returns the positions that are left of the pause. Only a landmark can make that more than one.
 fn Pauses.collapse(self, trail: Trail, landmarks: Landmarks) -> List<Size> {
-  proved require @fit(trail) and @end - @start >= 2
+  proved require @fit(trail) and @end - @start >= @min_positions
   claim leads(result, @last_kept, result.last() else @last_kept)
-  claim every number in result { @start <= number < @end }
+  claim every number in result { @decided < number < @end }
   claim if @end == trail.end() { result.last() == @end - 1 }
 
-  // If the pause ends or begins at a monument, or at an end of the walk, that position stands for
-  // it.
-  first = max(@start, @last_kept + 1)
+  // If the pause ends at a monument, or at the end of the walk, that position stands for it.
+  first = @decided + 1
   if @end == trail.end() {
     return pull_tight(trail, landmarks, @last_kept, first, @end - 1) + [@end - 1]
   }
 
-  if @start == @last_kept { return pull_tight(trail, landmarks, @last_kept, first, @end) }
+  // If it carries on from a monument, the walk's start or another pause, what was kept of that
+  // stands for this too, for as long as it's near.
+  var rest = first
+  if @start < first {
+    while rest < @end and trail.point(rest).is_near(trail.point(@last_kept), @radius) { rest += 1 }
+    if rest == @end { return pull_tight(trail, landmarks, @last_kept, first, @end) }
+  }
 
-  middle = @start + find_middle(trail.path(@start, @end - 1))
-  pull_tight(trail, landmarks, @last_kept, @start, middle)
+  middle = rest + find_middle(trail.path(rest, @end - 1))
+  pull_tight(trail, landmarks, @last_kept, first, middle)
     + [middle]
     + pull_tight(trail, landmarks, middle, middle + 1, @end)
 }

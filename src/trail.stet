@@ -1,4 +1,5 @@
-// The unsettled part of a walk: the line's last vertex, and every position since.
+// The part of a walk that's still needed: the line's last vertex and every position since, and any
+// before it that a pause may yet begin at.
 
 import ./grid { Point }
 import ./limits { Limits }
@@ -106,9 +107,9 @@ pub fn Trail.forget_before(edit self, number: Size) {
   @first = number
 }
 
-// Whether there's no monument after the first position and before `end`.
-pub spec fn Trail.has_no_monument_before(self, end: Int) -> Bool {
-  every number in @first + 1..end { @history.is_monument.get(number) == false }
+// Whether there's no monument strictly between two positions.
+pub spec fn Trail.has_no_monument_between(self, from: Int, to: Int) -> Bool {
+  every number in from + 1..to { @history.is_monument.get(number) == false }
 }
 
 // Whether the numbers come after `from`, in order, and end at `to`.

@@ -79,6 +79,7 @@ fn is_retraced(settings: Settings, walked: [Point], paused: [Bool], number: Int)
 
 // Returns the first and last position of each pause. From each position in turn, a run goes on
 // while it stays within the radius, up to the next monument. If it's long enough, it's a pause.
+// The next run may overlap it by less than a pause, and then counts only from where it ends.
 fn find_pauses(settings: Settings, walked: [Point], monuments: [Int]) -> List<(Int, Int)> {
   var pauses = List<(Int, Int)>(), first = 0
   while first < walked.size {
@@ -92,8 +93,14 @@ fn find_pauses(settings: Settings, walked: [Point], monuments: [Int]) -> List<(I
     if last - first + 1 < settings.pause_positions {
       first += 1
     } else {
-      pauses.push((first, last))
-      first = if monuments.has(last) { last } else { last + 1 }
+      done = pauses.last()?.1 else -1
+      pauses.push(
+        (
+          if first > done or (first == done and monuments.has(first)) { first } else { done + 1 },
+          last,
+        )
+      )
+      first = if monuments.has(last) { last } else { last + 2 - settings.pause_positions }
     }
   }
 

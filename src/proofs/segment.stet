@@ -7,7 +7,7 @@ pub proof fn permitted_is_faithful(rules: Rules, trail: Trail, segment: Segment)
   spec to = segment.to.number
 
   require rules.limits == trail.history.limits
-  require segment.agrees_with(trail), trail.has_no_monument_before(to)
+  require segment.agrees_with(trail), trail.has_no_monument_between(from, to)
   require to == from + 1 or rules.permit(trail, from, to)
 
   claim is_faithful(segment, trail.history, rules.landmarks.all())
