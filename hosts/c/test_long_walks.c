@@ -11,7 +11,7 @@
 
 enum { position_count = 1000000, max_landmarks = 100000, time_limit_seconds = 120 };
 
-static const boundary_Settings settings = {
+static boundary_Settings settings = {
     .tolerance = 500, .pause_radius = 1500, .pause_positions = 8, .retrace_length = 15000, .retrace_width = 1000};
 
 static boundary_Vertex route[position_count];
@@ -56,6 +56,11 @@ static boundary_Vertex straight_then_zigzag(int64_t i) { return near(i * 5000, i
 static boundary_Vertex standing_over_a_well(int64_t i) {
   if (i == 0) add_landmark(near(0, 0, 0));
   return near(0, 0, 400);
+}
+
+static boundary_Vertex standing_then_away(int64_t i) {
+  int64_t away = i - (position_count - 100);
+  return near(away > 0 ? away * 100 : 0, 0, 300);
 }
 
 static boundary_Vertex too_shaky_for_a_pause(int64_t i) { return near(i % 2 * 1600, 0, 100); }
@@ -150,4 +155,8 @@ int main(void) {
   test("shaky, then away", shaky_then_away, position_count);
   test("pacing", pacing, position_count / 100);
   test("circling a house", circling_a_house, position_count / 3);
+
+  // No stop is long enough to be a pause.
+  settings.pause_positions = INT64_MAX;
+  test("standing, then away", standing_then_away, 100);
 }
