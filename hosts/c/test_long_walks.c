@@ -4,6 +4,7 @@
 
 #undef NDEBUG
 #include <assert.h>
+#include <inttypes.h>
 #include <math.h>
 #include <stdio.h>
 #include <time.h>
@@ -62,6 +63,15 @@ static boundary_Vertex standing_then_away(int64_t i) {
   int64_t away = i - (position_count - 100);
   return near(away > 0 ? away * 100 : 0, 0, 300);
 }
+
+static boundary_Vertex standing_to_the_end(int64_t i) { return near(0, i % 2, 300); }
+
+// The wild reading is behind the surveyor who leaves, and within the radius of just some positions.
+static boundary_Vertex wild_reading_then_away(int64_t i) {
+  return i == 0 ? near(0, 0, 0) : i == position_count / 2 ? near(-1490, 0, 0) : standing_then_away(i);
+}
+
+static boundary_Vertex drifting(int64_t i) { return near(i / 100, 0, 300); }
 
 static boundary_Vertex too_shaky_for_a_pause(int64_t i) { return near(i % 2 * 1600, 0, 100); }
 
@@ -145,18 +155,29 @@ static void test(const char *name, boundary_Vertex position(int64_t), size_t max
   assert(reached == position_count - 1 && count <= max_segments);
 }
 
-int main(void) {
-  alarm(time_limit_seconds);
+static void test_routes(int64_t pause_positions) {
+  fprintf(stderr, "A pause is %" PRId64 " positions:\n", pause_positions);
+  settings.pause_positions = pause_positions;
+
+  // A stop that's too brief for a pause is ordinary walking, which can need any number of segments.
+  bool stops_collapse = pause_positions == 8;
   test("winding border", winding_border, position_count / 20);
   test("straight between houses", straight_between_houses, 1);
   test("straight then zigzag", straight_then_zigzag, 470000);
-  test("standing over a well", standing_over_a_well, position_count / 100);
+  test("standing over a well", standing_over_a_well, stops_collapse ? position_count / 100 : position_count);
   test("too shaky for a pause", too_shaky_for_a_pause, position_count);
   test("shaky, then away", shaky_then_away, position_count);
   test("pacing", pacing, position_count / 100);
   test("circling a house", circling_a_house, position_count / 3);
-
-  // No stop is long enough to be a pause.
-  settings.pause_positions = INT64_MAX;
   test("standing, then away", standing_then_away, 100);
+  test("standing to the end", standing_to_the_end, 100);
+  test("wild reading, then away", wild_reading_then_away, 100);
+  test("drifting", drifting, 100);
+}
+
+int main(void) {
+  alarm(time_limit_seconds);
+  test_routes(8);
+  test_routes(position_count / 10);
+  test_routes(INT64_MAX);
 }
