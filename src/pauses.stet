@@ -21,6 +21,8 @@ pub type Pauses {
   // they're the end of the last pause, or if one is a monument or the walk's start.
   pub readonly start: Size = 0,
   end: Size = 0,
+  // Positions that have lately kept a run from being a pause.
+  strays: List<Size> = [],
 }
 
 pub spec fn Pauses.fit(self, trail: Trail) -> Bool {
@@ -77,13 +79,7 @@ pub fn Pauses.sift(
       kept.has(number) or is_in_pause(number, trail.history)
     }
 
-    anchor = trail.point(@start)
-    while @end < trail.end() and trail.point(@end).is_near(anchor, @radius) {
-      invariant @is_true_to(trail)
-
-      @end += 1
-    }
-
+    @extend_run(trail, is_closing)
     if @end == trail.end() and not is_closing { break }
 
     if @end - @start >= @min_positions {
@@ -109,6 +105,40 @@ pub fn Pauses.sift(
 
   if is_closing { (@start, @end) = (@last_kept, @last_kept) }
   kept
+}
+
+// Takes the run as far as it goes, unless it's sure to fall short of a pause.
+fn Pauses.extend_run(edit self, trail: Trail, is_closing: Bool) {
+  proved require @fit(trail) and trail.end() > 0
+  claim @fit(trail) and identical(self, Pauses { ..old self, end: @end, strays: @strays })
+
+  if is_closing and trail.end() - @start < @min_positions { return }
+
+  // Each position of a long stop gets a turn as the anchor, so one that fails has to fail at once.
+  // What's too far from it is likely to be the same as for an earlier anchor, or else the newest.
+  anchor = trail.point(@start)
+  needed = @start + min(@min_positions, trail.end() - @start)
+  if @strays.any(
+    stray => @end <= stray < needed and not trail.point(stray).is_near(anchor, @radius)
+  ) {
+    return
+  }
+
+  for number in reverse @end..needed {
+    if not trail.point(number).is_near(anchor, @radius) {
+      start = @start
+      @strays.retain(stray => stray > start)
+      @strays.push(number)
+      return
+    }
+  }
+
+  @end = max(@end, needed)
+  while @end < trail.end() and trail.point(@end).is_near(anchor, @radius) {
+    invariant @is_true_to(trail)
+
+    @end += 1
+  }
 }
 
 // Returns the positions that are left of the pause. Only a landmark can make that more than one.

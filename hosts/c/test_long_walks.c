@@ -160,11 +160,11 @@ static void test_routes(int64_t pause_positions) {
   settings.pause_positions = pause_positions;
 
   // A stop that's too brief for a pause is ordinary walking, which can need any number of segments.
-  bool stops_collapse = pause_positions == 8;
+  bool is_pause = pause_positions == 8;
   test("winding border", winding_border, position_count / 20);
   test("straight between houses", straight_between_houses, 1);
   test("straight then zigzag", straight_then_zigzag, 470000);
-  test("standing over a well", standing_over_a_well, stops_collapse ? position_count / 100 : position_count);
+  test("standing over a well", standing_over_a_well, is_pause ? position_count / 100 : position_count);
   test("too shaky for a pause", too_shaky_for_a_pause, position_count);
   test("shaky, then away", shaky_then_away, position_count);
   test("pacing", pacing, position_count / 100);
@@ -172,7 +172,7 @@ static void test_routes(int64_t pause_positions) {
   test("standing, then away", standing_then_away, 100);
   test("standing to the end", standing_to_the_end, 100);
   test("wild reading, then away", wild_reading_then_away, 100);
-  test("drifting", drifting, 100);
+  test("drifting", drifting, is_pause ? 100 : position_count);
 }
 
 int main(void) {
