@@ -7,6 +7,7 @@
 #include <inttypes.h>
 #include <math.h>
 #include <stdio.h>
+#include <stdlib.h>
 #include <time.h>
 #include <unistd.h>
 
@@ -50,6 +51,11 @@ static boundary_Vertex winding_border(int64_t i) {
 static boundary_Vertex straight_between_houses(int64_t i) {
   if (i % 10 == 0) add_landmark(near(i * 700 + (i % 20 ? 5000 : -5000), i * 700, 1000));
   return near(i * 700, i * 700, 100);
+}
+
+static boundary_Vertex straight_with_a_side_trip(int64_t i) {
+  if (i % 10 == 0 && i > 100) add_landmark(near(i * 1000, 5000, 1000));
+  return near(1000 * (i < 20 ? i : i < 40 ? 20 : i - 20), i > 20 && i < 40 ? 1000 * (10 - labs(i - 30)) : 0, 100);
 }
 
 static boundary_Vertex straight_then_zigzag(int64_t i) { return near(i * 5000, i < 530000 ? 0 : i % 2 * 5000, 0); }
@@ -163,6 +169,7 @@ static void test_routes(int64_t pause_positions) {
   bool is_pause = pause_positions == 8;
   test("winding border", winding_border, position_count / 20);
   test("straight between houses", straight_between_houses, 1);
+  test("straight, one side trip", straight_with_a_side_trip, 1);
   test("straight then zigzag", straight_then_zigzag, 470000);
   test("standing over a well", standing_over_a_well, is_pause ? position_count / 100 : position_count);
   test("too shaky for a pause", too_shaky_for_a_pause, position_count);
