@@ -1,3 +1,4 @@
+import random
 import /tests/model { is_same_side, points }
 import ./grid { Coordinate, max_coordinate }
 
@@ -44,4 +45,20 @@ test "agrees with the model" (path: List<(Small, Small)>, marks: List<(Small, Sm
   all = marks.map(((x, y)) => Point { x, y })
   expect Landmarks.new(all).allow_shortcut(line)
     == all.all(mark => is_same_side(line, shortcut, mark))
+}
+
+test "agrees with the model on a long path among many landmarks" {
+  var rng = random.new(u64(each(0..100)))
+  line = List.filled_by(rng.between(2, 300), i => Point {
+    x: i + rng.between(-3, 3),
+    y: rng.between(-9, 9),
+  })
+
+  shortcut = [line[0], line[line.size - 1]]
+  marks = List.filled_by(200, _ => Point { x: rng.below(line.size), y: rng.between(-9, 9) })
+  unmoved = marks.filter(mark => is_same_side(line, shortcut, mark))
+  expect Landmarks.new(unmoved).allow_shortcut(line)
+  for mark in marks {
+    expect Landmarks.new(unmoved + [mark]).allow_shortcut(line) == unmoved.has(mark)
+  }
 }

@@ -58,6 +58,17 @@ static boundary_Vertex straight_with_a_side_trip(int64_t i) {
   return near(1000 * (i < 20 ? i : i < 40 ? 20 : i - 20), i > 20 && i < 40 ? 1000 * (10 - labs(i - 30)) : 0, 100);
 }
 
+// Every post is among the positions, and none of them makes the line turn.
+static boundary_Vertex along_a_fence(int64_t i, int64_t east, int64_t north, int64_t offset) {
+  int64_t aside = i % 10 == 5 ? 2 * offset : 0;
+  if (i % 10 == 8) add_landmark(near(i * east + offset * (north != 0), i * north - offset * (east != 0), 0));
+  return near(i * east + aside * (north != 0), i * north - aside * (east != 0), 0);
+}
+
+static boundary_Vertex fence_going_east(int64_t i) { return along_a_fence(i, 1000, 0, 100); }
+static boundary_Vertex fence_going_south(int64_t i) { return along_a_fence(i, 0, -1000, 100); }
+static boundary_Vertex fence_on_the_line(int64_t i) { return along_a_fence(i, -700, 700, 0); }
+
 static boundary_Vertex straight_then_zigzag(int64_t i) { return near(i * 5000, i < 530000 ? 0 : i % 2 * 5000, 0); }
 
 static boundary_Vertex standing_over_a_well(int64_t i) {
@@ -170,6 +181,9 @@ static void test_routes(int64_t pause_positions) {
   test("winding border", winding_border, position_count / 20);
   test("straight between houses", straight_between_houses, 1);
   test("straight, one side trip", straight_with_a_side_trip, 1);
+  test("fence going east", fence_going_east, 1);
+  test("fence going south", fence_going_south, 1);
+  test("fence on the line", fence_on_the_line, 1);
   test("straight then zigzag", straight_then_zigzag, 470000);
   test("standing over a well", standing_over_a_well, is_pause ? position_count / 100 : position_count);
   test("too shaky for a pause", too_shaky_for_a_pause, position_count);
