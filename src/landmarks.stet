@@ -2,7 +2,10 @@
 
 import ./grid { Bounds, Point }
 import ./meaning { is_unmoved }
-import ./sides { Envelope, keeps_side, outside_is_unmoved }
+import ./sides { Envelope, Stretch, find_stretches, keeps_side, outside_is_unmoved }
+
+// Up to this many, it's quicker to go through a whole path for each than to find its stretches.
+const few_landmarks = 16
 
 // Landmarks are strung along a border, so in one of these two orders, few are level with a
 // shortcut.
@@ -35,7 +38,9 @@ pub fn Landmarks.allow_shortcut(self, path: [Point]) -> Bool {
     outside_is_unmoved(envelope, path, landmark)
   }
 
-  @level_with(envelope.bounds).all(point => not envelope.has(point) or keeps_side(path, point))
+  inside = @level_with(envelope.bounds).filter(point => envelope.has(point))
+  stretches: List<Stretch> = if inside.size > few_landmarks { find_stretches(path) } else { [] }
+  inside.all(point => keeps_side(path, stretches, point))
 }
 
 // Returns some landmarks, which include all that are inside the bounds.

@@ -8,21 +8,64 @@ import ./meaning { is_unmoved, lies_on, net_passes, passes, touches, turn }
 
 part proofs/sides
 
-pub fn keeps_side(path: [Point], landmark: Point) -> Bool {
+// The stretches only save time, and there needn't be any.
+pub fn keeps_side(path: [Point], stretches: [Stretch], landmark: Point) -> Bool {
   require path.size >= 2
+  proved require are_stretches_of(stretches, path)
   claim result == is_unmoved(landmark, path)
 
   (first, last) = (path[0], path[path.size - 1])
-  var total = 0
-  for i in 1..path.size {
-    invariant total == net_passes(path[..i], landmark)
-    invariant every k in 1..i { not lies_on(landmark, path[k - 1], path[k]) }
+  var total = 0, from = 0
+  while from < path.size - 1 {
+    invariant 0 <= from < path.size and total.abs() <= from
+    invariant total == net_passes(path[..from + 1], landmark)
+    invariant every k in 1..from + 1 { not lies_on(landmark, path[k - 1], path[k]) }
 
-    if is_on(path[i - 1], path[i], landmark) { return is_on(first, last, landmark) }
-    total += crossing(path[i - 1], path[i], landmark)
+    // A stretch that's clear of the landmark passes it just as a straight step would.
+    var to = from + 1
+    if from % spacing == 0
+        and stretches.get(from / spacing) is some(stretch)
+        and not stretch.envelope.has(landmark) {
+      to = stretch.last
+      proof clear_stretch_is_straight(stretch.envelope, path, from, to, landmark)
+    }
+
+    if is_on(path[from], path[to], landmark) { return is_on(first, last, landmark) }
+    total += crossing(path[from], path[to], landmark)
+    from = to
   }
 
   not is_on(first, last, landmark) and total == crossing(first, last, landmark)
+}
+
+// A part of a path. One begins at every `spacing` points, and ends at the point `last`.
+pub type Stretch { last: Size, envelope: Envelope }
+
+const spacing = 16
+
+pub spec fn are_stretches_of(stretches: [Stretch], path: [Point]) -> Bool {
+  every i, stretch in stretches {
+    i * spacing < stretch.last < path.size
+      and every k in i * spacing..stretch.last + 1 { stretch.envelope.has(path[k]) }
+  }
+}
+
+// Their lengths go like the marks on a ruler, 1, 2, 1, 4, 1, 2, 1, 8, ... spacings, so a few of
+// them lead from anywhere to anywhere else.
+pub fn find_stretches(path: [Point]) -> List<Stretch> {
+  claim are_stretches_of(result, path)
+
+  var stretches = List<Stretch>()
+  for i in 0..(path.size - 1) / spacing {
+    invariant stretches.size == i and are_stretches_of(stretches, path)
+
+    var length = 1
+    while length <= i and i % (2 * length) == 0 { length *= 2 }
+    last = min((i + length) * spacing, path.size - 1)
+    stretches.push(Stretch { last, envelope: Envelope.around(path[i * spacing..last + 1]) })
+  }
+
+  stretches
 }
 
 fn is_on(a: Point, b: Point, landmark: Point) -> Bool {

@@ -1,10 +1,10 @@
-// Why a landmark that's outside a path's envelope needn't be looked at.
+// Why a landmark that's outside a path's envelope needn't be compared with its points.
 
 part of sides
 
 pub proof fn outside_is_unmoved(envelope: Envelope, path: [Point], p: Point) {
   require every point in path { envelope.has(point) }
-  claim envelope.has(p) or is_unmoved(p, path)
+  claim envelope.has(p) or (is_unmoved(p, path) and not touches(path, p))
 
   // Whichever of the envelope's six sides p is beyond, the path is all on the other side of it.
   (first, last) = (envelope.first, envelope.last)
@@ -23,6 +23,32 @@ pub proof fn outside_is_unmoved(envelope: Envelope, path: [Point], p: Point) {
   }
 }
 
+proof fn clear_stretch_is_straight(
+  envelope: Envelope,
+  path: [Point],
+  from: Int,
+  to: Int,
+  p: Point,
+) {
+  require 0 <= from < to < path.size, not envelope.has(p)
+  require every k in from..to + 1 { envelope.has(path[k]) }
+  claim not lies_on(p, path[from], path[to])
+  claim every k in from + 1..to + 1 { not lies_on(p, path[k - 1], path[k]) }
+  claim net_passes(path[..to + 1], p)
+    == net_passes(path[..from + 1], p) + passes(path[from], path[to], p)
+
+  outside_is_unmoved(envelope, path[from..to + 1], p)
+  passes_add_up(path, from, to, p)
+}
+
+proof fn passes_add_up(path: [Point], from: Int, to: Int, p: Point) {
+  require 0 <= from <= to < path.size
+  claim net_passes(path[..to + 1], p)
+    == net_passes(path[..from + 1], p) + net_passes(path[from..to + 1], p)
+
+  if from < to { passes_add_up(path, from, to - 1, p) }
+}
+
 // How far a point is ahead of someone who stands at p and faces along (x, y).
 spec fn ahead(point: Point, p: Point, x: Int, y: Int) -> Int {
   x * (point.x - p.x) + y * (point.y - p.y)
@@ -30,7 +56,7 @@ spec fn ahead(point: Point, p: Point, x: Int, y: Int) -> Int {
 
 proof fn behind_is_unmoved(path: [Point], p: Point, x: Int, y: Int) {
   require every point in path { ahead(point, p, x, y) > 0 }
-  claim is_unmoved(p, path)
+  claim is_unmoved(p, path) and not touches(path, p)
 
   if path.size >= 2 {
     path_ahead(path, p, x, y)
