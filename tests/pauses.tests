@@ -55,6 +55,13 @@ test "standing at a monument collapses to the monument" {
   expect reports(segments) == [(:pause, 1, 5), (:pause, 7, 11)]
 }
 
+test "a pause goes on after its monument, however soon the surveyor leaves" {
+  route = start + scribble + [(100, 0)] + scribble[..3] + [(200, 0)]
+  segments = simplify(settings, route, monuments: [6])
+  expect vertices(segments) == [(0, 0), (100, 0), (200, 0)]
+  expect reports(segments) == [(:pause, 1, 5), (:pause, 7, 9)]
+}
+
 test "a pause at either end of the walk collapses to that end" {
   expect vertices(simplify(settings, scribble + start + scribble)) == [(100, 5), (0, 0), (96, 0)]
 }
