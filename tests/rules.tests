@@ -126,6 +126,7 @@ fn expect_pauses_collapse(settings: Settings, route: [(Int, Int)], monuments: [I
 }
 
 // Wherever it begins, a run that's just long enough to be a pause is reported, or is on the line.
+// That leaves out the part before a monument, which had to be settled before the rest was known.
 fn expect_no_pause_missed(
   settings: Settings,
   walked: [Point],
@@ -134,11 +135,11 @@ fn expect_no_pause_missed(
 ) {
   for first in 0..walked.size - settings.pause_positions + 1 {
     last = first + settings.pause_positions - 1
-    if monuments.any(number => first < number < last) { continue }
     if not stays_near(settings.pause_radius, walked[first..last + 1]) { continue }
 
+    since = monuments.filter(number => first < number < last).last() else first
     for segment in segments {
-      for number in max(first, segment.from.number + 1)..min(last + 1, segment.to.number) {
+      for number in max(since, segment.from.number + 1)..min(last + 1, segment.to.number) {
         expect segment.reports.any(it => it.reason == :pause and it.first <= number <= it.last)
       }
     }
