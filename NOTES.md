@@ -22,7 +22,8 @@
 
 ## Other rules
 - A pause collapses to its position nearest the mean, or to the monument or end of the walk at which
-  it begins or ends. Positions before and after a monument count as two pauses.
+  it begins or ends. A monument settles the line at once, so the positions before it are a pause
+  only if there are enough of them by then.
 - A pause may overlap the one before. It then needs no position of its own while it stays within
   `pause_radius` of the one that was kept.
 - A pause that holds a vertex is reported in parts, one with each segment. Pauses that touch are

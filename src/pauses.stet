@@ -18,7 +18,7 @@ pub type Pauses {
   // The latest position that was kept or left out.
   decided: Size = 0,
   // The positions in start..end may yet become a pause. The first few may be decided already, if
-  // they're the end of the last pause, or if one is a monument or the walk's start.
+  // they're the end of the last pause, lead up to a monument, or begin the walk.
   pub readonly start: Size = 0,
   end: Size = 0,
   // Positions that have lately kept a run from being a pause.
@@ -66,6 +66,7 @@ pub fn Pauses.sift(
 
   claim if is_closing { @last_kept == trail.end() - 1 }
 
+  started = @start
   var kept = List<Size>()
   while not is_closing or @decided < trail.end() - 1 {
     decreases trail.end() - @start
@@ -103,7 +104,12 @@ pub fn Pauses.sift(
     if kept.last() is some(number) { @last_kept = number }
   }
 
-  if is_closing { (@start, @end) = (@last_kept, @last_kept) }
+  // A pause can go on after a monument, so the runs that may have reached it get another turn.
+  if is_closing {
+    @start = max(min(started, @decided), @decided + 2 - @min_positions)
+    @end = @start
+  }
+
   kept
 }
 

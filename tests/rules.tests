@@ -79,29 +79,27 @@ fn is_retraced(settings: Settings, walked: [Point], paused: [Bool], number: Int)
 
 // Returns the first and last position of each pause. From each position in turn, a run goes on
 // while it stays within the radius, up to the next monument. If it's long enough, it's a pause.
-// The next run may overlap it by less than a pause, and then counts only from where it ends.
+// The next run may overlap a pause or a monument by less than a pause, and counts only from there.
 fn find_pauses(settings: Settings, walked: [Point], monuments: [Int]) -> List<(Int, Int)> {
-  var pauses = List<(Int, Int)>(), first = 0
-  while first < walked.size {
-    var last = first
-    while walked.get(last + 1) is some(next)
-        and is_within(settings.pause_radius, next, walked[first], walked[first]) {
-      last += 1
-      if monuments.has(last) { break }
+  var pauses = List<(Int, Int)>(), done = 0
+  for stop in monuments + [walked.size - 1] {
+    var first = max(done + 2 - settings.pause_positions, 0)
+    while first < stop {
+      var last = first
+      while last < stop and stays_near(settings.pause_radius, [walked[first], walked[last + 1]]) {
+        last += 1
+      }
+
+      if last - first + 1 < settings.pause_positions {
+        first += 1
+      } else {
+        begins_at_vertex = first == done and (first == 0 or monuments.has(first))
+        pauses.push((if begins_at_vertex { first } else { max(first, done + 1) }, last))
+        (done, first) = (last, last + 2 - settings.pause_positions)
+      }
     }
 
-    if last - first + 1 < settings.pause_positions {
-      first += 1
-    } else {
-      done = pauses.last()?.1 else -1
-      pauses.push(
-        (
-          if first > done or (first == done and monuments.has(first)) { first } else { done + 1 },
-          last,
-        )
-      )
-      first = if monuments.has(last) { last } else { last + 2 - settings.pause_positions }
-    }
+    done = stop
   }
 
   pauses
