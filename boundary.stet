@@ -115,7 +115,9 @@ export fn Walk.new(settings: Settings, landmarks: [Landmark]) -> Walk fails Prob
   claim succeeds == (settings.are_valid() and every it in landmarks { is_on_grid(it.x, it.y) })
   claim if fails problem { problem.is_true_of(settings, landmarks) }
   claim if succeeds {
-    result.history().points.size == 0 and settings.equal(result.history().limits)
+    result.history().points.size == 0
+      and result.reached() == 0
+      and settings.equal(result.history().limits)
   }
 
   claim if succeeds {
