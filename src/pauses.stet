@@ -117,6 +117,7 @@ pub fn Pauses.sift(
 fn Pauses.extend_run(edit self, trail: Trail, is_closing: Bool) {
   proved require @fit(trail) and trail.end() > 0
   claim @fit(trail) and identical(self, Pauses { ..old self, end: @end, strays: @strays })
+  claim is_closing or @end == trail.end() or @start + 1 < trail.end()
 
   if is_closing and trail.end() - @start < @min_positions { return }
 

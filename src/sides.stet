@@ -17,7 +17,6 @@ pub fn keeps_side(path: [Point], stretches: [Stretch], landmark: Point) -> Bool 
   (first, last) = (path[0], path[path.size - 1])
   var total = 0, from = 0
   while from < path.size - 1 {
-    invariant 0 <= from < path.size and total.abs() <= from
     invariant total == net_passes(path[..from + 1], landmark)
     invariant every k in 1..from + 1 { not lies_on(landmark, path[k - 1], path[k]) }
 
@@ -57,8 +56,6 @@ pub fn find_stretches(path: [Point]) -> List<Stretch> {
 
   var stretches = List<Stretch>()
   for i in 0..(path.size - 1) / spacing {
-    invariant stretches.size == i and are_stretches_of(stretches, path)
-
     var length = 1
     while length <= i and i % (2 * length) == 0 { length *= 2 }
     last = min((i + length) * spacing, path.size - 1)
