@@ -62,13 +62,14 @@ are in the same unit, up to 10⁶. Those limits keep the geometry exact.
 |-|-|
 | `tolerance` | How far a position may be from its segment, unless it's reported. |
 | `pause_radius` | A pause stays this near its first position. Allow for the scribble's full width. |
-| `pause_positions` | The fewest positions in a pause. Choose more than a slow walker makes within the radius, or walking will count as pausing. |
+| `pause_positions` | The fewest positions in a pause. Choose more than a slow walker makes within the radius, even when turning back, or walking will count as pausing. |
 | `retrace_length` | A retracing is short if it's all this near to where it leaves the line. 0 keeps them all. |
 | `retrace_width` | How far the way back may be from the way out. |
 
-Use a walk from one thread at a time. It holds the positions since the last settled vertex, and a
-million positions among 100,000 landmarks take under a second. Running out of memory aborts the
-process, unless you use the header's `boundary_TRY`.
+Use a walk from one thread at a time. It holds the positions since the last settled vertex. With
+settings like the example's, a million positions among 100,000 landmarks take under a second. It's
+slower if thousands of positions fit in one distance: 6 s, with 10,000 to a `retrace_length`. Running
+out of memory aborts the process, unless you use the header's `boundary_TRY`.
 
 ## What's proved
 
@@ -107,11 +108,14 @@ Either of these aborts the process.
 The proofs limit what may be dropped, so a line that kept every position would satisfy them. These
 are tested on generated walks and on examples:
 
-- That every pause is reported, and collapses to one vertex unless a landmark, or a monument at each
-  end, needs more.
-- That short retracings are removed. The search isn't perfect: of 300,000 generated side trips, with
-  noise and uneven strides, 3 stayed in the line.
-- That a long retracing keeps its tip. The proofs would let it lose `retrace_length` of its end.
+- That any `pause_positions` in a row that stay within `pause_radius` of the first are reported or
+  are vertices. If a monument is among them, that covers only the ones after it.
+- That a stop whose scribble is no wider than `pause_radius` leaves one vertex at most. A landmark or
+  a monument can add more.
+- That short retracings are removed, straight or winding. The search isn't perfect: of 300,000
+  generated straight side trips, with noise and uneven strides, 3 stayed in the line.
+- That a long retracing keeps its end, straight or winding. The proofs would let it lose
+  `retrace_length` of that, and NOTES.md says when it does.
 - That segments settle as soon as NOTES.md says.
 
 Only examples test that the line has few vertices, which position stands for a pause, the speed, and
