@@ -28,6 +28,12 @@ test "sides are exact across the whole grid" {
   expect is_allowed([(-far, -far), (0, 2), (far, far)], 1, 3)
 }
 
+test "the first landmark that's moved goes by the list as it was given" {
+  bulge = points([(0, 0), (5, 5), (10, 0)])
+  expect Landmarks.new(points([(1, 4), (6, 2), (4, 1), (6, 2)])).first_moved(bulge) == 1
+  expect Landmarks.new(points([(1, 4), (5, -1)])).first_moved(bulge) is none
+}
+
 // On so small a grid, landmarks are often on the path, or level with its corners.
 type Small = Int where -4 <= it <= 4
 
@@ -45,6 +51,8 @@ test "agrees with the model" (path: List<(Small, Small)>, marks: List<(Small, Sm
   all = marks.map(((x, y)) => Point { x, y })
   expect Landmarks.new(all).allow_shortcut(line)
     == all.all(mark => is_same_side(line, shortcut, mark))
+  expect Landmarks.new(all).first_moved(line)
+    == all.find_where(mark => not is_same_side(line, shortcut, mark))
 }
 
 test "agrees with the model on a long path among many landmarks" {
