@@ -5,11 +5,12 @@ must not panic
 must terminate
 must be proved
 
+import ./src/bursts { Bursts }
 import ./src/grid { Distance, Point, max_coordinate, max_distance, point_at }
 import ./src/landmarks { Landmarks }
-import ./src/limits { Limits, PauseSize }
+import ./src/limits { BurstLength, Limits, PauseSize, max_burst_length }
 import ./src/line { Line }
-import ./src/meaning { History, is_distance, is_faithful, is_on_grid, is_unbroken }
+import ./src/meaning { History, is_burst_length, is_distance, is_faithful, is_on_grid, is_unbroken }
 import ./src/pauses { Pauses }
 import ./src/retracings { Retracings, steps_stay_true }
 import ./src/segment { Rules, Segment }
@@ -31,6 +32,11 @@ pub data Settings {
   retrace_length: Int,
   // How far the way back may be from the way out.
   retrace_width: Int,
+  // The most wild readings in a row that are dropped, up to max_burst_length. 0 keeps them all.
+  burst_length: Int = 0,
+  // A wild reading is farther than this from the positions on both sides of its burst. Choose more
+  // than the longest real stride.
+  jump_distance: Int = 0,
 }
 
 // A well, a house or anything else that has to stay on its side of the line.
@@ -44,6 +50,8 @@ pub type Problem =
   | bad_retrace_width
   | landmark_off_grid(Size)  // It holds the landmark's index.
   | position_off_grid
+  | bad_burst_length
+  | bad_jump_distance
 
 Problem is Shown {
   fn text(self) -> Text { @message() }
@@ -61,11 +69,19 @@ export fn Problem.message(self) -> Text {
     :bad_retrace_width => "the retrace width {distances}"
     :landmark_off_grid(index) => "the landmark at index {index} {off_grid}"
     :position_off_grid => "the position {off_grid}"
+    :bad_burst_length => "the burst length must be from 0 to {max_burst_length}"
+    :bad_jump_distance => "the jump distance {distances}"
   }
 }
 
 // A walk in progress.
-pub type Walk { rules: Rules, trail: Trail, stages: Stages, has_finished: Bool = false }
+pub type Walk {
+  rules: Rules,
+  bursts: Bursts,
+  trail: Trail,
+  stages: Stages,
+  has_finished: Bool = false,
+}
   // No monument is left waiting to be settled.
   claim @trail.has_no_monument_between(@reached(), @trail.end())
   claim every method { identical(@rules, old @rules) }
@@ -88,6 +104,8 @@ spec fn Settings.are_valid(self) -> Bool {
     and @pause_positions >= 2
     and is_distance(@retrace_length)
     and is_distance(@retrace_width)
+    and is_burst_length(@burst_length)
+    and is_distance(@jump_distance)
 }
 
 spec fn Settings.equal(self, limits: Limits) -> Bool {
@@ -96,6 +114,8 @@ spec fn Settings.equal(self, limits: Limits) -> Bool {
     and @pause_positions == limits.pause_positions
     and @retrace_length == limits.retrace_length
     and @retrace_width == limits.retrace_width
+    and @burst_length == limits.burst_length
+    and @jump_distance == limits.jump_distance
 }
 
 spec fn Problem.is_true_of(self, settings: Settings, landmarks: [Landmark]) -> Bool {
@@ -107,6 +127,8 @@ spec fn Problem.is_true_of(self, settings: Settings, landmarks: [Landmark]) -> B
     :bad_retrace_width => not is_distance(settings.retrace_width)
     :landmark_off_grid(index) => landmarks.get(index) is some(it) and not is_on_grid(it.x, it.y)
     :position_off_grid => false
+    :bad_burst_length => not is_burst_length(settings.burst_length)
+    :bad_jump_distance => not is_distance(settings.jump_distance)
   }
 }
 
@@ -132,6 +154,8 @@ export fn Walk.new(settings: Settings, landmarks: [Landmark]) -> Walk fails Prob
     pause_positions: PauseSize.of(settings.pause_positions) else fail :bad_pause_positions,
     retrace_length: Distance.of(settings.retrace_length) else fail :bad_retrace_length,
     retrace_width: Distance.of(settings.retrace_width) else fail :bad_retrace_width,
+    burst_length: BurstLength.of(settings.burst_length) else fail :bad_burst_length,
+    jump_distance: Distance.of(settings.jump_distance) else fail :bad_jump_distance,
   }
 
   var points = List<Point>()
@@ -141,6 +165,7 @@ export fn Walk.new(settings: Settings, landmarks: [Landmark]) -> Walk fails Prob
 
   Walk {
     rules: Rules { limits, landmarks: Landmarks.new(points) },
+    bursts: Bursts.new(limits.burst_length, limits.jump_distance),
     trail: Trail.new(proof_only(limits)),
     stages: Stages {
       pauses: Pauses.new(limits.pause_radius, limits.pause_positions),
@@ -154,7 +179,7 @@ export fn Walk.new(settings: Settings, landmarks: [Landmark]) -> Walk fails Prob
 // position that's refused gets no number, and the walk can go on.
 export fn Walk.push(edit self, x: Int, y: Int, is_monument: Bool) -> List<Segment> fails Problem {
   // At a million positions a second, the numbers would last for 2,000 years.
-  require @trail.end() < 1 << 56
+  require @bursts.end < 1 << 56
 
   claim succeeds == is_on_grid(x, y)
   claim if fails { identical(self, old self) }
@@ -170,9 +195,8 @@ export fn Walk.push(edit self, x: Int, y: Int, is_monument: Bool) -> List<Segmen
   claim if succeeds and is_monument { @reached() == @history().points.size - 1 }
 
   point = point_at(x, y) else fail :position_off_grid
-  @trail.add(point, is_monument)
-  proof steps_stay_true(@stages.retracings, old @trail.history, @trail.history)
-  @stages.settle(edit @trail, @rules, is_closing: is_monument)
+  @bursts.add(point, is_monument)
+  @advance(is_closing: is_monument)
 }
 
 // Returns the rest of the line, up to the last position. If more are pushed, it goes on from there.
@@ -188,14 +212,29 @@ export fn Walk.finish(edit self) -> List<Segment> {
     is_unbroken(result, old @reached(), @reached())
   }
 
-  if @trail.end() == 0 { return [] }
-  is_lone_position = @trail.end() == 1 and not @has_finished
+  if @bursts.end == 0 { return [] }
+  segments = @advance(is_closing: true)
+  is_lone_position = @bursts.end == 1 and not @has_finished
   @has_finished = true
   if is_lone_position {
     [Segment.between(@trail, 0, 0)]
   } else {
-    @stages.settle(edit @trail, @rules, is_closing: true)
+    segments + @stages.settle(edit @trail, @rules, is_closing: true)
   }
+}
+
+// Gives the stages each position that's now sure not to be wild. They get one at a time, so they do
+// just what they'd do if the wild ones had never been pushed.
+fn Walk.advance(edit self, is_closing: Bool) -> List<Segment> {
+  var segments = List<Segment>()
+  while @bursts.next(@rules.landmarks, is_closing) is some(position) {
+    spec before = @trail.history
+    @trail.add(position)
+    proof steps_stay_true(@stages.retracings, before, @trail.history)
+    segments.append(@stages.settle(edit @trail, @rules, is_closing: position.is_monument))
+  }
+
+  segments
 }
 
 // Positions pass through these in turn. The first two only mark positions to leave out, and the

@@ -8,6 +8,12 @@ pub data Limits {
   pause_positions: PauseSize,
   retrace_length: Distance,
   retrace_width: Distance,
+  burst_length: BurstLength,
+  jump_distance: Distance,
 }
 
 pub type PauseSize = Int where it >= 2
+
+export const max_burst_length = 30
+
+pub type BurstLength = Int where 0 <= it <= max_burst_length

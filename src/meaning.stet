@@ -11,6 +11,7 @@ pub spec data History { limits: Limits, points: List<Point>, is_monument: List<B
 // These are the limits that README.md promises, so they don't follow the code's constants.
 pub spec fn is_on_grid(x: Int, y: Int) -> Bool { max(x.abs(), y.abs()) <= 1_000_000_000_000 }
 pub spec fn is_distance(length: Int) -> Bool { 0 <= length <= 1_000_000 }
+pub spec fn is_burst_length(count: Int) -> Bool { 0 <= count <= 30 }
 
 // Whether the segments lead from one position to another, always forward and with no gap.
 pub spec fn is_unbroken(segments: [Segment], from: Int, to: Int) -> Bool {
@@ -80,6 +81,7 @@ pub spec fn is_justified(reason: Reason, number: Int, history: History) -> Bool 
   match reason {
     :pause => is_in_pause(number, history)
     :retracing => is_retraced(number, history)
+    :wild => false
   }
 }
 

@@ -44,16 +44,21 @@ pub fn Segment.between(trail: Trail, from: Size, to: Size) -> Segment {
   claim result.from.number == from and result.to.number == to and result.agrees_with(trail)
 
   var reports = List<Report>()
-  for number in from + 1..to {
-    invariant are_in_order(reports, from, number)
+  for number in from + 1..to + 1 {
+    // Only wild positions are missing from the trail.
+    (previous, pushed) = (trail.pushed_number(number - 1), trail.pushed_number(number))
+    if previous + 1 < pushed {
+      reports.push(Report { reason: :wild, first: previous + 1, last: pushed - 1 })
+    }
 
+    if number == to { break }
     reason = trail.role(number).reason else continue
     if edit reports.last() is some(report)
         and report.reason == reason
-        and report.last == number - 1 {
-      report.last = number
+        and report.last == pushed - 1 {
+      report.last = pushed
     } else {
-      reports.push(Report { reason, first: number, last: number })
+      reports.push(Report { reason, first: pushed, last: pushed })
     }
   }
 

@@ -1,5 +1,8 @@
 // The part of a walk that's still needed: the line's last vertex and every position since, and any
 // before it that a pause may yet begin at.
+//
+// Wild positions never get here. The trail, and the stages that use it, number the rest as though
+// those were never pushed. Only a segment has the numbers that the caller knows.
 
 import ./grid { Point }
 import ./limits { Limits }
@@ -13,7 +16,7 @@ part proofs/trail
 pub data Vertex { number: Size, point: Point, is_monument: Bool }
 
 // Why a position needn't be within the tolerance.
-pub type Reason = pause | retracing
+pub type Reason = pause | retracing | wild
 
 // A position that's kept may become a vertex, and has to be within the tolerance if it doesn't.
 // `standing` is what's kept of a pause.
@@ -32,9 +35,13 @@ pub type Trail {
   pub readonly first: Size = 0,
   pub readonly points: List<Point> = [],
   pub readonly is_monument: List<Bool> = [],
+  pub readonly pushed_numbers: List<Size> = [],
   pub readonly roles: List<Role> = [],
   pub readonly history: ProofOnly<History>,
-} where is_monument.size == points.size and roles.size == points.size
+}
+  where is_monument.size == points.size
+    and roles.size == points.size
+    and pushed_numbers.size == points.size
   claim @first + @points.size <= 1 << 56
   claim @first == 0 or @points.size > 0
   claim @history.points.size == @first + @points.size and @history.points[@first..] == @points
@@ -51,11 +58,13 @@ pub fn Trail.end(self) -> Size { @first + @points.size }
 
 pub spec fn Trail.has(self, number: Int) -> Bool { @first <= number < @first + @points.size }
 
-pub fn Trail.add(edit self, point: Point, is_monument: Bool) {
+pub fn Trail.add(edit self, position: Vertex) {
   proved require @end() < 1 << 56
 
+  Vertex { number, point, is_monument } = position
   @points.push(point)
   @is_monument.push(is_monument)
+  @pushed_numbers.push(number)
   @roles.push(:walked)
   @history = proof_only(
     History {
@@ -79,10 +88,20 @@ pub fn Trail.path(self, from: Size, to: Size) -> [Point] {
   @points[from - @first..to - @first + 1]
 }
 
+pub fn Trail.pushed_number(self, number: Size) -> Size {
+  proved require @has(number)
+
+  @pushed_numbers[number - @first]
+}
+
 pub fn Trail.vertex(self, number: Size) -> Vertex {
   proved require @has(number)
 
-  Vertex { number, point: @point(number), is_monument: @is_monument[number - @first] }
+  Vertex {
+    number: @pushed_number(number),
+    point: @point(number),
+    is_monument: @is_monument[number - @first],
+  }
 }
 
 pub fn Trail.role(self, number: Size) -> Role {
@@ -103,6 +122,7 @@ pub fn Trail.forget_before(edit self, number: Size) {
   count = number - @first
   @points.remove_range(0, count)
   @is_monument.remove_range(0, count)
+  @pushed_numbers.remove_range(0, count)
   @roles.remove_range(0, count)
   @first = number
 }

@@ -229,6 +229,7 @@ fn expect_rules(
       match reason {
         :pause => { expect paused[number] }
         :retracing => { expect is_retraced(settings, walked, paused, number) }
+        :wild => panic("these walks have a burst length of 0")
       }
     }
   }

@@ -46,6 +46,10 @@ pub fn vertices(segments: [Segment]) -> List<(Int, Int)> {
   found
 }
 
+pub fn vertex_numbers(segments: [Segment]) -> List<Int> {
+  [Int(segments[0].from.number)] + segments.map(segment => Int(segment.to.number))
+}
+
 pub fn reports(segments: [Segment]) -> List<(Reason, Size, Size)> {
   segments.flat_map(segment => segment.reports.map(it => (it.reason, it.first, it.last)))
 }

@@ -1,0 +1,108 @@
+import /boundary { Settings, Walk }
+import /src/segment { Segment }
+import ./walks { paced, reports, simplify, vertex_numbers }
+
+// The C caller's defaults, with -b 3.
+const settings = Settings {
+  tolerance: 500,
+  pause_radius: 1500,
+  pause_positions: 8,
+  retrace_length: 15000,
+  retrace_width: 1000,
+  burst_length: 3,
+  jump_distance: 3000,
+}
+
+// A walk of 41 positions, with some of them lifted 40 m to the north.
+fn east(lifted: [Int]) -> List<(Int, Int)> {
+  List.filled_by(41, i => (1000 * i, if lifted.has(i) { 40000 } else { 0 }))
+}
+
+fn expect_kept(segments: [Segment], numbers: [Int]) {
+  expect vertex_numbers(segments) == numbers and reports(segments).is_empty()
+}
+
+test "a wild reading is dropped and reported, unless the burst length is 0" {
+  segments = simplify(settings, east([20]))
+  expect vertex_numbers(segments) == [0, 40] and reports(segments) == [(:wild, 20, 20)]
+  expect_kept(simplify(Settings { ..settings, burst_length: 0 }, east([20])), [0, 19, 20, 21, 40])
+}
+
+test "the shortest burst is taken, and its B is the next A" {
+  segments = simplify(settings, east([20, 22]))
+  expect vertex_numbers(segments) == [0, 40]
+  expect reports(segments) == [(:wild, 20, 20), (:wild, 22, 22)]
+}
+
+test "a run is dropped only up to the burst length" {
+  segments = simplify(settings, east([20, 21, 22]))
+  expect vertex_numbers(segments) == [0, 40] and reports(segments) == [(:wild, 20, 22)]
+  expect_kept(simplify(settings, east([20, 21, 22, 23])), [0, 19, 20, 23, 24, 40])
+  expect_kept(simplify(settings, east(List.filled_by(21, i => 20 + i))), [0, 19, 20, 40])
+}
+
+test "a burst is beyond the jump distance, and farther from A and B than they're apart" {
+  far = 1_000_000_000_000
+  (wild, b) = each(((0, 3001), (0, 0)), ((-3000, 4001), (5000, 0)), ((far, -far), (1000, 0)))
+  expect reports(simplify(settings, [(0, 0), wild, b])) == [(:wild, 1, 1)]
+  expect reports(simplify(settings, [b, wild, (0, 0)])) == [(:wild, 1, 1)]
+}
+
+test "a position exactly at either distance isn't wild" {
+  (middle, b) = each(((0, 3000), (0, 0)), ((0, 3000), (1000, 0)), ((-3000, 4000), (5000, 0)))
+  expect reports(simplify(settings, [(0, 0), middle, b])).all(it => it.0 != :wild)
+  expect reports(simplify(settings, [b, middle, (0, 0)])).all(it => it.0 != :wild)
+}
+
+test "a pause is reported in parts around a wild reading, which doesn't count toward it" {
+  stop = List.filled(5, (20000, 0))
+  route = east([])[..20] + stop + [(20000, 40000)] + stop + east([])[21..]
+  segments = simplify(settings, route)
+  expect vertex_numbers(segments) == [0, 50]
+  expect reports(segments) == [(:pause, 19, 24), (:wild, 25, 25), (:pause, 26, 31)]
+  expect reports(simplify(Settings { ..settings, pause_positions: 13 }, route)) == [(:wild, 25, 25)]
+}
+
+test "a wild reading doesn't cost a long retracing its end" {
+  var route = paced([(0, 0), (20000, 0), (20000, 60000), (20000, 0), (40000, 0)], 1000)
+  route[93] = (50000, 47000)
+  segments = simplify(settings, route)
+  expect vertex_numbers(segments) == [0, 20, 80, 140, 160]
+  expect reports(segments) == [(:wild, 93, 93)]
+}
+
+test "a burst stays if dropping it would move a landmark" {
+  landmark = each((20000, 20000), (20000, 0), (19500, 20000))
+  expect_kept(simplify(settings, east([20]), landmarks: [landmark]), [0, 19, 20, 21, 40])
+}
+
+test "a monument is never wild, and nor is the first or the last position" {
+  expect_kept(simplify(settings, east([20]), monuments: [20]), [0, 19, 20, 21, 40])
+  expect_kept(simplify(settings, east([20])[..21]), [0, 19, 20])
+  expect_kept(simplify(settings, east([0])), [0, 1, 40])
+}
+
+test "a monument can be a burst's B, and still settles the line at once" {
+  var walk = Walk.new(settings, [])
+  for (x, y) in east([20])[..21] { expect walk.push(x, y, false).is_empty() }
+  segments = walk.push(21000, 0, true)
+  expect vertex_numbers(segments) == [0, 21] and reports(segments) == [(:wild, 20, 20)]
+}
+
+test "a run that has no B by the finish is no burst, though the walk goes on" {
+  var walk = Walk.new(settings, []), segments = List<Segment>()
+  for number, (x, y) in east([20]) {
+    segments.append(walk.push(x, y, false))
+    if number == 20 { segments.append(walk.finish()) }
+  }
+
+  expect_kept(segments + walk.finish(), [0, 19, 20, 21, 40])
+}
+
+test "bad burst settings are refused" {
+  expect Walk.new(Settings { ..settings, burst_length: each(-1, 31) }, []) fails :bad_burst_length
+  off = Settings { ..settings, burst_length: 0, jump_distance: each(-1, 1_000_001) }
+  expect Walk.new(off, []) fails :bad_jump_distance
+  expect Walk.new(Settings { ..settings, burst_length: 30, jump_distance: 1_000_000 }, []) succeeds
+  expect Walk.new(Settings { ..settings, burst_length: 1, jump_distance: 0 }, []) succeeds
+}
