@@ -219,7 +219,7 @@ export fn Walk.finish(edit self) -> List<Segment> {
   if is_lone_position {
     [Segment.between(@trail, 0, 0)]
   } else {
-    segments + @stages.settle(edit @trail, @rules, is_closing: true)
+    segments + @settle(is_closing: true)
   }
 }
 
@@ -231,9 +231,15 @@ fn Walk.advance(edit self, is_closing: Bool) -> List<Segment> {
     spec before = @trail.history
     @trail.add(position)
     proof steps_stay_true(@stages.retracings, before, @trail.history)
-    segments.append(@stages.settle(edit @trail, @rules, is_closing: position.is_monument))
+    segments.append(@settle(is_closing: position.is_monument))
   }
 
+  segments
+}
+
+fn Walk.settle(edit self, is_closing: Bool) -> List<Segment> {
+  var segments = @stages.settle(edit @trail, @rules, is_closing)
+  for edit segment in segments { segment.held = @bursts.take_held(segment.to.number) }
   segments
 }
 

@@ -7,6 +7,7 @@
 import ./grid { Distance, Point }
 import ./landmarks { Landmarks }
 import ./limits { BurstLength }
+import ./segment { HeldBurst }
 import ./trail { Vertex }
 
 pub type Bursts {
@@ -19,6 +20,8 @@ pub type Bursts {
   waiting: List<Vertex> = [],
   // The B of the latest burst that a landmark held. No position before it gets a turn as A.
   held_until: Size = 0,
+  // The held bursts that no segment has reached yet.
+  held: Deque<HeldBurst> = Deque(),
 }
 
 pub fn Bursts.new(length: BurstLength, jump: Distance) -> Bursts { Bursts { length, jump } }
@@ -36,16 +39,29 @@ pub fn Bursts.next(edit self, landmarks: Landmarks, is_closing: Bool) -> Vertex?
 
   if @last_passed is some(a) and @waiting[0].number > @held_until and @shortest(a) is some(size) {
     path = [a] + @waiting[..size + 1].map(position => position.point)
-    if landmarks.first_moved(path) is none {
-      @waiting.remove_range(0, size)
+    if landmarks.first_moved(path) is some(landmark) {
+      first = @waiting[0].number
+      @held.push_back(HeldBurst { first, last: first + size - 1, landmark })
+      @held_until = first + size
     } else {
-      @held_until = @waiting[size].number
+      @waiting.remove_range(0, size)
     }
   }
 
   position = @waiting.remove(0)
   @last_passed = position.point
   position
+}
+
+// Removes and returns the held bursts that begin no later than a position.
+pub fn Bursts.take_held(edit self, upto: Size) -> List<HeldBurst> {
+  var taken = List<HeldBurst>()
+  while @held.first() is some(burst) and burst.first <= upto {
+    taken.push(burst)
+    @held.pop_front()
+  }
+
+  taken
 }
 
 // Returns how many of the waiting positions make the shortest burst after A.

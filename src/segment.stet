@@ -18,12 +18,18 @@ spec fn Report.agrees_with(self, trail: Trail) -> Bool {
   every number in @first..@last + 1 { trail.has(number) and trail.role(number).reason == @reason }
 }
 
+// A burst that wasn't dropped, since that would have moved a landmark. It includes `first` and
+// `last`. `landmark` is the lowest index among those that would have moved.
+pub data HeldBurst { first: Size, last: Size, landmark: Size }
+
 // A settled piece of the line, which stands for all the positions from one vertex to the next.
 pub data Segment {
   from: Vertex,
   to: Vertex,
   // These are in order, and strictly between the two vertices.
   reports: List<Report>,
+  // The held bursts that begin after `from`, and no later than `to`, in order.
+  held: List<HeldBurst> = [],
 }
 
 // Whether its ends are the trail's, and it reports each position's role.

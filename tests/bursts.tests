@@ -1,5 +1,5 @@
 import /boundary { Settings, Walk }
-import /src/segment { Segment }
+import /src/segment { HeldBurst, Segment }
 import ./walks { paced, reports, simplify, vertex_numbers }
 
 // The C caller's defaults, with -b 3.
@@ -20,6 +20,12 @@ fn east(lifted: [Int]) -> List<(Int, Int)> {
 
 fn expect_kept(segments: [Segment], numbers: [Int]) {
   expect vertex_numbers(segments) == numbers and reports(segments).is_empty()
+  expect held(segments).is_empty()
+}
+
+// Each held burst, after the number of the vertex that its segment begins at.
+fn held(segments: [Segment]) -> List<(Size, HeldBurst)> {
+  segments.flat_map(segment => segment.held.map(burst => (segment.from.number, burst)))
 }
 
 test "a wild reading is dropped and reported, unless the burst length is 0" {
@@ -73,7 +79,29 @@ test "a wild reading doesn't cost a long retracing its end" {
 
 test "a burst stays if dropping it would move a landmark" {
   landmark = each((20000, 20000), (20000, 0), (19500, 20000))
-  expect_kept(simplify(settings, east([20]), landmarks: [landmark]), [0, 19, 20, 21, 40])
+  segments = simplify(settings, east([20]), landmarks: [landmark])
+  expect vertex_numbers(segments) == [0, 19, 20, 21, 40] and reports(segments).is_empty()
+  expect held(segments) == [(19, HeldBurst { first: 20, last: 20, landmark: 0 })]
+}
+
+test "a held burst names the first landmark that holds it, and its B is the next A" {
+  landmarks = [(5000, 9000), (20000, 20000), (20000, 10000)]
+  segments = simplify(settings, east([20, 22]), landmarks: landmarks)
+  expect vertex_numbers(segments) == [0, 19, 20, 21, 40]
+  expect held(segments) == [(19, HeldBurst { first: 20, last: 20, landmark: 1 })]
+  expect reports(segments) == [(:wild, 22, 22)] and segments[3].reports.size == 1
+}
+
+test "a held burst is given once, by the segment that reaches or passes its first position" {
+  long = simplify(settings, east([20, 21, 22]), landmarks: [(21000, 100)])
+  expect vertex_numbers(long) == [0, 19, 20, 22, 23, 40]
+  expect held(long) == [(19, HeldBurst { first: 20, last: 22, landmark: 0 })]
+
+  // The walk goes around the landmark one way and then the other, so the line needn't.
+  route = [(0, 0), (9000, 0), (9500, 4000), (10000, 0), (9500, 4000), (9000, 0), (20000, -1000)]
+  passed = simplify(Settings { ..settings, tolerance: 5000 }, route, landmarks: [(9500, 1000)])
+  expect vertex_numbers(passed) == [0, 6]
+  expect passed[0].held.map(it => (it.first, it.last)) == [(2, 2), (4, 4)]
 }
 
 test "a monument is never wild, and nor is the first or the last position" {
