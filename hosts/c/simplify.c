@@ -11,7 +11,8 @@
 
 static _Noreturn void usage(void) {
   fputs("usage: simplify [-t tolerance] [-r pause radius] [-n pause positions]\n"
-        "                [-l retrace length] [-w retrace width] LANDMARKS < POSITIONS\n", stderr);
+        "                [-l retrace length] [-w retrace width] [-b burst length]\n"
+        "                [-j jump distance] LANDMARKS < POSITIONS\n", stderr);
   exit(2);
 }
 
@@ -102,6 +103,12 @@ static void print_vertex(const boundary_Vertex *vertex) {
          vertex->is_monument ? " monument" : "");
 }
 
+static const char *const reason_names[] = {
+    [boundary_Reason_pause] = "pause",
+    [boundary_Reason_retracing] = "retracing",
+    [boundary_Reason_wild] = "wild",
+};
+
 static void print_and_free(boundary_SegmentList segments) {
   for (size_t i = 0; i < segments.size; i++) {
     const boundary_Segment *segment = &segments.data[i];
@@ -111,8 +118,12 @@ static void print_and_free(boundary_SegmentList segments) {
     printf("\n");
     for (size_t j = 0; j < segment->reports.size; j++) {
       const boundary_Report *report = &segment->reports.data[j];
-      const char *reason = report->reason == boundary_Reason_pause ? "pause" : "retracing";
-      printf("  %s #%" PRId64 " to #%" PRId64 "\n", reason, report->first, report->last);
+      printf("  %s #%" PRId64 " to #%" PRId64 "\n", reason_names[report->reason], report->first, report->last);
+    }
+    for (size_t j = 0; j < segment->held.size; j++) {
+      const boundary_HeldBurst *burst = &segment->held.data[j];
+      printf("  held #%" PRId64 " to #%" PRId64 " by landmark %" PRId64 "\n", burst->first, burst->last,
+             burst->landmark);
     }
   }
 
@@ -128,8 +139,10 @@ int main(int argc, char **argv) {
       .pause_positions = 8,
       .retrace_length = 15000,
       .retrace_width = 1000,
+      .burst_length = 0,
+      .jump_distance = 3000,
   };
-  for (int option; (option = getopt(argc, argv, "t:r:n:l:w:")) != -1;) {
+  for (int option; (option = getopt(argc, argv, "t:r:n:l:w:b:j:")) != -1;) {
     int64_t *setting;
     switch (option) {
       case 't': setting = &settings.tolerance; break;
@@ -137,6 +150,8 @@ int main(int argc, char **argv) {
       case 'n': setting = &settings.pause_positions; break;
       case 'l': setting = &settings.retrace_length; break;
       case 'w': setting = &settings.retrace_width; break;
+      case 'b': setting = &settings.burst_length; break;
+      case 'j': setting = &settings.jump_distance; break;
       default: usage();
     }
     if (!parse_number(optarg, setting)) usage();
@@ -150,7 +165,7 @@ int main(int argc, char **argv) {
     if (pushed.kind == boundary_SegmentListOrProblem_ok) {
       print_and_free(pushed.ok);
     } else {
-      // One wild reading needn't end the day's walk.
+      // One reading off the grid needn't end the day's walk.
       fprintf(stderr, "%s:%zu: ", input.name, input.line_number);
       print_problem(&pushed.failed);
       input.has_failed = true;

@@ -32,6 +32,41 @@ check 'a pause' '' '0 0\n100 9\n100 0\n100 -9\n200 0\n' 0 \
 check 'a retracing' '' '0 0\n100 0\n100 30\n101 0\n200 0\n' 0 \
   '#0 (0, 0) -> #4 (200, 0)\n  retracing #1 to #2\n' -t 1 -l 31 -w 1
 
+# east [NUMBER...] prints a walk of 41 positions, with the given ones lifted 40 m to the north.
+east() {
+  for i in $(seq 0 40); do
+    case " $* " in *" $i "*) y=40000 ;; *) y=0 ;; esac
+    echo "$((1000 * i)) $y"
+  done
+}
+
+straight='#0 (0, 0) -> #40 (40000, 0)\n'
+out='#0 (0, 0) -> #19 (19000, 0)\n#19 (19000, 0) -> #20 (20000, 40000)\n'
+back='#20 (20000, 40000) -> #21 (21000, 0)\n#21 (21000, 0) -> #40 (40000, 0)\n'
+check 'a wild reading, by default' '' "$(east 20)" 0 "$out$back"
+check 'a burst' '' "$(east 20 21 22)" 0 "$straight  wild #20 to #22\n" -b 3
+check 'a reading within the jump distance' '' "$(east 20)" 0 "$out$back" -b 3 -j 41000
+check 'just beyond the default jump distance' '' '0 0\n0 3001\n0 0\n' 0 \
+  '#0 (0, 0) -> #2 (0, 0)\n  wild #1 to #1\n' -b 3
+check 'at the default jump distance' '' '0 0\n0 3000\n0 0\n' 0 \
+  '#0 (0, 0) -> #2 (0, 0)\n  retracing #1 to #1\n' -b 3
+check 'a wild reading in a pause' '' '0 0\n100 9\n100 0\n100 9000\n100 -9\n200 0\n' 0 \
+  '#0 (0, 0) -> #5 (200, 0)\n  pause #1 to #2\n  wild #3 to #3\n  pause #4 to #4\n' -t 1 -r 18 -n 3 -b 1
+check 'a held burst' '5000 9000\n20000 20000\n20000 10000\n' "$(east 20 22)" 0 \
+  "$out  held #20 to #20 by landmark 1\n$back  wild #22 to #22\n" -b 3
+check 'a held burst comes after the reports' '20000 0\n' '0 0\n0 9000\n1000 0\n19000 0\n20000 4000\n21000 0\n' 0 \
+  '#0 (0, 0) -> #4 (20000, 4000)\n  wild #1 to #1\n  held #4 to #4 by landmark 0\n#4 (20000, 4000) -> #5 (21000, 0)\n' \
+  -b 1 -t 5000 -l 0
+
+for length in 31 -1; do
+  check "the burst length $length" '' '' 1 'the burst length must be from 0 to 30\n' -b $length
+done
+for distance in 1000001 -1; do
+  check "the jump distance $distance" '' '' 1 'the jump distance must be from 0 to 1000000\n' -j $distance
+done
+check 'the largest burst settings' '' '' 0 '' -b 30 -j 1000000
+check 'the smallest burst settings' '' '' 0 '' -b 1 -j 0
+
 off_grid='has a coordinate outside -1000000000000 to 1000000000000'
 check 'a position off the grid' '' '0 0\n9223372036854775807 0\n7 7\n' 1 \
   "stdin:2: the position $off_grid\n#0 (0, 0) -> #1 (7, 7)\n"
