@@ -14,7 +14,7 @@ import ./src/meaning { History, is_burst_length, is_distance, is_faithful, is_on
 import ./src/pauses { Pauses }
 import ./src/retracings { Retracings, steps_stay_true }
 import ./src/segment { Rules, Segment }
-import ./src/trail { Trail, leads }
+import ./src/trail { Trail, Vertex, leads }
 
 // What callers pass in has plain Ints, since a number outside a type's range would abort a C
 // program.
@@ -195,6 +195,7 @@ export fn Walk.push(edit self, x: Int, y: Int, is_monument: Bool) -> List<Segmen
   claim if succeeds and is_monument { @reached() == @history().points.size - 1 }
 
   point = point_at(x, y) else fail :position_off_grid
+  if @rules.limits.burst_length == 0 { return @follow(@bursts.pass_through(point, is_monument)) }
   @bursts.add(point, is_monument)
   @advance(is_closing: is_monument)
 }
@@ -213,14 +214,12 @@ export fn Walk.finish(edit self) -> List<Segment> {
   }
 
   if @bursts.end == 0 { return [] }
-  segments = @advance(is_closing: true)
+  var segments = @advance(is_closing: true)
   is_lone_position = @bursts.end == 1 and not @has_finished
   @has_finished = true
-  if is_lone_position {
-    [Segment.between(@trail, 0, 0)]
-  } else {
-    segments + @settle(is_closing: true)
-  }
+  if is_lone_position { return [Segment.between(@trail, 0, 0)] }
+  segments.append(@settle(is_closing: true))
+  segments
 }
 
 // Gives the stages each position that's now sure not to be wild. They get one at a time, so they do
@@ -228,13 +227,16 @@ export fn Walk.finish(edit self) -> List<Segment> {
 fn Walk.advance(edit self, is_closing: Bool) -> List<Segment> {
   var segments = List<Segment>()
   while @bursts.next(@rules.landmarks, is_closing) is some(position) {
-    spec before = @trail.history
-    @trail.add(position)
-    proof steps_stay_true(@stages.retracings, before, @trail.history)
-    segments.append(@settle(is_closing: position.is_monument))
+    segments.append(@follow(position))
   }
 
   segments
+}
+
+fn Walk.follow(edit self, position: Vertex) -> List<Segment> {
+  @trail.add(position)
+  proof steps_stay_true(@stages.retracings, old @trail.history, @trail.history)
+  @settle(is_closing: position.is_monument)
 }
 
 fn Walk.settle(edit self, is_closing: Bool) -> List<Segment> {

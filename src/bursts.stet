@@ -33,6 +33,15 @@ pub fn Bursts.add(edit self, point: Point, is_monument: Bool) {
   @end += 1
 }
 
+// At a burst length of 0 no position waits, and this is a quicker way to `add` one and get it back.
+pub fn Bursts.pass_through(edit self, point: Point, is_monument: Bool) -> Vertex {
+  proved require @end < 1 << 56 and @length == 0 and @waiting.is_empty()
+
+  @last_passed = point
+  @end += 1
+  Vertex { number: @end - 1, point, is_monument }
+}
+
 // Returns the next position that's sure not to be wild. If `is_closing`, none waits for a B.
 pub fn Bursts.next(edit self, landmarks: Landmarks, is_closing: Bool) -> Vertex? {
   if @waiting.size <= if is_closing { 0 } else { @length } { return none }
