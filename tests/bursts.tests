@@ -47,6 +47,13 @@ test "a run is dropped only up to the burst length" {
   expect_kept(simplify(settings, east(List.filled_by(21, i => 20 + i))), [0, 19, 20, 40])
 }
 
+test "the longest burst is 30 positions" {
+  longest = Settings { ..settings, burst_length: 30 }
+  run = List.filled_by(31, i => 5 + i)
+  expect reports(simplify(longest, east(run[..30]))) == [(:wild, 5, 34)]
+  expect_kept(simplify(longest, east(run)), [0, 4, 5, 35, 36, 40])
+}
+
 test "a burst is beyond the jump distance, and farther from A and B than they're apart" {
   far = 1_000_000_000_000
   (wild, b) = each(((0, 3001), (0, 0)), ((-3000, 4001), (5000, 0)), ((far, -far), (1000, 0)))

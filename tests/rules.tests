@@ -5,7 +5,7 @@ import /boundary { Landmark, Settings, Walk }
 import /src/grid { Point }
 import /src/segment { Segment }
 import ./model { distance_to_segment, is_same_side, rounding_error }
-import ./walks { reports, simplify }
+import ./walks { reports, simplify, wander }
 
 fn is_within(limit: Int, point: Point, a: Point, b: Point) -> Bool {
   distance_to_segment(point, a, b) <= F64(limit) + rounding_error
@@ -257,23 +257,6 @@ test "the rules hold on a grid that's full of ties" (
   }
 
   expect_rules(settings, route, monuments, landmarks.map(((x, y)) => (Int(x), Int(y))))
-}
-
-// A surveyor who walks on, stands about and doubles back, with a noisy receiver.
-fn wander(edit rng: random.Rng) -> List<(Int, Int)> {
-  var route: List<(Int, Int)> = [(0, 0)]
-  for _ in 0..20 {
-    (x, y) = route[route.size - 1]
-    (dx, dy, count) = (rng.between(-6, 6), rng.between(-6, 6), rng.between(1, 12))
-    match rng.below(4) {
-      0 => route.grow_by(count, (x, y))
-      1 => route.append(route.last_items(count).reversed())
-      else => route.append(List.filled_by(count, i => (x + dx * (i + 1), y + dy * (i + 1))))
-    }
-  }
-
-  noise = rng.below(3)
-  route.map(((x, y)) => (x + rng.between(-noise, noise), y + rng.between(-noise, noise)))
 }
 
 test "the rules hold for a wandering surveyor" {

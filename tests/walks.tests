@@ -1,5 +1,6 @@
 // Helpers that walk a whole route through the library.
 
+import random
 import /boundary { Landmark, Settings, Walk }
 import /src/segment { Segment }
 import /src/trail { Reason }
@@ -26,6 +27,23 @@ pub fn paced(corners: [(Int, Int)], stride: Int) -> List<(Int, Int)> {
   }
 
   route
+}
+
+// A surveyor who walks on, stands about and doubles back, with a noisy receiver.
+pub fn wander(edit rng: random.Rng) -> List<(Int, Int)> {
+  var route: List<(Int, Int)> = [(0, 0)]
+  for _ in 0..20 {
+    (x, y) = route[route.size - 1]
+    (dx, dy, count) = (rng.between(-6, 6), rng.between(-6, 6), rng.between(1, 12))
+    match rng.below(4) {
+      0 => route.grow_by(count, (x, y))
+      1 => route.append(route.last_items(count).reversed())
+      else => route.append(List.filled_by(count, i => (x + dx * (i + 1), y + dy * (i + 1))))
+    }
+  }
+
+  noise = rng.below(3)
+  route.map(((x, y)) => (x + rng.between(-noise, noise), y + rng.between(-noise, noise)))
 }
 
 pub fn simplify(

@@ -1,0 +1,179 @@
+// Checks whole walks that have wild readings. A slow model finds the bursts, and the rest has to
+// come out as it does without them, which rules.tests checks.
+
+import random
+import /boundary { Landmark, Settings, Walk }
+import /src/grid { Point }
+import /src/segment { HeldBurst, Report, Segment }
+import /src/trail { Reason, Vertex }
+import ./model { is_same_side }
+import ./walks { wander }
+
+// One push, and whether the walk is finished right after it.
+data Reading { point: Point, is_monument: Bool, is_finish: Bool }
+
+fn squared_distance(a: Point, b: Point) -> Int { (a.x - b.x).pow(2) + (a.y - b.y).pow(2) }
+
+fn is_burst(jump: Int, readings: [Reading], a: Int, b: Int) -> Bool {
+  (before, after) = (readings[a].point, readings[b].point)
+  readings[a + 1..b].all(
+    it => not it.is_monument
+      and not it.is_finish
+      and [before, after].all(
+        end => squared_distance(it.point, end) > jump * jump
+          and squared_distance(it.point, end) > squared_distance(before, after)
+      )
+  )
+}
+
+// Returns the numbers of the wild positions, and the bursts that are held.
+fn find_bursts(
+  settings: Settings,
+  readings: [Reading],
+  landmarks: [Point],
+) -> (List<Int>, List<HeldBurst>) {
+  var wild = List<Int>(), held = List<HeldBurst>(), a = 0
+  while a < readings.size {
+    ends = List.filled_by(settings.burst_length, i => a + 2 + i).filter(b => b < readings.size)
+    b = ends.first_where(b => is_burst(settings.jump_distance, readings, a, b)) else {
+      a += 1
+      continue
+    }
+
+    path = readings[a..b + 1].map(it => it.point)
+    step = [readings[a].point, readings[b].point]
+    match landmarks.find_where(it => not is_same_side(path, step, it)) {
+      some(landmark) => held.push(HeldBurst { first: a + 1, last: b - 1, landmark })
+      none => wild.append(List.filled_by(b - a - 1, i => a + 1 + i))
+    }
+
+    a = b
+  }
+
+  (wild, held)
+}
+
+// Returns each segment, after the number of the position that had last been pushed when it came.
+fn push_all(settings: Settings, readings: [Reading], landmarks: [Point]) -> List<(Int, Segment)> {
+  var walk = Walk.new(settings, landmarks.map(it => Landmark { x: it.x, y: it.y }))
+  var settled = List<(Int, Segment)>()
+  for number, Reading { point, is_monument, is_finish } in readings {
+    var segments = walk.push(point.x, point.y, is_monument)
+    if is_finish or number == readings.size - 1 { segments.append(walk.finish()) }
+    for segment in segments { settled.push((number, segment)) }
+  }
+
+  settled
+}
+
+// What a segment of the walk without its wild positions becomes when they're put back.
+fn renumbered(plain: Segment, numbers: [Size], held: [HeldBurst]) -> Segment {
+  (from, to) = (numbers[plain.from.number], numbers[plain.to.number])
+  var reports = List<Report>()
+  for number in from + 1..to {
+    reason: Reason = match numbers.find(number) {
+      some(at) => plain.reports.first_where(it => it.first <= at <= it.last)?.reason else continue
+      none => :wild
+    }
+
+    if edit reports.last() is some(last) and last.reason == reason and last.last + 1 == number {
+      last.last = number
+    } else {
+      reports.push(Report { reason, first: number, last: number })
+    }
+  }
+
+  Segment {
+    from: Vertex { ..plain.from, number: from },
+    to: Vertex { ..plain.to, number: to },
+    reports,
+    held: held.filter(burst => from < burst.first <= to),
+  }
+}
+
+fn expect_rules(settings: Settings, readings: [Reading], landmarks: [Point]) {
+  (wild, held) = find_bursts(settings, readings, landmarks)
+  numbers = List.filled_by(readings.size, i => Size(i)).filter(number => not wild.has(number))
+  off = Settings { ..settings, burst_length: 0 }
+  plain = push_all(off, numbers.map(number => readings[number]), landmarks)
+  actual = push_all(settings, readings, landmarks)
+  expect actual.map(it => it.1) == plain.map(it => renumbered(it.1, numbers, held))
+
+  // No segment is more than a burst length late, or waits past a monument or a finish.
+  for index, (pushed, _) in actual {
+    due = numbers[plain[index].0]
+    expect due <= pushed <= due + settings.burst_length
+    expect readings[due..pushed].all(it => not it.is_monument and not it.is_finish)
+  }
+
+  // These don't depend on the model, and go by every position that was pushed.
+  line = [actual[0].1.from] + actual.map(it => it.1.to)
+  for number, Reading { point, is_monument, .. } in readings {
+    if is_monument { expect line.has(Vertex { number, point, is_monument }) }
+  }
+
+  for landmark in landmarks {
+    expect is_same_side(readings.map(it => it.point), line.map(it => it.point), landmark)
+  }
+}
+
+type Tiny = Int where 0 <= it <= 5
+
+test "wild positions are dropped exactly, on a grid that's full of ties" (
+  sizes: [Tiny; 7],
+  positions: List<(Tiny, Tiny, Tiny, Tiny)>,
+  landmarks: List<(Tiny, Tiny)>,
+) {
+  settings = Settings {
+    tolerance: sizes[0],
+    pause_radius: sizes[1],
+    pause_positions: sizes[2] + 2,
+    retrace_length: sizes[3],
+    retrace_width: sizes[4] / 2,
+    burst_length: sizes[5],
+    jump_distance: sizes[6] / 2,
+  }
+
+  readings = ([(2, 2, 0, 0), (2, 3, 0, 0)] + positions).map(((x, y, mark, stop)) => Reading {
+    point: Point { x, y },
+    is_monument: mark == 3,
+    is_finish: stop == 3,
+  })
+
+  expect_rules(settings, readings, landmarks.map(((x, y)) => Point { x, y }))
+}
+
+test "wild positions are dropped exactly, for a surveyor who wanders under trees" {
+  var rng = random.new(u64(each(0..1000)))
+  settings = Settings {
+    tolerance: rng.below(8),
+    pause_radius: rng.below(7),
+    pause_positions: rng.between(2, 8),
+    retrace_length: rng.below(4) * 15,
+    retrace_width: rng.below(6),
+    burst_length: if rng.chance(0.2) { 30 } else { rng.between(1, 5) },
+    jump_distance: rng.below(4) * 6,
+  }
+
+  var readings = List<Reading>(), landmarks = List<Point>(), error = (0, 0), lasts_until = 0
+  for number, (x, y) in wander(edit rng) {
+    if number >= lasts_until { error = (0, 0) }
+    if rng.chance(0.1) {
+      error = (rng.between(-150, 150), rng.between(-150, 150))
+      lasts_until = number + rng.between(1, settings.burst_length + 2)
+    }
+
+    readings.push(Reading {
+      point: Point { x: x + error.0, y: y + error.1 },
+      is_monument: rng.chance(0.02),
+      is_finish: rng.chance(0.02),
+    })
+
+    if rng.chance(0.1) {
+      landmark = Point { x: x + error.0 / 2 + rng.between(-2, 2), y: y + error.1 / 2 }
+      landmarks.insert(rng.below(landmarks.size + 1), landmark)
+    }
+  }
+
+  expect_rules(settings, readings, landmarks)
+}
