@@ -19,6 +19,7 @@ static boundary_Settings settings = {
 static boundary_Vertex route[position_count];
 static boundary_Landmark landmarks[max_landmarks];
 static size_t landmark_count;
+static int64_t wild_count, held_count;
 
 static int64_t noise(int64_t size) {
   static uint64_t state = 1;
@@ -105,6 +106,21 @@ static boundary_Vertex circling_a_house(int64_t i) {
   return near((int64_t)(5000 * cos(i / 5.0)), (int64_t)(5000 * sin(i / 5.0)), 100);
 }
 
+// Of each 100 positions, the given number are 40 m off to the north.
+static boundary_Vertex under_trees(int64_t i, int64_t lifted) {
+  if (i % 10 == 0) add_landmark(near(i * 1000, -5000, 1000));
+  return near(i * 1000, i % 100 >= 50 && i % 100 < 50 + lifted ? 40000 : 0, 100);
+}
+
+static boundary_Vertex longest_bursts(int64_t i) { return under_trees(i, 30); }
+static boundary_Vertex runs_just_too_long(int64_t i) { return under_trees(i, 31); }
+
+// Every other position is a burst, and a landmark holds one in five of those.
+static boundary_Vertex bursts_among_wells(int64_t i) {
+  if (i % 10 == 1) add_landmark(near(i * 1000, 20000, 0));
+  return near(i * 1000, i % 2 * 40000, 0);
+}
+
 static double distance_to_segment(boundary_Point p, boundary_Point a, boundary_Point b) {
   double dx = b.x - a.x, dy = b.y - a.y, px = p.x - a.x, py = p.y - a.y;
   double along = dx == 0 && dy == 0 ? 0 : fmax(0, fmin(1, (px * dx + py * dy) / (dx * dx + dy * dy)));
@@ -125,6 +141,13 @@ static void check_segment(const boundary_Segment *segment) {
     boundary_Report run = segment->reports.data[i];
     assert(previous < run.first && run.first <= run.last && run.last < segment->to.number);
     previous = run.last;
+    if (run.reason == boundary_Reason_wild) wild_count += run.last - run.first + 1;
+  }
+
+  for (size_t i = 0; i < segment->held.size; i++, held_count++) {
+    boundary_HeldBurst burst = segment->held.data[i];
+    assert(segment->from.number < burst.first && burst.first <= segment->to.number);
+    assert(burst.first <= burst.last && burst.last < position_count && (size_t)burst.landmark < landmark_count);
   }
 
   size_t report = 0;
@@ -151,7 +174,7 @@ static size_t check_and_free(boundary_SegmentList segments, int64_t *reached) {
 }
 
 static void test(const char *name, boundary_Vertex position(int64_t), size_t max_segments) {
-  landmark_count = 0;
+  landmark_count = wild_count = held_count = 0;
   for (int64_t i = 0; i < position_count; i++) route[i] = position(i);
 
   clock_t start = clock();
@@ -196,9 +219,26 @@ static void test_routes(int64_t pause_positions) {
   test("drifting", drifting, is_pause ? 100 : position_count);
 }
 
+static void test_bursts(void) {
+  fputs("A burst is up to 30 positions:\n", stderr);
+  settings.pause_positions = 8;
+  settings.burst_length = boundary_max_burst_length;
+  settings.jump_distance = 3000;
+
+  test("winding border", winding_border, position_count / 20);
+  assert(wild_count == 0 && held_count == 0);
+  test("longest bursts", longest_bursts, 1);
+  assert(wild_count == position_count / 100 * 30 && held_count == 0);
+  test("runs just too long", runs_just_too_long, position_count / 10);
+  assert(wild_count == 0 && held_count == 0);
+  test("bursts among wells", bursts_among_wells, position_count);
+  assert(wild_count == position_count / 10 * 4 - 1 && held_count == position_count / 10);
+}
+
 int main(void) {
   alarm(time_limit_seconds);
   test_routes(8);
   test_routes(position_count / 10);
   test_routes(INT64_MAX);
+  test_bursts();
 }
