@@ -5,16 +5,19 @@ must not panic
 must terminate
 must be proved
 
-import ./src/bursts { Bursts }
+import ./src/bursts { Bursts, agree_before, stays_without_wild }
 import ./src/grid { Distance, Point, max_coordinate, max_distance, point_at }
 import ./src/landmarks { Landmarks }
 import ./src/limits { BurstLength, Limits, PauseSize, max_burst_length }
 import ./src/line { Line }
-import ./src/meaning { History, is_burst_length, is_distance, is_faithful, is_on_grid, is_unbroken }
+import ./src/meaning {
+  History, Readings, are_faithful_to, is_burst_length, is_distance, is_faithful, is_on_grid,
+  is_unbroken, is_wild, is_without_wild,
+}
 import ./src/pauses { Pauses }
 import ./src/retracings { Retracings, steps_stay_true }
-import ./src/segment { Rules, Segment }
-import ./src/trail { Trail, Vertex, leads }
+import ./src/segment { Rules, Segment, permitted_is_faithful, stays_faithful }
+import ./src/trail { Trail, Vertex, grows_into, leads }
 
 // What callers pass in has plain Ints, since a number outside a type's range would abort a C
 // program.
@@ -75,27 +78,24 @@ export fn Problem.message(self) -> Text {
 }
 
 // A walk in progress.
-pub type Walk {
-  rules: Rules,
-  bursts: Bursts,
-  trail: Trail,
-  stages: Stages,
-  has_finished: Bool = false,
-}
+pub type Walk { rules: Rules, trail: Trail, stages: Stages, has_finished: Bool = false }
   // No monument is left waiting to be settled.
-  claim @trail.has_no_monument_between(@reached(), @trail.end())
+  claim @stages.are_at_rest(@trail) and @stages.bursts.is_idle()
   claim every method { identical(@rules, old @rules) }
   claim every method except [finish] { @has_finished == old @has_finished }
-  claim if @has_finished { @trail.history.points.size > 0 }
-  claim @rules.limits == @trail.history.limits and @stages.fit(@trail)
+  claim if @has_finished { @readings().points.size > 0 }
+  claim @stages.fit(@trail, @rules)
 
-spec fn Walk.history(self) -> History { @trail.history }
+  // Pauses and retracings are judged by the walk without its wild positions.
+  claim is_without_wild(@trail.history, @readings())
+
+spec fn Walk.readings(self) -> Readings { @stages.bursts.readings }
 
 // The number of the position where the settled line ends.
-spec fn Walk.reached(self) -> Int { @stages.line.reached }
+spec fn Walk.reached(self) -> Int { @stages.bursts.reached }
 
 spec fn Walk.are_faithful(self, segments: [Segment]) -> Bool {
-  every segment in segments { is_faithful(segment, @history(), @rules.landmarks.all()) }
+  are_faithful_to(segments, @readings(), @trail.history)
 }
 
 spec fn Settings.are_valid(self) -> Bool {
@@ -137,15 +137,16 @@ export fn Walk.new(settings: Settings, landmarks: [Landmark]) -> Walk fails Prob
   claim succeeds == (settings.are_valid() and every it in landmarks { is_on_grid(it.x, it.y) })
   claim if fails problem { problem.is_true_of(settings, landmarks) }
   claim if succeeds {
-    result.history().points.size == 0
+    result.readings().points.size == 0
       and result.reached() == 0
-      and settings.equal(result.history().limits)
+      and settings.equal(result.readings().limits)
   }
 
   claim if succeeds {
-    every landmark in landmarks {
-      any point in result.rules.landmarks.all() { point.x == landmark.x and point.y == landmark.y }
-    }
+    result.readings().landmarks.size == landmarks.size
+      and every index, point in result.readings().landmarks {
+        point.x == landmarks[index].x and point.y == landmarks[index].y
+      }
   }
 
   limits = Limits {
@@ -165,9 +166,9 @@ export fn Walk.new(settings: Settings, landmarks: [Landmark]) -> Walk fails Prob
 
   Walk {
     rules: Rules { limits, landmarks: Landmarks.new(points) },
-    bursts: Bursts.new(limits.burst_length, limits.jump_distance),
     trail: Trail.new(proof_only(limits)),
     stages: Stages {
+      bursts: Bursts.new(limits, proof_only(points)),
       pauses: Pauses.new(limits.pause_radius, limits.pause_positions),
       retracings: Retracings.new(limits.retrace_length, limits.retrace_width),
       line: Line.new(),
@@ -179,33 +180,53 @@ export fn Walk.new(settings: Settings, landmarks: [Landmark]) -> Walk fails Prob
 // position that's refused gets no number, and the walk can go on.
 export fn Walk.push(edit self, x: Int, y: Int, is_monument: Bool) -> List<Segment> fails Problem {
   // At a million positions a second, the numbers would last for 2,000 years.
-  require @bursts.end < 1 << 56
+  require @stages.bursts.end < 1 << 56
 
   claim succeeds == is_on_grid(x, y)
   claim if fails { identical(self, old self) }
   claim if succeeds {
-    @history().points == old @history().points + [Point { x, y }]
-      and @history().is_monument == old @history().is_monument + [is_monument]
+    @readings() == (old @readings()).and_then(Point { x, y }, is_monument)
   }
 
   claim if succeeds {
     @are_faithful(result) and is_unbroken(result, old @reached(), @reached())
   }
 
-  claim if succeeds and is_monument { @reached() == @history().points.size - 1 }
+  claim if succeeds and is_monument { @reached() == @readings().points.size - 1 }
+
+  // A settled position can't become wild later, or stop being wild.
+  claim every number in 0..old @reached() + 1 {
+    is_wild(number, @readings()) == is_wild(number, old @readings())
+  }
 
   point = point_at(x, y) else fail :position_off_grid
-  if @rules.limits.burst_length == 0 { return @follow(@bursts.pass_through(point, is_monument)) }
-  @bursts.add(point, is_monument)
-  @advance(is_closing: is_monument)
+  if @rules.limits.burst_length == 0 {
+    position = @stages.bursts.pass_through(point, is_monument)
+    proof stays_without_wild(
+      @trail.history,
+      old @stages.bursts.decided(),
+      old @readings(),
+      @readings(),
+    )
+    return @stages.follow(position, edit @trail, @rules)
+  }
+
+  @stages.bursts.add(point, is_monument)
+  proof stays_without_wild(
+    @trail.history,
+    old @stages.bursts.decided(),
+    old @readings(),
+    @readings(),
+  )
+  @stages.advance(edit @trail, @rules)
 }
 
 // Returns the rest of the line, up to the last position. If more are pushed, it goes on from there.
 // A walk of just one position gives a segment from that position to itself.
 export fn Walk.finish(edit self) -> List<Segment> {
-  spec count = old @history().points.size
+  spec count = old @readings().points.size
 
-  claim @history() == old @history() and @reached() == max(count - 1, 0)
+  claim @readings() == (old @readings()).finished() and @reached() == max(count - 1, 0)
   claim @are_faithful(result)
   claim if count == 1 and not old @has_finished {
     result.size == 1
@@ -213,46 +234,42 @@ export fn Walk.finish(edit self) -> List<Segment> {
     is_unbroken(result, old @reached(), @reached())
   }
 
-  if @bursts.end == 0 { return [] }
-  var segments = @advance(is_closing: true)
-  is_lone_position = @bursts.end == 1 and not @has_finished
-  @has_finished = true
-  if is_lone_position { return [Segment.between(@trail, 0, 0)] }
-  segments.append(@settle(is_closing: true))
-  segments
-}
-
-// Gives the stages each position that's now sure not to be wild. They get one at a time, so they do
-// just what they'd do if the wild ones had never been pushed.
-fn Walk.advance(edit self, is_closing: Bool) -> List<Segment> {
-  var segments = List<Segment>()
-  while @bursts.next(@rules.landmarks, is_closing) is some(position) {
-    segments.append(@follow(position))
+  claim every number in 0..old @reached() + 1 {
+    is_wild(number, @readings()) == is_wild(number, old @readings())
   }
 
+  if @stages.bursts.end == 0 { return [] }
+  is_lone_position = @stages.bursts.end == 1 and not @has_finished
+  @has_finished = true
+
+  @stages.bursts.finish()
+  proof stays_without_wild(
+    @trail.history,
+    old @stages.bursts.decided(),
+    old @readings(),
+    @readings(),
+  )
+  var segments = @stages.advance(edit @trail, @rules)
+  if is_lone_position {
+    lone = Segment.between(@trail, 0, 0)
+    proof permitted_is_faithful(@rules, @trail, @readings(), lone, 0, 0)
+    return [lone]
+  }
+
+  segments.append(@stages.settle(edit @trail, @rules, is_closing: true))
   segments
 }
 
-fn Walk.follow(edit self, position: Vertex) -> List<Segment> {
-  @trail.add(position)
-  proof steps_stay_true(@stages.retracings, old @trail.history, @trail.history)
-  @settle(is_closing: position.is_monument)
-}
-
-fn Walk.settle(edit self, is_closing: Bool) -> List<Segment> {
-  var segments = @stages.settle(edit @trail, @rules, is_closing)
-  for edit segment in segments { segment.held = @bursts.take_held(segment.to.number) }
-  segments
-}
-
-// Positions pass through these in turn. The first two only mark positions to leave out, and the
-// line checks each segment against all that was walked, so the claims about distances and
-// sides don't depend on their guesses.
-type Stages { pauses: Pauses, retracings: Retracings, line: Line }
+// Positions pass through these in turn. The first drops the wild ones. The next two only mark
+// positions to leave out, and the line checks each segment against all that was walked, so the
+// claims about distances and sides don't depend on their guesses.
+type Stages { bursts: Bursts, pauses: Pauses, retracings: Retracings, line: Line }
 
 // Each stage has been given all that the one before it has kept.
-spec fn Stages.fit(self, trail: Trail) -> Bool {
-  @pauses.fit(trail)
+spec fn Stages.fit(self, trail: Trail, rules: Rules) -> Bool {
+  rules.are_for(trail, @bursts.readings)
+    and @bursts.reached == trail.pushed_as(@line.reached)
+    and @pauses.fit(trail)
     and @retracings.fit(trail)
     and @retracings.are_true_to(trail.history)
     and @retracings.last_given() == @pauses.last_kept
@@ -260,18 +277,73 @@ spec fn Stages.fit(self, trail: Trail) -> Bool {
     and leads(@line.waiting(), @line.reached, @retracings.last_kept())
 }
 
+// Whether the trail has all that has been passed on, and no monument in it is still to be settled.
+spec fn Stages.are_at_rest(self, trail: Trail) -> Bool {
+  trail.last_pushed() == @bursts.decided() - 1
+    and trail.has_no_monument_between(@line.reached, trail.end())
+}
+
+// Follows each position that's now sure not to be wild. The later stages get one at a time, so they
+// do just what they'd do if the wild ones had never been pushed.
+fn Stages.advance(edit self, edit trail: Trail, rules: Rules) -> List<Segment> {
+  proved require @fit(trail, rules) and @are_at_rest(trail)
+  claim @fit(trail, rules) and @are_at_rest(trail) and @bursts.is_idle()
+  claim @bursts.readings == old @bursts.readings
+  claim is_unbroken(result, old @bursts.reached, @bursts.reached)
+  claim are_faithful_to(result, @bursts.readings, trail.history)
+
+  var segments = List<Segment>()
+  loop {
+    decreases @bursts.end - @bursts.decided()
+    invariant @fit(trail, rules) and @are_at_rest(trail)
+    invariant @bursts.readings == old @bursts.readings
+    invariant is_unbroken(segments, old @bursts.reached, @bursts.reached)
+    invariant are_faithful_to(segments, @bursts.readings, trail.history)
+
+    position = @bursts.next(rules.landmarks) else return segments
+    spec before = trail.history
+    settled = @follow(position, edit trail, rules)
+    prove every segment in segments { is_faithful(segment, @bursts.readings, trail.history) } by {
+      stays_faithful(segment, @bursts.readings, before, trail.history)
+    }
+
+    segments.append(settled)
+  }
+}
+
+fn Stages.follow(edit self, position: Vertex, edit trail: Trail, rules: Rules) -> List<Segment> {
+  proved require @fit(trail, rules) and @bursts.has_passed(position, trail.last_pushed())
+  proved require trail.has_no_monument_between(@line.reached, trail.end())
+  claim @fit(trail, rules) and @are_at_rest(trail) and @bursts.is_as_far_as(old @bursts)
+  claim grows_into(old trail.history, trail.history)
+  claim (old trail.history).pushed_numbers.is_prefix_of(trail.history.pushed_numbers)
+  claim is_unbroken(result, old @bursts.reached, @bursts.reached)
+  claim are_faithful_to(result, @bursts.readings, trail.history)
+
+  trail.add(position)
+  proof steps_stay_true(@retracings, old trail.history, trail.history)
+  @settle(edit trail, rules, is_closing: position.is_monument)
+}
+
 fn Stages.settle(edit self, edit trail: Trail, rules: Rules, is_closing: Bool) -> List<Segment> {
   proved require trail.has_no_monument_between(@line.reached, trail.end() - 1)
-  proved require trail.end() > 0 and @fit(trail)
-  proved require rules.limits == trail.history.limits
-  claim @fit(trail) and identical(trail.history, old trail.history)
-  claim is_unbroken(result, old @line.reached, @line.reached) and @line.reached >= old @line.reached
+  proved require trail.end() > 0 and @fit(trail, rules)
+  proved require trail.last_pushed() == @bursts.decided() - 1
+  claim @fit(trail, rules) and identical(trail.history, old trail.history)
+  claim @bursts.is_as_far_as(old @bursts)
+  claim is_unbroken(result, old @bursts.reached, @bursts.reached)
+    and @line.reached >= old @line.reached
   claim if is_closing { @line.reached == trail.end() - 1 }
-  claim every segment in result { is_faithful(segment, trail.history, rules.landmarks.all()) }
+  claim are_faithful_to(result, @bursts.readings, trail.history)
 
   moving = @pauses.sift(edit trail, rules.landmarks, is_closing)
   @line.offer(@retracings.sift(moving, edit trail, rules.landmarks, is_closing))
-  segments = @line.settle(trail, rules, is_closing)
+  var segments = @line.settle(trail, rules, @bursts.readings, is_closing)
+  @bursts.give_held(
+    edit segments,
+    proof_only(trail.history),
+    proof_only(trail.pushed_as(@line.reached)),
+  )
   if not segments.is_empty() { trail.forget_before(min(@line.reached, @pauses.start)) }
   segments
 }

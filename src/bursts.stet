@@ -6,9 +6,16 @@
 
 import ./grid { Distance, Point }
 import ./landmarks { Landmarks }
-import ./limits { BurstLength }
-import ./segment { HeldBurst }
+import ./limits { BurstLength, Limits }
+import ./meaning {
+  History, Readings, Run, are_faithful_to, are_the_held, begins_held_burst, has_jumped, hop_to,
+  is_burst, is_faithful, is_held, is_stop, is_unbroken, is_walked, is_wild, is_without_wild,
+  moves_no_landmark, next_tried, skips_only_wild, was_pushed,
+}
+import ./segment { HeldBurst, Segment }
 import ./trail { Vertex }
+
+part proofs/bursts
 
 pub type Bursts {
   length: BurstLength,
@@ -22,39 +29,119 @@ pub type Bursts {
   held_until: Size = 0,
   // The held bursts that no segment has reached yet.
   held: Deque<HeldBurst> = Deque(),
+  // Whether the latest position is a monument or a finish, so that none may wait for a B.
+  is_closing: Bool = false,
+  pub readonly readings: ProofOnly<Readings>,
+  // The number of the last vertex, up to which the held bursts have been given out.
+  pub readonly reached: ProofOnly<Int> = proof_only(0),
+}
+  claim @has_readings()
+  claim @is_on_track()
+  claim 0 <= @reached <= max(@decided() - 1, 0)
+  claim are_the_held(@held.items(), @reached, @decided() - 1, @readings)
+
+// How many positions have been passed on or dropped.
+pub spec fn Bursts.decided(self) -> Int { @end - @waiting.size }
+
+// Whether none waits longer than it has to.
+pub spec fn Bursts.is_idle(self) -> Bool {
+  @waiting.size <= if @is_closing { 0 } else { @length }
 }
 
-pub fn Bursts.new(length: BurstLength, jump: Distance) -> Bursts { Bursts { length, jump } }
+// Whether they differ only in which held bursts have been given out.
+pub spec fn Bursts.is_as_far_as(self, other: Bursts) -> Bool {
+  @readings == other.readings and @decided() == other.decided() and @is_idle() == other.is_idle()
+}
+
+// Whether a position has just been passed on, and only wild ones were left out since `previous`.
+pub spec fn Bursts.has_passed(self, position: Vertex, previous: Int) -> Bool {
+  is_walked(position, @readings)
+    and position.number == @decided() - 1
+    and if previous < 0 {
+      position.number == 0
+    } else {
+      skips_only_wild(previous, position.number, @readings)
+    }
+}
+
+pub fn Bursts.new(limits: Limits, landmarks: ProofOnly<List<Point>>) -> Bursts {
+  Bursts {
+    length: limits.burst_length,
+    jump: limits.jump_distance,
+    readings: proof_only(
+      Readings { limits, landmarks, points: [], is_monument: [], is_finish: [] }
+    ),
+  }
+}
 
 pub fn Bursts.add(edit self, point: Point, is_monument: Bool) {
-  proved require @end < 1 << 56
+  proved require @end < 1 << 56 and @is_idle()
+  claim @readings == (old @readings).and_then(point, is_monument)
+  claim @decided() == old @decided() and @reached == old @reached
+  claim agree_before(@decided(), old @readings, @readings)
 
   @waiting.push(Vertex { number: @end, point, is_monument })
   @end += 1
+  @is_closing = is_monument
+  @readings = proof_only(@readings.and_then(point, is_monument))
+  proof decisions_stay(old self, @readings)
 }
 
 // At a burst length of 0 no position waits, and this is a quicker way to `add` one and get it back.
 pub fn Bursts.pass_through(edit self, point: Point, is_monument: Bool) -> Vertex {
-  proved require @end < 1 << 56 and @length == 0 and @waiting.is_empty()
+  proved require @end < 1 << 56 and @is_idle() and @readings.limits.burst_length == 0
+  claim @readings == (old @readings).and_then(point, is_monument)
+  claim @decided() == @end and @reached == old @reached and @is_idle()
+  claim agree_before(old @decided(), old @readings, @readings)
+  claim @has_passed(result, old @decided() - 1)
 
   @last_passed = point
   @end += 1
+  @readings = proof_only(@readings.and_then(point, is_monument))
+  proof decisions_stay(old self, @readings)
+  proof plain_hop(@end - 1, @readings)
   Vertex { number: @end - 1, point, is_monument }
 }
 
-// Returns the next position that's sure not to be wild. If `is_closing`, none waits for a B.
-pub fn Bursts.next(edit self, landmarks: Landmarks, is_closing: Bool) -> Vertex? {
-  if @waiting.size <= if is_closing { 0 } else { @length } { return none }
+// Lets the waiting positions go on, since the walk is finished.
+pub fn Bursts.finish(edit self) {
+  claim @readings == (old @readings).finished()
+  claim @decided() == old @decided() and @reached == old @reached
+  claim agree_before(@decided(), old @readings, @readings)
 
-  if @last_passed is some(a) and @waiting[0].number > @held_until and @shortest(a) is some(size) {
+  @is_closing = true
+  @readings = proof_only(@readings.finished())
+  proof decisions_stay(old self, @readings)
+}
+
+// Returns the next position that's sure not to be wild.
+pub fn Bursts.next(edit self, landmarks: Landmarks) -> Vertex? {
+  proved require landmarks.all() == @readings.landmarks
+  claim @readings == old @readings and @reached == old @reached and @end == old @end
+  claim if result is some(position) {
+    @has_passed(position, old @decided() - 1)
+  } else {
+    @is_idle() and @decided() == old @decided()
+  }
+
+  if @waiting.size <= if @is_closing { 0 } else { @length } { return none }
+
+  first = @waiting[0].number
+  if @last_passed is some(a) and first > @held_until and @shortest(a) is some(size) {
     path = [a] + @waiting[..size + 1].map(position => position.point)
+    prove path == @readings.points[first - 1..first + size + 1]
+    prove hop_to(first, @readings) == Run { first: first - 1, last: first + size }
     if landmarks.first_moved(path) is some(landmark) {
-      first = @waiting[0].number
-      @held.push_back(HeldBurst { first, last: first + size - 1, landmark })
+      burst = HeldBurst { first, last: first + size - 1, landmark }
+      prove is_held(burst, @readings) and not is_wild(first, @readings)
+      @held.push_back(burst)
       @held_until = first + size
     } else {
+      proof wild_hop(first - 1, first + size, @readings)
       @waiting.remove_range(0, size)
     }
+  } else {
+    proof plain_hop(first, @readings)
   }
 
   position = @waiting.remove(0)
@@ -62,30 +149,96 @@ pub fn Bursts.next(edit self, landmarks: Landmarks, is_closing: Bool) -> Vertex?
   position
 }
 
+// Gives each of the line's new segments the held bursts that it reaches. They end at `to`.
+pub fn Bursts.give_held(
+  edit self,
+  edit segments: List<Segment>,
+  history: ProofOnly<History>,
+  to: ProofOnly<Int>,
+) {
+  proved require is_unbroken(segments, @reached, to) and to < @decided()
+  proved require every segment in segments { is_faithful(segment, @readings, history) }
+  claim is_unbroken(segments, old @reached, to) and @reached == to and @is_as_far_as(old self)
+  claim are_faithful_to(segments, @readings, history)
+
+  for at in 0..segments.size {
+    invariant segments.size == old segments.size and @is_as_far_as(old self)
+    invariant @reached == if at == 0 { old @reached } else { segments[at - 1].to.number }
+    invariant every i, was in old segments {
+      segments[i].from == was.from
+        and segments[i].to == was.to
+        and segments[i].reports == was.reports
+    }
+
+    invariant every i in 0..at {
+      are_the_held(segments[i].held, segments[i].from.number, segments[i].to.number, @readings)
+    }
+
+    proof ends_by(old segments, at, old @reached, to)
+    segments[at].held = @take_held(segments[at].to.number)
+  }
+
+  prove every i, segment in segments { is_faithful(segment, @readings, history) } by {
+    held_is_ignored((old segments)[i], segment, @readings, history)
+  }
+}
+
 // Removes and returns the held bursts that begin no later than a position.
-pub fn Bursts.take_held(edit self, upto: Size) -> List<HeldBurst> {
+fn Bursts.take_held(edit self, upto: Size) -> List<HeldBurst> {
+  proved require @reached <= upto < @decided()
+  claim are_the_held(result, old @reached, upto, @readings) and @reached == upto
+  claim @is_as_far_as(old self)
+
   var taken = List<HeldBurst>()
   while @held.first() is some(burst) and burst.first <= upto {
+    decreases @held.size
+    invariant taken + @held.items() == old @held.items()
+    invariant every it in taken { it.first <= upto }
+
     taken.push(burst)
     @held.pop_front()
   }
 
+  proof held_split(old @held.items(), taken.size, @reached, upto, @decided() - 1, @readings)
+  @reached = proof_only(upto)
   taken
 }
 
 // Returns how many of the waiting positions make the shortest burst after A.
 fn Bursts.shortest(self, a: Point) -> Size? {
+  proved require @last_passed == a
+  claim next_tried(@decided() - 1, @readings) == @decided() + (result else 0)
+  claim if result is some(size) { 0 < size < @waiting.size }
+
   for size in 1..@waiting.size {
+    invariant every b in @decided() + 1..@decided() + size {
+      not is_burst(@decided() - 1, b, @readings)
+    }
+
     if @waiting[size - 1].point.is_near(a, @jump) { return none }
 
     b = @waiting[size].point
-    reach = max(i128(@jump * @jump), a.squared_distance(b))
-    if @waiting[..size].all(
-      it => min(it.point.squared_distance(a), it.point.squared_distance(b)) > reach
-    ) {
+    if @waiting[..size].all(position => is_far_off(position.point, a, b, @jump)) {
+      prove every number in @decided()..@decided() + size {
+        has_jumped(@jump, @readings.points[number], a, b)
+      } by {
+        prove @readings.points[number] == @waiting[..size][number - @decided()].point
+      }
+
+      prove a == @readings.points[@decided() - 1] and b == @readings.points[@decided() + size]
+      prove is_burst(@decided() - 1, @decided() + size, @readings)
       return size
     }
   }
 
   none
+}
+
+// Whether a point is more than the jump from both A and B, and farther from both than they're
+// apart.
+fn is_far_off(point: Point, a: Point, b: Point, jump: Distance) -> Bool {
+  claim result == has_jumped(jump, point, a, b)
+
+  nearer = min(point.squared_distance(a), point.squared_distance(b))
+  nearer > jump * jump and nearer > a.squared_distance(b)
 }

@@ -69,7 +69,16 @@ pub fn Landmarks.first_moved(self, path: [Point]) -> Size? {
   }
 
   var lowest: Size? = none
-  for Entry { index, point } in @level_with(envelope.bounds) {
+  level = @level_with(envelope.bounds)
+  for at, Entry { index, point } in level {
+    invariant if lowest is some(found) {
+      found < @all().size and not is_unmoved(@all()[found], path)
+    }
+
+    invariant every i in 0..at {
+      level[i].index >= (lowest else @all().size) or is_unmoved(level[i].point, path)
+    }
+
     if lowest is some(found) and found < index { continue }
     if envelope.has(point) and not keeps_side(path, [], point) { lowest = index }
   }

@@ -3,7 +3,7 @@
 // From the last vertex, it tries shortcuts over 2, 4, 8, ... positions until the rules refuse one,
 // and then bisects. So a segment of n positions costs about n log n steps, and can be any length.
 
-import ./meaning { is_faithful, is_unbroken }
+import ./meaning { Readings, is_faithful, is_unbroken }
 import ./segment { Rules, Segment, permitted_is_faithful }
 import ./trail { Trail, leads }
 
@@ -30,23 +30,30 @@ pub fn Line.offer(edit self, numbers: [Size]) {
 
 // Returns the segments that can be settled, starting from the last vertex. If `is_closing`, they go
 // all the way to the trail's last position.
-pub fn Line.settle(edit self, trail: Trail, rules: Rules, is_closing: Bool) -> List<Segment> {
+pub fn Line.settle(
+  edit self,
+  trail: Trail,
+  rules: Rules,
+  readings: ProofOnly<Readings>,
+  is_closing: Bool,
+) -> List<Segment> {
   proved require trail.has_no_monument_between(@reached, trail.end() - 1)
-  proved require rules.limits == trail.history.limits
+  proved require rules.are_for(trail, readings)
   spec offered = (old @waiting()).last() else old @reached
   proved require leads(@waiting(), @reached, offered) and trail.has(@reached) and trail.has(offered)
   proved require if is_closing { offered == trail.end() - 1 }
 
-  claim is_unbroken(result, old @reached, @reached) and @reached >= old @reached
+  claim is_unbroken(result, trail.pushed_as(old @reached), trail.pushed_as(@reached))
+  claim @reached >= old @reached
   claim leads(@waiting(), @reached, offered)
   claim if is_closing { @reached >= trail.end() - 1 }
-  claim every segment in result { is_faithful(segment, trail.history, rules.landmarks.all()) }
+  claim every segment in result { is_faithful(segment, readings, trail.history) }
 
   var segments = List<Segment>(), from = @reached
   while if is_closing { from < trail.end() - 1 } else { @reach <= @candidates.size } {
     decreases (trail.end() - from, max(2 * @candidates.size - @reach, 0))
     invariant leads(@waiting(), from, offered)
-    invariant is_unbroken(segments, @reached, from)
+    invariant is_unbroken(segments, trail.pushed_as(@reached), trail.pushed_as(from))
 
     count = min(@reach, @candidates.size)
     var to = @candidates[count - 1]
@@ -58,9 +65,14 @@ pub fn Line.settle(edit self, trail: Trail, rules: Rules, is_closing: Bool) -> L
     }
 
     segment = Segment.between(trail, from, to)
-    proof permitted_is_faithful(rules, trail, segment)
+    proof permitted_is_faithful(rules, trail, readings, segment, from, to)
     segments.push(segment)
-    while @candidates.first() is some(number) and number <= to { @candidates.pop_front() }
+    while @candidates.first() is some(number) and number <= to {
+      invariant leads(@waiting(), from, offered) or (@candidates.is_empty() and to == offered)
+
+      @candidates.pop_front()
+    }
+
     @reach = first_reach
     from = to
   }

@@ -2,11 +2,40 @@
 
 import ./grid { Point }
 import ./limits { Limits }
-import ./segment { Report, Segment }
+import ./segment { HeldBurst, Report, Segment }
 import ./trail { Reason, Vertex }
 
 // A walk's settings and all that has been pushed, by position number. Only proofs keep this.
-pub spec data History { limits: Limits, points: List<Point>, is_monument: List<Bool> }
+pub spec data Readings {
+  limits: Limits,
+  landmarks: List<Point>,
+  points: List<Point>,
+  is_monument: List<Bool>,
+  // Whether the walk was finished while this was its last position.
+  is_finish: List<Bool>,
+}
+
+pub spec fn Readings.and_then(self, point: Point, is_monument: Bool) -> Readings {
+  Readings {
+    ..self,
+    points: @points + [point],
+    is_monument: @is_monument + [is_monument],
+    is_finish: @is_finish + [false],
+  }
+}
+
+pub spec fn Readings.finished(self) -> Readings {
+  if @is_finish.size == 0 { return self }
+  Readings { ..self, is_finish: @is_finish.with_item_at(@is_finish.size - 1, true) }
+}
+
+// The walk without its wild positions, numbered afresh. Pauses and retracings are judged by this.
+pub spec data History {
+  limits: Limits,
+  points: List<Point>,
+  is_monument: List<Bool>,
+  pushed_numbers: List<Int>,
+}
 
 // These are the limits that README.md promises, so they don't follow the code's constants.
 pub spec fn is_on_grid(x: Int, y: Int) -> Bool { max(x.abs(), y.abs()) <= 1_000_000_000_000 }
@@ -22,39 +51,195 @@ pub spec fn is_unbroken(segments: [Segment], from: Int, to: Int) -> Bool {
     and every segment in segments { segment.from.number < segment.to.number }
 }
 
+// Whether each segment is faithful, and gives just the held bursts that it reaches.
+pub spec fn are_faithful_to(segments: [Segment], readings: Readings, history: History) -> Bool {
+  every segment in segments {
+    is_faithful(segment, readings, history)
+      and are_the_held(segment.held, segment.from.number, segment.to.number, readings)
+  }
+}
+
 // Whether a segment may stand for its stretch of the walk. Its ends are exactly as they were
 // pushed, its reports are in order, it skips no monument, what it doesn't report is within the
-// tolerance, what it reports is true and still near, and it moves no landmark.
-pub spec fn is_faithful(segment: Segment, history: History, landmarks: [Point]) -> Bool {
-  (from, to, limits) = (segment.from, segment.to, history.limits)
+// tolerance and isn't wild, what it reports is true, and it moves no landmark.
+pub spec fn is_faithful(segment: Segment, readings: Readings, history: History) -> Bool {
+  opaque
+  Segment { from, to, reports, .. } = segment
+  Readings { limits, landmarks, points, is_monument, .. } = readings
   from.number <= to.number
-    and was_pushed(from, history)
-    and was_pushed(to, history)
-    and are_in_order(segment.reports, from.number, to.number)
-    and every number in from.number + 1..to.number { not history.is_monument[number] }
+    and is_walked(from, readings)
+    and is_walked(to, readings)
+    and are_in_order(reports, from.number, to.number)
+    and every number in from.number + 1..to.number { not is_monument[number] }
     and every number in from.number + 1..to.number {
-      is_reported(number, segment.reports)
-        or is_within(limits.tolerance, history.points[number], from.point, to.point)
+      is_reported(number, reports)
+        or (is_within(limits.tolerance, points[number], from.point, to.point)
+          and not is_wild(number, readings))
     }
-    and every report in segment.reports {
+    and every report in reports {
       every number in report.first..report.last + 1 {
-        is_justified(report.reason, number, history)
-          and is_within(
-            farthest(report.reason, limits),
-            history.points[number],
-            from.point,
-            to.point,
-          )
+        is_rightly_reported(report.reason, number, from.point, to.point, readings, history)
       }
     }
-    and every landmark in landmarks {
-      is_unmoved(landmark, history.points[from.number..to.number + 1])
+    and every landmark in landmarks { is_unmoved(landmark, points[from.number..to.number + 1]) }
+}
+
+// Whether a position is what it's reported to be and, unless it's wild, is near the segment from a
+// to b.
+pub spec fn is_rightly_reported(
+  reason: Reason,
+  number: Int,
+  a: Point,
+  b: Point,
+  readings: Readings,
+  history: History,
+) -> Bool {
+  if is_wild(number, readings) { return reason == :wild }
+  0 <= number < readings.points.size
+    and is_within(farthest(reason, readings.limits), readings.points[number], a, b)
+    and any at, pushed in history.pushed_numbers {
+      pushed == number and is_justified(reason, at, history)
     }
 }
 
-pub spec fn was_pushed(vertex: Vertex, history: History) -> Bool {
-  history.points.get(vertex.number) == vertex.point
-    and history.is_monument.get(vertex.number) == vertex.is_monument
+pub spec fn was_pushed(vertex: Vertex, readings: Readings) -> Bool {
+  readings.points.get(vertex.number) == vertex.point
+    and readings.is_monument.get(vertex.number) == vertex.is_monument
+}
+
+pub spec fn is_walked(vertex: Vertex, readings: Readings) -> Bool {
+  was_pushed(vertex, readings) and not is_wild(vertex.number, readings)
+}
+
+// Whether the history has just the positions that aren't wild, in order, as far as it goes.
+pub spec fn is_without_wild(history: History, readings: Readings) -> Bool {
+  opaque
+  numbers = history.pushed_numbers
+  history.limits == readings.limits
+    and history.points.size == numbers.size
+    and history.is_monument.size == numbers.size
+    and (numbers.size == 0 or numbers[0] == 0)
+    and every at, number in numbers {
+      readings.points.get(number) == history.points[at]
+        and readings.is_monument.get(number) == history.is_monument[at]
+        and not is_wild(number, readings)
+    }
+    and every at in 1..numbers.size { skips_only_wild(numbers[at - 1], numbers[at], readings) }
+}
+
+// Whether a step forward leaves out only wild positions, and no monument, and moves no landmark.
+pub spec fn skips_only_wild(from: Int, to: Int, readings: Readings) -> Bool {
+  from < to and moves_no_landmark(from, to, readings) and every number in from + 1..to {
+    is_wild(number, readings) and readings.is_monument.get(number) == false
+  }
+}
+
+pub spec fn moves_no_landmark(from: Int, to: Int, readings: Readings) -> Bool {
+  0 <= from <= to < readings.points.size
+    and every landmark in readings.landmarks { is_unmoved(landmark, readings.points[from..to + 1]) }
+}
+
+// Whether the positions between A and B are a burst.
+pub spec fn is_burst(a: Int, b: Int, readings: Readings) -> Bool {
+  Readings { limits, points, .. } = readings
+  0 <= a
+    and b < points.size
+    and 1 <= b - a - 1 <= limits.burst_length
+    and every number in a + 1..b {
+      not is_stop(number, readings)
+        and has_jumped(limits.jump_distance, points[number], points[a], points[b])
+    }
+}
+
+// Whether the line had to settle at a position.
+pub spec fn is_stop(number: Int, readings: Readings) -> Bool {
+  readings.is_monument.get(number) == true or readings.is_finish.get(number) == true
+}
+
+// Whether p is more than the jump from both a and b, and farther from both than they're apart.
+pub spec fn has_jumped(jump: Int, p: Point, a: Point, b: Point) -> Bool {
+  opaque
+  not are_near(jump, p, a)
+    and not are_near(jump, p, b)
+    and squared_length(p, a) > squared_length(a, b)
+    and squared_length(p, b) > squared_length(a, b)
+}
+
+pub spec fn squared_length(a: Point, b: Point) -> Int {
+  (b.x - a.x) * (b.x - a.x) + (b.y - a.y) * (b.y - a.y)
+}
+
+// The position that's tried as A after this one: the B of its shortest burst, or else the next.
+pub spec fn next_tried(a: Int, readings: Readings) -> Int {
+  opaque
+
+  claim result == a + 1 or is_burst(a, result, readings)
+  claim every b in a + 2..readings.points.size {
+    if is_burst(a, b, readings) { a + 1 < result <= b }
+  }
+
+  for b in a + 2..readings.points.size {
+    if is_burst(a, b, readings) { return b }
+  }
+
+  a + 1
+}
+
+// The positions that are tried as A, from the walk's first, cut it into hops. This is the first hop
+// that reaches a position. Any position that's strictly inside its hop is in a burst that's taken.
+pub spec fn hop_to(number: Int, readings: Readings) -> Run {
+  claim if number <= 0 {
+    result == Run { first: 0, last: 0 }
+  } else {
+    0 <= result.first < number <= result.last and result.last == next_tried(result.first, readings)
+  }
+
+  if number <= 0 { return Run { first: 0, last: 0 } }
+  hop = hop_to(number - 1, readings)
+  if number <= hop.last {
+    hop
+  } else {
+    Run { first: hop.last, last: next_tried(hop.last, readings) }
+  }
+}
+
+// Whether a position is in a burst that no landmark holds.
+pub spec fn is_wild(number: Int, readings: Readings) -> Bool {
+  opaque
+  hop = hop_to(number, readings)
+  hop.first < number < hop.last and moves_no_landmark(hop.first, hop.last, readings)
+}
+
+// Whether a position is the first of a burst that a landmark holds.
+pub spec fn begins_held_burst(number: Int, readings: Readings) -> Bool {
+  hop = hop_to(number, readings)
+  hop.first + 1 == number and number < hop.last and not is_wild(number, readings)
+}
+
+// Whether it's one whole burst, and names the first landmark that dropping it would move.
+pub spec fn is_held(burst: HeldBurst, readings: Readings) -> Bool {
+  opaque
+  Readings { landmarks, points, .. } = readings
+  (a, b) = (burst.first - 1, burst.last + 1)
+  hop_to(burst.first, readings) == Run { first: a, last: b }
+    and is_burst(a, b, readings)
+    and burst.landmark < landmarks.size
+    and not is_unmoved(landmarks[burst.landmark], points[a..b + 1])
+    and every index in 0..burst.landmark { is_unmoved(landmarks[index], points[a..b + 1]) }
+}
+
+// Whether these are all the held bursts that begin after `from` and no later than `to`, in order.
+pub spec fn are_the_held(bursts: [HeldBurst], from: Int, to: Int, readings: Readings) -> Bool {
+  every i, burst in bursts {
+    is_held(burst, readings)
+      and from < burst.first <= to
+      and every j in 0..i { bursts[j].first < burst.first }
+  }
+    and every number in from + 1..to + 1 {
+      if begins_held_burst(number, readings) {
+        any burst in bursts { burst.first == number }
+      }
+    }
 }
 
 // Whether the reports are strictly between two positions, none is empty, and each ends before any
@@ -65,7 +250,7 @@ pub spec fn are_in_order(reports: [Report], from: Int, to: Int) -> Bool {
   }
 }
 
-// How far from its segment a reported position can be.
+// How far from its segment a position in a pause or a retracing can be.
 pub spec fn farthest(reason: Reason, limits: Limits) -> Int {
   limits.tolerance
     + limits.retrace_length
@@ -76,7 +261,7 @@ pub spec fn is_reported(number: Int, reports: [Report]) -> Bool {
   any report in reports { report.first <= number <= report.last }
 }
 
-// Whether a position really is what it's reported to be.
+// Whether a position of the history really is what it's reported to be.
 pub spec fn is_justified(reason: Reason, number: Int, history: History) -> Bool {
   match reason {
     :pause => is_in_pause(number, history)

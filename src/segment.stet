@@ -4,19 +4,17 @@ import ./grid { Leeway, Point }
 import ./landmarks { Landmarks }
 import ./limits { Limits }
 import ./meaning {
-  Fraction, are_in_order, farthest, is_faithful, is_reported, is_unmoved, is_within, is_within_at,
-  was_pushed,
+  Fraction, History, Readings, are_in_order, farthest, is_faithful, is_justified, is_reported,
+  is_rightly_reported, is_unmoved, is_walked, is_wild, is_within, is_within_at, is_without_wild,
+  skips_only_wild,
 }
-import ./trail { Reason, Role, Trail, Vertex }
+import ./sides { are_on_one_side, shortcut_keeps_side }
+import ./trail { Reason, Role, Trail, Vertex, grows_into, stays_justified }
 
 part proofs/segment
 
 // A run of positions that needn't be within the tolerance. It includes `first` and `last`.
 pub data Report { reason: Reason, first: Size, last: Size }
-
-spec fn Report.agrees_with(self, trail: Trail) -> Bool {
-  every number in @first..@last + 1 { trail.has(number) and trail.role(number).reason == @reason }
-}
 
 // A burst that wasn't dropped, since that would have moved a landmark. It includes `first` and
 // `last`. `landmark` is the lowest index among those that would have moved.
@@ -32,25 +30,52 @@ pub data Segment {
   held: List<HeldBurst> = [],
 }
 
-// Whether its ends are the trail's, and it reports each position's role.
-pub spec fn Segment.agrees_with(self, trail: Trail) -> Bool {
-  trail.has(@from.number)
-    and trail.has(@to.number)
-    and was_pushed(@from, trail.history)
-    and was_pushed(@to, trail.history)
+// Whether its ends are these two of the trail's, and it reports what's between them.
+pub spec fn Segment.agrees_with(self, trail: Trail, from: Size, to: Size) -> Bool {
+  opaque
+  trail.has(from)
+    and trail.has(to)
+    and @from == trail.vertex(from)
+    and @to == trail.vertex(to)
     and are_in_order(@reports, @from.number, @to.number)
-    and every report in @reports { report.agrees_with(trail) }
-    and every number in @from.number + 1..@to.number {
-      trail.role(number).is_kept or is_reported(number, @reports)
+    and gives_roles(@reports, trail, from, to)
+    and gives_gaps(@reports, trail, from, to)
+}
+
+// Whether the positions between two of the trail's are reported just as their roles say.
+spec fn gives_roles(reports: [Report], trail: Trail, from: Int, to: Int) -> Bool {
+  every number in from + 1..to {
+    trail.has(number) and gives(reports, trail.pushed_as(number), trail.role(number).reason)
+  }
+}
+
+// Whether the positions that are missing there are reported as wild.
+spec fn gives_gaps(reports: [Report], trail: Trail, from: Int, to: Int) -> Bool {
+  every number in from + 1..to + 1 {
+    every pushed in trail.pushed_as(number - 1) + 1..trail.pushed_as(number) {
+      gives(reports, pushed, some(:wild))
     }
+  }
+}
+
+spec fn gives(reports: [Report], pushed: Int, reason: Reason?) -> Bool {
+  (reason is none or is_reported(pushed, reports)) and every report in reports {
+    if report.first <= pushed <= report.last { reason == report.reason }
+  }
 }
 
 pub fn Segment.between(trail: Trail, from: Size, to: Size) -> Segment {
-  proved require trail.has(from) and trail.has(to)
-  claim result.from.number == from and result.to.number == to and result.agrees_with(trail)
+  proved require trail.has(from) and trail.has(to) and from <= to
+  claim result.from.number == trail.pushed_as(from) and result.to.number == trail.pushed_as(to)
+  claim result.agrees_with(trail, from, to) and result.held.size == 0
 
   var reports = List<Report>()
   for number in from + 1..to + 1 {
+    invariant are_in_order(reports, trail.pushed_as(from), trail.pushed_as(number - 1) + 1)
+    invariant gives_roles(reports, trail, from, number)
+      and gives_gaps(reports, trail, from, number - 1)
+    invariant number <= to or from == to
+
     // Only wild positions are missing from the trail.
     (previous, pushed) = (trail.pushed_number(number - 1), trail.pushed_number(number))
     if previous + 1 < pushed {
@@ -72,6 +97,14 @@ pub fn Segment.between(trail: Trail, from: Size, to: Size) -> Segment {
 }
 
 pub data Rules { limits: Limits, landmarks: Landmarks }
+
+// Whether the rules and the trail both belong to these readings.
+pub spec fn Rules.are_for(self, trail: Trail, readings: Readings) -> Bool {
+  @limits == trail.history.limits
+    and @limits == readings.limits
+    and @landmarks.all() == readings.landmarks
+    and is_without_wild(trail.history, readings)
+}
 
 // A scribble is near what's kept of its pause, and that may have gone with a retracing.
 fn Rules.leeway(self, role: Role) -> Leeway {

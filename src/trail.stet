@@ -47,10 +47,15 @@ pub type Trail {
   claim @history.points.size == @first + @points.size and @history.points[@first..] == @points
   claim @history.is_monument.size == @first + @points.size
     and @history.is_monument[@first..] == @is_monument
+  claim @history.pushed_numbers.size == @first + @points.size
+    and every index, number in @pushed_numbers { @history.pushed_numbers[@first + index] == number }
+  claim every i, number in @history.pushed_numbers {
+    every j in 0..i { @history.pushed_numbers[j] < number }
+  }
   claim every index, role in @roles { role.is_true_of(@first + index, @history) }
 
 pub fn Trail.new(limits: ProofOnly<Limits>) -> Trail {
-  Trail { history: proof_only(History { limits, points: [], is_monument: [] }) }
+  Trail { history: proof_only(History { limits, points: [], is_monument: [], pushed_numbers: [] }) }
 }
 
 // The number that the next position will get.
@@ -58,8 +63,12 @@ pub fn Trail.end(self) -> Size { @first + @points.size }
 
 pub spec fn Trail.has(self, number: Int) -> Bool { @first <= number < @first + @points.size }
 
+// The caller's numbers for one of the trail's positions, and for its last.
+pub spec fn Trail.pushed_as(self, number: Int) -> Int { @history.pushed_numbers.get(number) else 0 }
+pub spec fn Trail.last_pushed(self) -> Int { @history.pushed_numbers.last() else -1 }
+
 pub fn Trail.add(edit self, position: Vertex) {
-  proved require @end() < 1 << 56
+  proved require @end() < 1 << 56 and position.number > @last_pushed()
 
   Vertex { number, point, is_monument } = position
   @points.push(point)
@@ -71,6 +80,7 @@ pub fn Trail.add(edit self, position: Vertex) {
       ..@history,
       points: @history.points + [point],
       is_monument: @history.is_monument + [is_monument],
+      pushed_numbers: @history.pushed_numbers + [Int(number)],
     }
   )
   proof stays_justified(old @history, @history)
@@ -90,6 +100,7 @@ pub fn Trail.path(self, from: Size, to: Size) -> [Point] {
 
 pub fn Trail.pushed_number(self, number: Size) -> Size {
   proved require @has(number)
+  claim result == @pushed_as(number)
 
   @pushed_numbers[number - @first]
 }

@@ -2,35 +2,141 @@
 
 part of segment
 
-pub proof fn permitted_is_faithful(rules: Rules, trail: Trail, segment: Segment) {
-  spec from = segment.from.number
-  spec to = segment.to.number
+pub proof fn permitted_is_faithful(
+  rules: Rules,
+  trail: Trail,
+  readings: Readings,
+  segment: Segment,
+  from: Size,
+  to: Size,
+) {
+  require rules.are_for(trail, readings)
+  require segment.agrees_with(trail, from, to), trail.has_no_monument_between(from, to)
+  require from <= to <= from + 1 or rules.permit(trail, from, to)
 
-  require rules.limits == trail.history.limits
-  require segment.agrees_with(trail), trail.has_no_monument_between(from, to)
+  claim is_faithful(segment, readings, trail.history)
+
+  prove every pushed in segment.from.number + 1..segment.to.number {
+    is_accounted_for(pushed, segment, readings, trail.history)
+  } by {
+    accounted_for(rules, trail, readings, segment, from, to, pushed, to)
+  }
+
+  prove every landmark in readings.landmarks {
+    is_unmoved(landmark, readings.points[segment.from.number..segment.to.number + 1])
+  } by {
+    wild_moves_nothing(trail.history, readings, landmark, from, to)
+  }
+}
+
+// All that `is_faithful` asks of one position.
+spec fn is_accounted_for(
+  pushed: Int,
+  segment: Segment,
+  readings: Readings,
+  history: History,
+) -> Bool {
+  Segment { from, to, reports, .. } = segment
+  readings.is_monument.get(pushed) == false
+    and 0 <= pushed < readings.points.size
+    and (is_reported(pushed, reports)
+      or (is_within(readings.limits.tolerance, readings.points[pushed], from.point, to.point)
+        and not is_wild(pushed, readings)))
+    and every report in reports {
+      if report.first <= pushed <= report.last {
+        is_rightly_reported(report.reason, pushed, from.point, to.point, readings, history)
+      }
+    }
+}
+
+// A position before the trail's `number` is just before it and wild, or is the one before that, or
+// is earlier still.
+proof fn accounted_for(
+  rules: Rules,
+  trail: Trail,
+  readings: Readings,
+  segment: Segment,
+  from: Size,
+  to: Size,
+  pushed: Int,
+  number: Size,
+) {
+  require rules.are_for(trail, readings)
+  require segment.agrees_with(trail, from, to), trail.has_no_monument_between(from, to)
   require to == from + 1 or rules.permit(trail, from, to)
+  require from < number <= to, trail.pushed_as(from) < pushed < trail.pushed_as(number)
 
-  claim is_faithful(segment, trail.history, rules.landmarks.all())
+  claim is_accounted_for(pushed, segment, readings, trail.history)
 
-  // What's kept of a pause is reported too, though it's held to the tolerance.
-  prove every number in from + 1..to {
-    if trail.role(number) is :standing {
-      is_within(
+  before = number - 1
+  if pushed > trail.pushed_as(before) {
+    prove skips_only_wild(trail.pushed_as(before), trail.pushed_as(number), readings)
+    prove gives(segment.reports, pushed, some(:wild))
+  } else if pushed == trail.pushed_as(before) {
+    (point, role) = (trail.history.points[before], trail.role(before))
+    prove readings.points.get(pushed) == point and not is_wild(pushed, readings)
+    prove gives(segment.reports, pushed, role.reason) and role.is_true_of(before, trail.history)
+    prove is_within(rules.leeway(role), point, segment.from.point, segment.to.point)
+
+    // What's kept of a pause is reported too, though it's held to the tolerance.
+    if role is :standing {
+      within_wider(
+        rules.limits.tolerance,
         farthest(:pause, rules.limits),
-        trail.history.points[number],
+        point,
         segment.from.point,
         segment.to.point,
       )
     }
-  } by {
-    within_wider(
-      rules.limits.tolerance,
-      farthest(:pause, rules.limits),
-      trail.history.points[number],
-      segment.from.point,
-      segment.to.point,
-    )
+  } else {
+    accounted_for(rules, trail, readings, segment, from, to, pushed, before)
   }
+}
+
+// A landmark is on the same side of the walk with its wild positions as without them.
+proof fn wild_moves_nothing(
+  history: History,
+  readings: Readings,
+  landmark: Point,
+  from: Int,
+  to: Int,
+) {
+  spec numbers = history.pushed_numbers
+
+  require is_without_wild(history, readings), readings.landmarks.has(landmark)
+  require 0 <= from <= to < numbers.size
+
+  claim 0 <= numbers[from] and numbers[from] + (to - from) <= numbers[to] < readings.points.size
+  claim to <= from + 1 or to < history.points.size
+  claim are_on_one_side(
+    landmark,
+    readings.points[numbers[from]..numbers[to] + 1],
+    history.points[from..to + 1],
+  )
+
+  if from < to {
+    wild_moves_nothing(history, readings, landmark, from, to - 1)
+    prove skips_only_wild(numbers[to - 1], numbers[to], readings)
+    prove is_unmoved(landmark, readings.points[numbers[to - 1]..numbers[to] + 1])
+    shortcut_keeps_side(
+      readings.points[numbers[from]..numbers[to] + 1],
+      numbers[to - 1] - numbers[from],
+      history.points[from..to + 1],
+      landmark,
+    )
+    prove readings.points[numbers[from]..numbers[to] + 1][..numbers[to - 1] - numbers[from] + 1]
+      == readings.points[numbers[from]..numbers[to - 1] + 1]
+  }
+}
+
+// Later positions don't make a segment unfaithful.
+pub proof fn stays_faithful(segment: Segment, readings: Readings, before: History, after: History) {
+  require is_faithful(segment, readings, before), grows_into(before, after)
+  require before.pushed_numbers.size == before.points.size,
+    before.pushed_numbers.is_prefix_of(after.pushed_numbers)
+  claim is_faithful(segment, readings, after)
+
+  stays_justified(before, after)
 }
 
 proof fn within_wider(limit: Int, wider: Int, p: Point, a: Point, b: Point) {

@@ -49,6 +49,33 @@ proof fn passes_add_up(path: [Point], from: Int, to: Int, p: Point) {
   if from < to { passes_add_up(path, from, to - 1, p) }
 }
 
+// Whether two paths both touch p, or neither does and they pass it alike.
+pub spec fn are_on_one_side(p: Point, one: [Point], other: [Point]) -> Bool {
+  touches(one, p) == touches(other, p)
+    and (touches(one, p) or net_passes(one, p) == net_passes(other, p))
+}
+
+// Two paths that agree so far still do if one goes on from `at`, and the other takes its shortcut.
+pub proof fn shortcut_keeps_side(long: [Point], at: Int, short: [Point], p: Point) {
+  require 0 <= at < long.size - 1, short.size >= 2, is_unmoved(p, long[at..])
+  require short[short.size - 2] == long[at], short[short.size - 1] == long[long.size - 1]
+  require are_on_one_side(p, long[..at + 1], short[..short.size - 1])
+  claim are_on_one_side(p, long, short)
+
+  passes_add_up(long, at, long.size - 1, p)
+  touches_either_part(long, at, p)
+  touches_either_part(short, short.size - 2, p)
+}
+
+proof fn touches_either_part(path: [Point], at: Int, p: Point) {
+  require 0 <= at < path.size
+  claim touches(path, p) == (touches(path[..at + 1], p) or touches(path[at..], p))
+
+  prove every i in at + 1..path.size {
+    lies_on(p, path[i - 1], path[i]) == lies_on(p, path[at..][i - at - 1], path[at..][i - at])
+  }
+}
+
 // How far a point is ahead of someone who stands at p and faces along (x, y).
 spec fn ahead(point: Point, p: Point, x: Int, y: Int) -> Int {
   x * (point.x - p.x) + y * (point.y - p.y)

@@ -6,7 +6,7 @@ pub spec fn grows_into(before: History, after: History) -> Bool {
   before.limits == after.limits and before.points.is_prefix_of(after.points)
 }
 
-proof fn stays_justified(before: History, after: History) {
+pub proof fn stays_justified(before: History, after: History) {
   require grows_into(before, after)
   claim every number in 0..before.points.size {
     every reason: Reason {

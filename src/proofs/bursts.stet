@@ -1,0 +1,198 @@
+// What's always true of the waiting positions, and why later ones can't change what was decided.
+
+part of bursts
+
+// Whether the waiting positions are the last of the readings, and only the very last can be a stop.
+spec fn Bursts.has_readings(self) -> Bool {
+  Readings { limits, points, is_monument, is_finish, .. } = @readings
+  @length == limits.burst_length
+    and @jump == limits.jump_distance
+    and points.size == @end
+    and is_monument.size == @end
+    and is_finish.size == @end
+    and @waiting.size <= min(@end, @length + 1)
+    and @last_passed == points.get(@decided() - 1)
+    and every i, position in @waiting {
+      position.number == @decided() + i and was_pushed(position, @readings)
+    }
+    and every number in @decided()..@end {
+      is_stop(number, @readings) == (@is_closing and number == @end - 1)
+    }
+}
+
+// Whether it has tried the same positions as A that the definition does, and none too soon.
+spec fn Bursts.is_on_track(self) -> Bool {
+  last = @decided() - 1
+  hop = hop_to(last, @readings)
+  if last <= 0 { return @held_until == 0 }
+  hop.last == max(@held_until, last)
+    and not is_wild(last, @readings)
+    and is_closed(hop.first, @readings)
+}
+
+// Whether no later position can be the B of a burst after this A.
+spec fn is_closed(a: Int, readings: Readings) -> Bool {
+  a + readings.limits.burst_length + 1 < readings.points.size
+    or any number in a + 1..readings.points.size { is_stop(number, readings) }
+}
+
+// Whether `after` only has more positions, or a finish at the last one.
+spec fn carries_on(before: Readings, after: Readings) -> Bool {
+  before.limits == after.limits
+    and before.landmarks == after.landmarks
+    and before.points.is_prefix_of(after.points)
+    and before.is_monument.is_prefix_of(after.is_monument)
+    and every number in 0..before.points.size {
+      is_stop(number, before) == is_stop(number, after)
+        or (number == before.points.size - 1 and is_stop(number, after))
+    }
+}
+
+// Whether it also has the same bursts among the first `count` positions.
+pub spec fn agree_before(count: Int, before: Readings, after: Readings) -> Bool {
+  carries_on(before, after) and every number in 0..count {
+    hop_to(number, after) == hop_to(number, before)
+      and is_wild(number, after) == is_wild(number, before)
+  }
+}
+
+proof fn decisions_stay(bursts: Bursts, after: Readings) {
+  spec before = bursts.readings
+  spec last = bursts.decided() - 1
+
+  require carries_on(before, after)
+
+  claim agree_before(bursts.decided(), before, after)
+  claim last <= 0 or is_closed(hop_to(last, after).first, after)
+  claim are_the_held(bursts.held.items(), bursts.reached, last, after)
+
+  hops_stay(last, before, after)
+  prove every burst in bursts.held.items() { is_held(burst, after) } by {
+    held_stays(burst, before, after)
+  }
+}
+
+proof fn held_stays(burst: HeldBurst, before: Readings, after: Readings) {
+  require carries_on(before, after), is_held(burst, before)
+  require hop_to(burst.first, after) == hop_to(burst.first, before)
+  claim is_held(burst, after)
+
+  prove is_burst(burst.first - 1, burst.last + 1, before)
+  prove after.points[burst.first - 1..burst.last + 2]
+    == before.points[burst.first - 1..burst.last + 2]
+}
+
+proof fn hops_stay(last: Int, before: Readings, after: Readings) {
+  require carries_on(before, after), last <= 0 or is_closed(hop_to(last, before).first, before)
+  claim every number in 0..last + 1 {
+    hop_to(number, after) == hop_to(number, before)
+      and is_wild(number, after) == is_wild(number, before)
+  }
+
+  if last > 0 {
+    hop = hop_to(last, before)
+    hops_stay(last - 1, before, after)
+    next_stays(hop.first, before, after)
+    prove hop_to(last, after) == hop
+    if last < hop.last { sides_stay(hop.first, hop.last, before, after) }
+    prove is_wild(last, after) == is_wild(last, before)
+  }
+}
+
+proof fn next_stays(a: Int, before: Readings, after: Readings) {
+  require carries_on(before, after), is_closed(a, before)
+  claim next_tried(a, after) == next_tried(a, before)
+
+  prove every b in a + 2..after.points.size { is_burst(a, b, after) == is_burst(a, b, before) }
+}
+
+proof fn sides_stay(from: Int, to: Int, before: Readings, after: Readings) {
+  require carries_on(before, after), 0 <= from <= to < before.points.size
+  claim moves_no_landmark(from, to, after) == moves_no_landmark(from, to, before)
+
+  prove after.points[from..to + 1] == before.points[from..to + 1]
+}
+
+pub proof fn stays_without_wild(history: History, count: Int, before: Readings, after: Readings) {
+  spec numbers = history.pushed_numbers
+
+  require is_without_wild(history, before), agree_before(count, before, after)
+  require every number in numbers { number < count }
+
+  claim is_without_wild(history, after)
+
+  prove every at in 1..numbers.size { skips_only_wild(numbers[at - 1], numbers[at], after) } by {
+    prove skips_only_wild(numbers[at - 1], numbers[at], before)
+    sides_stay(numbers[at - 1], numbers[at], before, after)
+  }
+}
+
+// A position that's the first, has no burst before it, or is further into a held one, is walked.
+proof fn plain_hop(number: Int, readings: Readings) {
+  spec previous = hop_to(number - 1, readings)
+
+  require 0 <= number < readings.points.size
+  require number == 0
+    or if number <= previous.last {
+      not is_wild(number - 1, readings)
+    } else {
+      next_tried(number - 1, readings) == number
+    }
+
+  claim not is_wild(number, readings) and not begins_held_burst(number, readings)
+  claim number == 0 or skips_only_wild(number - 1, number, readings)
+  claim number == 0
+    or hop_to(number, readings)
+      == if number <= previous.last { previous } else { Run { first: number - 1, last: number } }
+}
+
+// All of a burst that moves no landmark is wild, and its B isn't.
+proof fn wild_hop(a: Int, b: Int, readings: Readings) {
+  require a + 1 < b,
+    hop_to(a + 1, readings) == Run { first: a, last: b },
+    moves_no_landmark(a, b, readings)
+  require readings.is_monument.size == readings.points.size
+  claim hop_to(b, readings) == Run { first: a, last: b }
+  claim skips_only_wild(a, b, readings) and not is_wild(b, readings)
+  claim every number in a + 1..b + 1 { not begins_held_burst(number, readings) }
+
+  prove every number in a + 1..b + 1 { hop_to(number, readings) == Run { first: a, last: b } } by {
+    same_hop(a + 1, number, readings)
+  }
+}
+
+proof fn same_hop(from: Int, to: Int, readings: Readings) {
+  require 0 < from <= to <= hop_to(from, readings).last
+  claim hop_to(to, readings) == hop_to(from, readings)
+
+  if from < to { same_hop(from, to - 1, readings) }
+}
+
+proof fn held_split(
+  bursts: [HeldBurst],
+  count: Int,
+  from: Int,
+  middle: Int,
+  to: Int,
+  readings: Readings,
+) {
+  require are_the_held(bursts, from, to, readings), from <= middle <= to, 0 <= count <= bursts.size
+  require every i in 0..count { bursts[i].first <= middle }
+  require count == bursts.size or bursts[count].first > middle
+  claim are_the_held(bursts[..count], from, middle, readings)
+  claim are_the_held(bursts[count..], middle, to, readings)
+}
+
+proof fn ends_by(segments: [Segment], at: Int, from: Int, to: Int) {
+  require is_unbroken(segments, from, to), 0 <= at < segments.size
+  claim segments[at].to.number <= to
+  decreases segments.size - at
+
+  if at + 1 < segments.size { ends_by(segments, at + 1, from, to) }
+}
+
+proof fn held_is_ignored(was: Segment, now: Segment, readings: Readings, history: History) {
+  require now.from == was.from, now.to == was.to, now.reports == was.reports
+  require is_faithful(was, readings, history)
+  claim is_faithful(now, readings, history)
+}
