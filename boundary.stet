@@ -212,6 +212,8 @@ export fn Walk.push(edit self, x: Int, y: Int, is_monument: Bool) -> List<Segmen
   }
 
   @stages.bursts.add(point, is_monument)
+
+  // The new position can't change which of the earlier ones belong on the trail.
   proof stays_without_wild(
     @trail.history,
     old @stages.bursts.decided(),

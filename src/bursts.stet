@@ -98,8 +98,6 @@ pub fn Bursts.pass_through(edit self, point: Point, is_monument: Bool) -> Vertex
   @last_passed = point
   @end += 1
   @readings = proof_only(@readings.and_then(point, is_monument))
-  proof decisions_stay(old self, @readings)
-  proof plain_hop(@end - 1, @readings)
   Vertex { number: @end - 1, point, is_monument }
 }
 
@@ -162,19 +160,12 @@ pub fn Bursts.give_held(
   claim are_faithful_to(segments, @readings, history)
 
   for at in 0..segments.size {
-    invariant segments.size == old segments.size and @is_as_far_as(old self)
     invariant @reached == if at == 0 { old @reached } else { segments[at - 1].to.number }
-    invariant every i, was in old segments {
-      segments[i].from == was.from
-        and segments[i].to == was.to
-        and segments[i].reports == was.reports
-    }
 
     invariant every i in 0..at {
       are_the_held(segments[i].held, segments[i].from.number, segments[i].to.number, @readings)
     }
 
-    proof ends_by(old segments, at, old @reached, to)
     segments[at].held = @take_held(segments[at].to.number)
   }
 
@@ -193,7 +184,6 @@ fn Bursts.take_held(edit self, upto: Size) -> List<HeldBurst> {
   while @held.first() is some(burst) and burst.first <= upto {
     decreases @held.size
     invariant taken + @held.items() == old @held.items()
-    invariant every it in taken { it.first <= upto }
 
     taken.push(burst)
     @held.pop_front()
@@ -225,8 +215,6 @@ fn Bursts.shortest(self, a: Point) -> Size? {
         prove @readings.points[number] == @waiting[..size][number - @decided()].point
       }
 
-      prove a == @readings.points[@decided() - 1] and b == @readings.points[@decided() + size]
-      prove is_burst(@decided() - 1, @decided() + size, @readings)
       return size
     }
   }

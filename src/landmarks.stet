@@ -71,10 +71,6 @@ pub fn Landmarks.first_moved(self, path: [Point]) -> Size? {
   var lowest: Size? = none
   level = @level_with(envelope.bounds)
   for at, Entry { index, point } in level {
-    invariant if lowest is some(found) {
-      found < @all().size and not is_unmoved(@all()[found], path)
-    }
-
     invariant every i in 0..at {
       level[i].index >= (lowest else @all().size) or is_unmoved(level[i].point, path)
     }

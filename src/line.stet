@@ -52,6 +52,8 @@ pub fn Line.settle(
   var segments = List<Segment>(), from = @reached
   while if is_closing { from < trail.end() - 1 } else { @reach <= @candidates.size } {
     decreases (trail.end() - from, max(2 * @candidates.size - @reach, 0))
+
+    // The segments so far end at `from`, and the candidates go on from there.
     invariant leads(@waiting(), from, offered)
     invariant is_unbroken(segments, trail.pushed_as(@reached), trail.pushed_as(from))
 

@@ -67,19 +67,7 @@ proof fn decisions_stay(bursts: Bursts, after: Readings) {
   claim are_the_held(bursts.held.items(), bursts.reached, last, after)
 
   hops_stay(last, before, after)
-  prove every burst in bursts.held.items() { is_held(burst, after) } by {
-    held_stays(burst, before, after)
-  }
-}
-
-proof fn held_stays(burst: HeldBurst, before: Readings, after: Readings) {
-  require carries_on(before, after), is_held(burst, before)
-  require hop_to(burst.first, after) == hop_to(burst.first, before)
-  claim is_held(burst, after)
-
-  prove is_burst(burst.first - 1, burst.last + 1, before)
-  prove after.points[burst.first - 1..burst.last + 2]
-    == before.points[burst.first - 1..burst.last + 2]
+  prove every burst in bursts.held.items() { is_held(burst, after) }
 }
 
 proof fn hops_stay(last: Int, before: Readings, after: Readings) {
@@ -93,24 +81,12 @@ proof fn hops_stay(last: Int, before: Readings, after: Readings) {
     hop = hop_to(last, before)
     hops_stay(last - 1, before, after)
     next_stays(hop.first, before, after)
-    prove hop_to(last, after) == hop
-    if last < hop.last { sides_stay(hop.first, hop.last, before, after) }
-    prove is_wild(last, after) == is_wild(last, before)
   }
 }
 
 proof fn next_stays(a: Int, before: Readings, after: Readings) {
   require carries_on(before, after), is_closed(a, before)
   claim next_tried(a, after) == next_tried(a, before)
-
-  prove every b in a + 2..after.points.size { is_burst(a, b, after) == is_burst(a, b, before) }
-}
-
-proof fn sides_stay(from: Int, to: Int, before: Readings, after: Readings) {
-  require carries_on(before, after), 0 <= from <= to < before.points.size
-  claim moves_no_landmark(from, to, after) == moves_no_landmark(from, to, before)
-
-  prove after.points[from..to + 1] == before.points[from..to + 1]
 }
 
 pub proof fn stays_without_wild(history: History, count: Int, before: Readings, after: Readings) {
@@ -120,11 +96,6 @@ pub proof fn stays_without_wild(history: History, count: Int, before: Readings, 
   require every number in numbers { number < count }
 
   claim is_without_wild(history, after)
-
-  prove every at in 1..numbers.size { skips_only_wild(numbers[at - 1], numbers[at], after) } by {
-    prove skips_only_wild(numbers[at - 1], numbers[at], before)
-    sides_stay(numbers[at - 1], numbers[at], before, after)
-  }
 }
 
 // A position that's the first, has no burst before it, or is further into a held one, is walked.
@@ -156,16 +127,7 @@ proof fn wild_hop(a: Int, b: Int, readings: Readings) {
   claim skips_only_wild(a, b, readings) and not is_wild(b, readings)
   claim every number in a + 1..b + 1 { not begins_held_burst(number, readings) }
 
-  prove every number in a + 1..b + 1 { hop_to(number, readings) == Run { first: a, last: b } } by {
-    same_hop(a + 1, number, readings)
-  }
-}
-
-proof fn same_hop(from: Int, to: Int, readings: Readings) {
-  require 0 < from <= to <= hop_to(from, readings).last
-  claim hop_to(to, readings) == hop_to(from, readings)
-
-  if from < to { same_hop(from, to - 1, readings) }
+  prove every number in a + 1..b + 1 { hop_to(number, readings) == Run { first: a, last: b } }
 }
 
 proof fn held_split(
@@ -181,14 +143,6 @@ proof fn held_split(
   require count == bursts.size or bursts[count].first > middle
   claim are_the_held(bursts[..count], from, middle, readings)
   claim are_the_held(bursts[count..], middle, to, readings)
-}
-
-proof fn ends_by(segments: [Segment], at: Int, from: Int, to: Int) {
-  require is_unbroken(segments, from, to), 0 <= at < segments.size
-  claim segments[at].to.number <= to
-  decreases segments.size - at
-
-  if at + 1 < segments.size { ends_by(segments, at + 1, from, to) }
 }
 
 proof fn held_is_ignored(was: Segment, now: Segment, readings: Readings, history: History) {

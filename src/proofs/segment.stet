@@ -49,8 +49,8 @@ spec fn is_accounted_for(
     }
 }
 
-// A position before the trail's `number` is just before it and wild, or is the one before that, or
-// is earlier still.
+// This goes back along the trail from `number`, until it reaches the position or passes it. If it
+// passes it, the position is wild.
 proof fn accounted_for(
   rules: Rules,
   trail: Trail,
@@ -69,14 +69,9 @@ proof fn accounted_for(
   claim is_accounted_for(pushed, segment, readings, trail.history)
 
   before = number - 1
-  if pushed > trail.pushed_as(before) {
-    prove skips_only_wild(trail.pushed_as(before), trail.pushed_as(number), readings)
-    prove gives(segment.reports, pushed, some(:wild))
-  } else if pushed == trail.pushed_as(before) {
+  if pushed == trail.pushed_as(before) {
     (point, role) = (trail.history.points[before], trail.role(before))
-    prove readings.points.get(pushed) == point and not is_wild(pushed, readings)
     prove gives(segment.reports, pushed, role.reason) and role.is_true_of(before, trail.history)
-    prove is_within(rules.leeway(role), point, segment.from.point, segment.to.point)
 
     // What's kept of a pause is reported too, though it's held to the tolerance.
     if role is :standing {
@@ -88,7 +83,7 @@ proof fn accounted_for(
         segment.to.point,
       )
     }
-  } else {
+  } else if pushed < trail.pushed_as(before) {
     accounted_for(rules, trail, readings, segment, from, to, pushed, before)
   }
 }
@@ -116,16 +111,12 @@ proof fn wild_moves_nothing(
 
   if from < to {
     wild_moves_nothing(history, readings, landmark, from, to - 1)
-    prove skips_only_wild(numbers[to - 1], numbers[to], readings)
-    prove is_unmoved(landmark, readings.points[numbers[to - 1]..numbers[to] + 1])
     shortcut_keeps_side(
       readings.points[numbers[from]..numbers[to] + 1],
       numbers[to - 1] - numbers[from],
       history.points[from..to + 1],
       landmark,
     )
-    prove readings.points[numbers[from]..numbers[to] + 1][..numbers[to - 1] - numbers[from] + 1]
-      == readings.points[numbers[from]..numbers[to - 1] + 1]
   }
 }
 

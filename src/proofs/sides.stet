@@ -63,17 +63,6 @@ pub proof fn shortcut_keeps_side(long: [Point], at: Int, short: [Point], p: Poin
   claim are_on_one_side(p, long, short)
 
   passes_add_up(long, at, long.size - 1, p)
-  touches_either_part(long, at, p)
-  touches_either_part(short, short.size - 2, p)
-}
-
-proof fn touches_either_part(path: [Point], at: Int, p: Point) {
-  require 0 <= at < path.size
-  claim touches(path, p) == (touches(path[..at + 1], p) or touches(path[at..], p))
-
-  prove every i in at + 1..path.size {
-    lies_on(p, path[i - 1], path[i]) == lies_on(p, path[at..][i - at - 1], path[at..][i - at])
-  }
 }
 
 // How far a point is ahead of someone who stands at p and faces along (x, y).
