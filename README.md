@@ -1,8 +1,9 @@
 # Boundary Walk Simplifier
 
 A library for C programs that turns a surveyor's positions into a boundary line as they arrive. It
-collapses pauses, removes short retraced stretches and drops vertices within a tolerance, while
-keeping every monument on the line and every listed landmark on its side.
+drops a receiver's wild readings, collapses pauses, removes short retraced stretches and drops
+vertices within a tolerance, while keeping every monument on the line and every listed landmark on
+its side.
 
 ## Build it and try it
 
@@ -22,6 +23,48 @@ Positions are numbered from 0. Each segment comes with the pauses and retracings
 This caller names and skips a position that's garbled or off the grid, and then ends with status 1.
 A bad landmark stops it before the walk begins.
 
+## Wild readings
+
+Under trees, a receiver can jump away for a few readings and then jump back. Set a burst length
+(`-b`, which is 0 by default) to drop those:
+
+```sh
+dist/simplify -b 3 -j 3000 demo/landmarks.txt < demo/under_trees.txt
+```
+```text
+#0 (22000, 0) -> #5 (25000, 0)
+  wild #2 to #3
+#5 (25000, 0) -> #6 (25000, -30000)
+  held #6 to #6 by landmark 1
+#6 (25000, -30000) -> #7 (26000, 0)
+#7 (26000, 0) -> #8 (27000, 0)
+```
+A *burst* is a run of up to that many positions, between a position A and a position B. Each is more
+than the jump distance (`-j`, 3000 by default) from both A and B, and farther from both than A is
+from B. Choose a jump distance above the longest real stride.
+
+A burst is reported as wild. Its positions keep their numbers, but all else is worked out as though
+they were never pushed. If dropping it would move a landmark, it's *held* instead, and counts as
+walked. The commission has to check that spot, so the segment that first reaches or passes its first
+position has it in `held`, with the lowest index among those landmarks. It can end beyond that
+segment.
+
+- A run that's longer than the burst length stays.
+- So does a wild first or last position, and a run that has no B by the next monument or finish. A
+  monument is never wild.
+- A large burst length can take real border between two losses of signal for a burst.
+- A segment can come up to a burst length of pushes later. A monument or a finish still settles the
+  line at once.
+
+## What to check on the map
+
+- The line can cross itself where the walk didn't, if two parts of the border are within about the
+  tolerance of each other.
+- A long retracing can lose its end if something interrupts it within `retrace_length` of its tip: a
+  monument, a place where it turns very sharply or meets itself, or one where its two ways are more
+  than `retrace_width` apart, as at a side trip or a stray reading that isn't dropped. The part
+  beyond that goes, and is reported as a retracing. A dropped burst doesn't interrupt it.
+
 ## Call it from C
 
 ```c
@@ -39,7 +82,8 @@ static void draw(boundary_SegmentList segments) {
 
 int main(void) {
   boundary_Settings settings = {.tolerance = 500, .pause_radius = 1500, .pause_positions = 8,
-                                .retrace_length = 15000, .retrace_width = 1000};
+                                .retrace_length = 15000, .retrace_width = 1000,
+                                .burst_length = 3, .jump_distance = 3000};
   boundary_Landmark well = {.x = 5000, .y = 200};
   boundary_WalkOrProblem walk = boundary_Walk_new(&settings, (boundary_LandmarkSlice){&well, 1});
   if (walk.kind != boundary_WalkOrProblem_ok) return 1;
@@ -65,11 +109,14 @@ are in the same unit, up to 10⁶. Those limits keep the geometry exact.
 | `pause_positions` | The fewest positions in a pause. Choose more than a slow walker makes within the radius, even when turning back, or walking will count as pausing. |
 | `retrace_length` | A retracing is short if it's all this near to where it leaves the line. 0 keeps them all. |
 | `retrace_width` | How far the way back may be from the way out. |
+| `burst_length` | The most wild readings in a row that are dropped, up to 30. 0 keeps them all. |
+| `jump_distance` | A wild reading is more than this from the positions before and after its burst. Choose more than the longest real stride. |
 
 Use a walk from one thread at a time. It holds the positions since the last settled vertex. With
 settings like the example's, a million positions among 100,000 landmarks take under a second. It's
-slower if thousands of positions fit in one distance: 6 s, with 10,000 to a `retrace_length`. Running
-out of memory aborts the process, unless you use the header's `boundary_TRY`.
+slower if thousands of positions fit in one distance: 6 s, with 10,000 to a `retrace_length`. A
+burst that jumps past most of the landmarks is checked against them all, and 10,000 of those add
+4 s. Running out of memory aborts the process, unless you use the header's `boundary_TRY`.
 
 ## What's proved
 
@@ -77,11 +124,16 @@ The claims are in boundary.stet, and src/meaning.stet defines the words that the
 
 - Every monument is a vertex, with its exact coordinates, and pushing one settles the line up to it.
 - No segment moves a listed landmark to the other side, onto the line or off it. That's judged
-  against every position that the segment stands for, including pauses and retracings.
-- Every position that isn't reported is within the tolerance of its own segment. One that's reported
-  is within `tolerance + retrace_length` of it, plus twice `pause_radius` for a pause.
+  against every position that the segment stands for, including pauses, retracings and wild ones.
+- Every position that isn't reported is within the tolerance of its own segment. One in a pause or a
+  retracing is within `tolerance + retrace_length` of it, plus twice `pause_radius` for a pause.
+- The positions reported as wild are exactly those of the bursts that no landmark holds, and none is
+  a vertex. Bursts are found as NOTES.md says, and later pushes can't change which settled positions
+  are wild.
+- A segment gives exactly the held bursts whose first position it's the first to reach or pass. They
+  are in order, each with its numbers and the lowest index of a landmark that holds it.
 - A position is reported as a pause only if it's in a run of at least `pause_positions` that all stay
-  within `pause_radius` of the first.
+  within `pause_radius` of the first. Here and in the next rule, wild positions don't count.
 - A position is reported as a retracing only if it's on a short there-and-back, where it's the tip,
   or is within `retrace_width` of a leg that was walked on the other way. The trip's foot is beside
   the other way too, and is more than that width from the tip. All of the trip is within
@@ -90,8 +142,8 @@ The claims are in boundary.stet, and src/meaning.stet defines the words that the
   number in a segment is that of a position that was pushed, and is safe to use as an index.
 - The segments join up, from the first position to the last once the walk is finished, and their
   vertices are positions that were pushed, in order.
-- A walk is begun exactly when its distances and landmarks are within the limits above and
-  `pause_positions` is at least 2. A refusal names a setting or a landmark that's really wrong.
+- A walk is begun exactly when its distances, burst length and landmarks are within the limits above
+  and `pause_positions` is at least 2. A refusal names a setting or a landmark that's really wrong.
 - A position is refused exactly when it's off the grid, and that changes nothing.
 - Every call ends, and none panics. That leaves out running out of memory or stack, and a caller that
   misuses a pointer or a handle.
@@ -105,9 +157,11 @@ Either of these aborts the process.
 
 ## What's only tested
 
-The proofs limit what may be dropped, so a line that kept every position would satisfy them. These
-are tested on generated walks and on examples:
+Apart from wild positions, the proofs only limit what may be dropped, so a line that kept all the
+rest would satisfy them. These are tested on generated walks and on examples:
 
+- That the line and its reports are what the same walk gives without its wild positions, at a burst
+  length of 0, apart from the numbering, the wild reports and the held bursts.
 - That any `pause_positions` in a row that stay within `pause_radius` of the first are reported or
   are vertices. If a monument is among them, that covers only the ones after it.
 - That a stop whose scribble is no wider than `pause_radius` leaves one vertex at most. A landmark or
@@ -115,8 +169,8 @@ are tested on generated walks and on examples:
 - That short retracings are removed, straight or winding. The search isn't perfect: of 300,000
   generated straight side trips, with noise and uneven strides, 3 stayed in the line.
 - That a long retracing keeps its end, straight or winding. The proofs would let it lose
-  `retrace_length` of that, and NOTES.md says when it does.
-- That segments settle as soon as NOTES.md says.
+  `retrace_length` of that, and "What to check on the map" says when it does.
+- That segments settle as soon as NOTES.md says, with or without bursts.
 
 Only examples test that the line has few vertices, which position stands for a pause, the speed, and
 the C caller.
