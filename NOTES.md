@@ -1,7 +1,10 @@
 # Notes
 
 ## Open questions
-None.
+1. May a monument be skipped as a repeat? The ticket on repeats makes no exception, but SPEC.md says
+   that every monument appears in the output, and a surveyor who stops at a post and then marks it
+   may well push the same coordinates twice. So a monument is never skipped. That goes for one that
+   repeats another monument too, since they may be two posts that a frozen receiver gave one place.
 
 ## Rules that must always hold
 1. Every monument is a vertex of the line, with its exact coordinates.
@@ -17,9 +20,18 @@ None.
    that no landmark holds.
 6. Bad input is refused, and costs neither the field program nor the walk so far.
 7. Apart from the numbering, the wild reports and the held notices, the line and what's reported are
-   what the same walk gives without its wild positions, at a burst length of 0.
+   what the same walk gives without its wild positions, at a burst length of 0. That walk has no
+   repeats to skip: a step from A to a B at the same place stays a step.
+8. A skipped repeat changes nothing: the line, its numbers, its reports and its held notices are what
+   they'd be if it had never been pushed. So the other rules don't count it as a position. With
+   `skip_repeats` off, nothing is skipped.
 
 ## Other rules
+- With `skip_repeats` on, a position is a repeat if it isn't a monument and has exactly the
+  coordinates of the last position accepted, even a wild one or a monument. Neither a refused
+  position nor a finish changes which that is.
+- A repeat's push fails with `repeated_position`. The small caller names its line, but doesn't count
+  it as an error.
 - A burst is a run of positions, from one up to `burst_length`, between a position A and a position
   B. Each is more than `jump_distance` from both, and farther from both than A is from B. None is a
   monument, or a position at which the walk was finished, though A or B may be.
