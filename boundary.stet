@@ -12,7 +12,7 @@ import ./src/limits { BurstLength, Limits, PauseSize, max_burst_length }
 import ./src/line { Line }
 import ./src/meaning {
   History, Readings, are_faithful_to, is_burst_length, is_distance, is_faithful, is_on_grid,
-  is_unbroken, is_wild, is_without_wild,
+  is_repeat, is_unbroken, is_wild, is_without_wild,
 }
 import ./src/pauses { Pauses }
 import ./src/retracings { Retracings, steps_stay_true }
@@ -40,6 +40,9 @@ pub data Settings {
   // A wild reading is farther than this from the positions on both sides of its burst. Choose more
   // than the longest real stride.
   jump_distance: Int = 0,
+  // Whether to skip a position that's exactly where the last one accepted was, as a frozen receiver
+  // gives. A monument is never skipped.
+  skip_repeats: Bool = false,
 }
 
 // A well, a house or anything else that has to stay on its side of the line.
@@ -55,6 +58,7 @@ pub type Problem =
   | position_off_grid
   | bad_burst_length
   | bad_jump_distance
+  | repeated_position  // It was skipped, as `skip_repeats` asks.
 
 Problem is Shown {
   fn text(self) -> Text { @message() }
@@ -74,6 +78,7 @@ export fn Problem.message(self) -> Text {
     :position_off_grid => "the position {off_grid}"
     :bad_burst_length => "the burst length must be from 0 to {max_burst_length}"
     :bad_jump_distance => "the jump distance {distances}"
+    :repeated_position => "the position repeats the one before"
   }
 }
 
@@ -116,6 +121,7 @@ spec fn Settings.equal(self, limits: Limits) -> Bool {
     and @retrace_width == limits.retrace_width
     and @burst_length == limits.burst_length
     and @jump_distance == limits.jump_distance
+    and @skip_repeats == limits.skip_repeats
 }
 
 spec fn Problem.is_true_of(self, settings: Settings, landmarks: [Landmark]) -> Bool {
@@ -126,7 +132,7 @@ spec fn Problem.is_true_of(self, settings: Settings, landmarks: [Landmark]) -> B
     :bad_retrace_length => not is_distance(settings.retrace_length)
     :bad_retrace_width => not is_distance(settings.retrace_width)
     :landmark_off_grid(index) => landmarks.get(index) is some(it) and not is_on_grid(it.x, it.y)
-    :position_off_grid => false
+    :position_off_grid | :repeated_position => false
     :bad_burst_length => not is_burst_length(settings.burst_length)
     :bad_jump_distance => not is_distance(settings.jump_distance)
   }
@@ -157,6 +163,7 @@ export fn Walk.new(settings: Settings, landmarks: [Landmark]) -> Walk fails Prob
     retrace_width: Distance.of(settings.retrace_width) else fail :bad_retrace_width,
     burst_length: BurstLength.of(settings.burst_length) else fail :bad_burst_length,
     jump_distance: Distance.of(settings.jump_distance) else fail :bad_jump_distance,
+    skip_repeats: settings.skip_repeats,
   }
 
   var points = List<Point>()
@@ -177,12 +184,16 @@ export fn Walk.new(settings: Settings, landmarks: [Landmark]) -> Walk fails Prob
 }
 
 // Adds the next position, and returns the segments that it settles, which are usually none. A
-// position that's refused gets no number, and the walk can go on.
+// position that's off the grid, or is skipped as a repeat, gets no number, and the walk can go on.
 export fn Walk.push(edit self, x: Int, y: Int, is_monument: Bool) -> List<Segment> fails Problem {
   // At a million positions a second, the numbers would last for 2,000 years.
   require @stages.bursts.end < 1 << 56
 
-  claim succeeds == is_on_grid(x, y)
+  claim succeeds == (is_on_grid(x, y) and not is_repeat(x, y, is_monument, old @readings()))
+  claim if fails problem {
+    problem == if is_on_grid(x, y) { :repeated_position } else { :position_off_grid }
+  }
+
   claim if fails { identical(self, old self) }
   claim if succeeds {
     @readings() == (old @readings()).and_then(Point { x, y }, is_monument)
@@ -192,6 +203,8 @@ export fn Walk.push(edit self, x: Int, y: Int, is_monument: Bool) -> List<Segmen
     @are_faithful(result) and is_unbroken(result, old @reached(), @reached())
   }
 
+  // No setting can cost the line a monument, or the walk its first position.
+  claim if is_on_grid(x, y) and (is_monument or old @readings().points.size == 0) { succeeds }
   claim if succeeds and is_monument { @reached() == @readings().points.size - 1 }
 
   // A settled position can't become wild later, or stop being wild.
@@ -200,6 +213,10 @@ export fn Walk.push(edit self, x: Int, y: Int, is_monument: Bool) -> List<Segmen
   }
 
   point = point_at(x, y) else fail :position_off_grid
+  if @rules.limits.skip_repeats and not is_monument and @stages.bursts.latest() == point {
+    fail :repeated_position
+  }
+
   if @rules.limits.burst_length == 0 {
     position = @stages.bursts.pass_through(point, is_monument)
     proof stays_without_wild(

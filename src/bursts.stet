@@ -74,6 +74,13 @@ pub fn Bursts.new(limits: Limits, landmarks: ProofOnly<List<Point>>) -> Bursts {
   }
 }
 
+// The last position that was added, whether or not it turns out to be wild.
+pub fn Bursts.latest(self) -> Point? {
+  claim result == @readings.points.last()
+
+  @waiting.last()?.point else @last_passed
+}
+
 pub fn Bursts.add(edit self, point: Point, is_monument: Bool) {
   proved require @end < 1 << 56 and @is_idle()
   claim @readings == (old @readings).and_then(point, is_monument)

@@ -10,6 +10,7 @@ pub data Limits {
   retrace_width: Distance,
   burst_length: BurstLength,
   jump_distance: Distance,
+  skip_repeats: Bool,
 }
 
 pub type PauseSize = Int where it >= 2

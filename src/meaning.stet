@@ -5,7 +5,7 @@ import ./limits { Limits }
 import ./segment { HeldBurst, Report, Segment }
 import ./trail { Reason, Vertex }
 
-// A walk's settings and all that has been pushed, by position number. Only proofs keep this.
+// A walk's settings and all that has been accepted, by position number. Only proofs keep this.
 pub spec data Readings {
   limits: Limits,
   landmarks: List<Point>,
@@ -41,6 +41,15 @@ pub spec data History {
 pub spec fn is_on_grid(x: Int, y: Int) -> Bool { max(x.abs(), y.abs()) <= 1_000_000_000_000 }
 pub spec fn is_distance(length: Int) -> Bool { 0 <= length <= 1_000_000 }
 pub spec fn is_burst_length(count: Int) -> Bool { 0 <= count <= 30 }
+
+// Whether a position that's pushed next is to be skipped.
+pub spec fn is_repeat(x: Int, y: Int, is_monument: Bool, readings: Readings) -> Bool {
+  readings.limits.skip_repeats
+    and not is_monument
+    and readings.points.last() is some(last)
+    and last.x == x
+    and last.y == y
+}
 
 // Whether the segments lead from one position to another, always forward and with no gap.
 pub spec fn is_unbroken(segments: [Segment], from: Int, to: Int) -> Bool {
