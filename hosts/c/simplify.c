@@ -12,7 +12,7 @@
 static _Noreturn void usage(void) {
   fputs("usage: simplify [-t tolerance] [-r pause radius] [-n pause positions]\n"
         "                [-l retrace length] [-w retrace width] [-b burst length]\n"
-        "                [-j jump distance] LANDMARKS < POSITIONS\n", stderr);
+        "                [-j jump distance] [-s] LANDMARKS < POSITIONS\n", stderr);
   exit(2);
 }
 
@@ -141,8 +141,9 @@ int main(int argc, char **argv) {
       .retrace_width = 1000,
       .burst_length = 0,
       .jump_distance = 3000,
+      .skip_repeats = false,
   };
-  for (int option; (option = getopt(argc, argv, "t:r:n:l:w:b:j:")) != -1;) {
+  for (int option; (option = getopt(argc, argv, "t:r:n:l:w:b:j:s")) != -1;) {
     int64_t *setting;
     switch (option) {
       case 't': setting = &settings.tolerance; break;
@@ -152,6 +153,7 @@ int main(int argc, char **argv) {
       case 'w': setting = &settings.retrace_width; break;
       case 'b': setting = &settings.burst_length; break;
       case 'j': setting = &settings.jump_distance; break;
+      case 's': settings.skip_repeats = true; continue;
       default: usage();
     }
     if (!parse_number(optarg, setting)) usage();
@@ -165,10 +167,10 @@ int main(int argc, char **argv) {
     if (pushed.kind == boundary_SegmentListOrProblem_ok) {
       print_and_free(pushed.ok);
     } else {
-      // One reading off the grid needn't end the day's walk.
+      // One reading off the grid needn't end the day's walk, and a repeat isn't even an error.
       fprintf(stderr, "%s:%zu: ", input.name, input.line_number);
       print_problem(&pushed.failed);
-      input.has_failed = true;
+      if (pushed.failed.kind != boundary_Problem_repeated_position) input.has_failed = true;
     }
   }
 

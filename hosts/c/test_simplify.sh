@@ -73,6 +73,33 @@ check 'a position off the grid' '' '0 0\n9223372036854775807 0\n7 7\n' 1 \
 check 'a landmark off the grid' '0 0\n0 1000000000001\n' '' 1 "the landmark at index 1 $off_grid\n"
 check 'a bad tolerance' '' '' 1 'the tolerance must be from 0 to 1000000\n' -t -1
 
+# east_with ROWS prints the walk of 41 positions, with other rows in place of (20000, 0).
+east_with() { east | head -n 20; echo "$1"; east | tail -n 20; }
+copies() { for _ in $(seq "$1"); do printf '%b\n' "$2"; done; }
+repeats() { for number in "$@"; do printf 'stdin:%s: the position repeats the one before\\n' "$number"; done; }
+
+frozen=$(east_with "$(copies 10 '20000 0')")
+frozen_wild=$(east_with "$(copies 10 '20000 40000')")
+named=$(repeats $(seq 22 30))
+paused='#0 (0, 0) -> #49 (40000, 0)\n  pause #19 to #30\n'
+check 'a frozen receiver' '' "$frozen" 0 "$named$straight" -s
+check 'a frozen receiver, by default' '' "$frozen" 0 "$paused"
+check 'frozen on a wild reading' '' "$frozen_wild" 0 "$named$straight  wild #20 to #20\n" -s -b 3
+check 'frozen on a wild reading, by default' '' "$frozen_wild" 0 \
+  "$out#20 (20000, 40000) -> #30 (21000, 0)\n  pause #21 to #29\n#30 (21000, 0) -> #49 (40000, 0)\n" -b 3
+check 'frozen on a held burst' '20000 20000\n' "$frozen_wild" 0 \
+  "$named$out  held #20 to #20 by landmark 0\n$back" -b 3 -s
+check 'a stop with repeats' '' "$(east_with "$(copies 5 '20000 0\n20000 0\n20000 1\n20000 1')")" 0 \
+  "$(repeats $(seq 22 2 40))$paused" -s
+check 'nothing but repeats' '' '0 0\n0 0\n0 0\n' 0 "$(repeats 2 3)#0 (0, 0) -> #0 (0, 0)\n" -s
+check 'back at an earlier place' '' '0 0\n0 1\n0 0\n1 0\n9000 0\n' 0 '#0 (0, 0) -> #4 (9000, 0)\n' -s
+check 'a repeat after positions off the grid' '' '5 5\n2000000000000 0\n2000000000000 0\n5 5\n9000 5\n' 1 \
+  "stdin:2: the position $off_grid\nstdin:3: the position $off_grid\n$(repeats 4)#0 (5, 5) -> #1 (9000, 5)\n" -s
+check 'a monument among repeats' '' '0 0\n7 7\n7 7\n7 7 monument\n7 7\n' 0 \
+  "$(repeats 3)#0 (0, 0) -> #2 (7, 7) monument\n$(repeats 5)" -s
+[ "$(printf '0 0\n0 0\n' | "$simplify" -s /dev/null 2> /dev/null)" = '#0 (0, 0) -> #0 (0, 0)' ] ||
+  { echo 'failed: repeats are named on standard error'; exit 1; }
+
 # Wherever a line is garbled, it's named, and the walk comes out as if it weren't there. A landmark
 # can't be skipped like that, since the line might then be drawn on its wrong side.
 garbled='expected X Y [monument], in whole numbers'
