@@ -1,6 +1,7 @@
+import random
 import /boundary { Landmark, Settings, Walk }
 import /src/segment { HeldBurst, Segment }
-import ./walks { reports, simplify, vertex_numbers, vertices }
+import ./walks { reports, simplify, vertex_numbers, vertices, wander }
 
 // The C caller's defaults, with -s.
 const settings = Settings {
@@ -122,4 +123,59 @@ test "two monuments at one place are both vertices" {
   route = east(List.filled(2, (20000, 0)))
   (segments, skipped) = walk_skipping(settings, route, monuments: [20, 21])
   expect vertex_numbers(segments) == [0, 20, 21, 41] and skipped.is_empty()
+}
+
+type Call = push(Int, Int) | mark(Int, Int) | push_off_grid | finish
+
+// One walk skips repeats. The other has the setting off, and is never given them. They have to
+// answer each call alike.
+fn expect_as_if_never_pushed(chosen: Settings, calls: [Call], landmarks: [Landmark]) {
+  var skipping = Walk.new(Settings { ..chosen, skip_repeats: true }, landmarks)
+  var plain = Walk.new(Settings { ..chosen, skip_repeats: false }, landmarks)
+  var accepted = List<(Int, Int)>()
+  for call in calls + [:finish] {
+    match call {
+      :push(x, y) if accepted.last() == (x, y) => {
+        expect skipping.push(x, y, false) fails :repeated_position
+      }
+      :push(x, y) | :mark(x, y) => {
+        is_monument = call is :mark(_, _)
+        expect skipping.push(x, y, is_monument) == plain.push(x, y, is_monument)
+        accepted.push((x, y))
+      }
+      :push_off_grid => {
+        expect skipping.push(0, Int.max_value(), false) fails :position_off_grid
+      }
+      :finish => { expect skipping.finish() == plain.finish() }
+    }
+  }
+}
+
+test "a skipped position changes nothing, for a receiver that jumps and freezes" {
+  var rng = random.new(u64(each(0..1000)))
+  chosen = Settings {
+    tolerance: rng.below(8),
+    pause_radius: rng.below(7),
+    pause_positions: rng.between(2, 8),
+    retrace_length: rng.below(4) * 15,
+    retrace_width: rng.below(6),
+    burst_length: if rng.chance(0.2) { 30 } else { rng.below(4) },
+    jump_distance: rng.below(4) * 6,
+  }
+
+  var calls = List<Call>(), landmarks = List<Landmark>()
+  for (x, true_y) in wander(edit rng) {
+    y = true_y + if rng.chance(0.1) { rng.between(-150, 150) } else { 0 }
+    if rng.chance(0.1) {
+      landmarks.push(Landmark { x, y: (y + true_y) / 2 + rng.between(-2, 2) })
+    }
+
+    for _ in 0..if rng.chance(0.2) { rng.between(2, 12) } else { 1 } {
+      calls.push(if rng.chance(0.02) { :mark(x, y) } else { :push(x, y) })
+      if rng.chance(0.02) { calls.push(:push_off_grid) }
+      if rng.chance(0.02) { calls.push(:finish) }
+    }
+  }
+
+  expect_as_if_never_pushed(chosen, calls, landmarks)
 }

@@ -20,6 +20,7 @@ static boundary_Vertex route[position_count];
 static boundary_Landmark landmarks[max_landmarks];
 static size_t landmark_count;
 static int64_t wild_count, held_count;
+static int repeats_of_each_position;
 
 static int64_t noise(int64_t size) {
   static uint64_t state = 1;
@@ -187,6 +188,11 @@ static void test(const char *name, boundary_Vertex position(int64_t), size_t max
     boundary_SegmentListOrProblem pushed = boundary_Walk_push(&walk.ok, at->point.x, at->point.y, at->is_monument);
     assert(pushed.kind == boundary_SegmentListOrProblem_ok);
     count += check_and_free(pushed.ok, &reached);
+    for (int i = 0; i < repeats_of_each_position; i++) {
+      pushed = boundary_Walk_push(&walk.ok, at->point.x, at->point.y, false);
+      assert(pushed.kind == boundary_SegmentListOrProblem_failed);
+      assert(pushed.failed.kind == boundary_Problem_repeated_position);
+    }
   }
   count += check_and_free(boundary_Walk_finish(&walk.ok), &reached);
   boundary_drop_Walk(&walk.ok);
@@ -235,10 +241,20 @@ static void test_bursts(void) {
   assert(wild_count == position_count / 10 * 4 - 1 && held_count == position_count / 10);
 }
 
+static void test_repeats(void) {
+  fputs("Each position is repeated 9 times, and those are skipped:\n", stderr);
+  settings.skip_repeats = true;
+  repeats_of_each_position = 9;
+
+  test("longest bursts", longest_bursts, 1);
+  assert(wild_count == position_count / 100 * 30 && held_count == 0);
+}
+
 int main(void) {
   alarm(time_limit_seconds);
   test_routes(8);
   test_routes(position_count / 10);
   test_routes(INT64_MAX);
   test_bursts();
+  test_repeats();
 }
