@@ -1,9 +1,9 @@
 # Boundary Walk Simplifier
 
 A library for C programs that turns a surveyor's positions into a boundary line as they arrive. It
-drops a receiver's wild readings, collapses pauses, removes short retraced stretches and drops
-vertices within a tolerance, while keeping every monument on the line and every listed landmark on
-its side.
+drops a receiver's repeats and wild readings, collapses pauses, removes short retraced stretches and
+drops vertices within a tolerance, while keeping every monument on the line and every listed
+landmark on its side.
 
 ## Build it and try it
 
@@ -56,6 +56,34 @@ segment.
 - A segment can come up to a burst length of pushes later. A monument or a finish still settles the
   line at once.
 
+## A frozen receiver
+
+A receiver that loses its signal may give its last reading again and again. That looks like a pause,
+and can make a run of wild readings too long to be a burst. Turn on `skip_repeats` (`-s`, which is
+off by default) to skip those:
+
+```sh
+dist/simplify -s -b 3 demo/landmarks.txt < demo/frozen.txt
+```
+```text
+stdin:5: the position repeats the one before
+stdin:6: the position repeats the one before
+stdin:7: the position repeats the one before
+#0 (0, 0) -> #4 (4000, 0)
+  wild #2 to #2
+```
+A *repeat* has exactly the coordinates of the last position accepted, even if that one turns out to
+be wild. It gets no number, and all is as though it were never pushed. Its push fails with
+`boundary_Problem_repeated_position`, so that the field program's log can keep the same numbers.
+This caller names it on standard error, but it doesn't change the exit status.
+
+- A real stop whose readings are all the same then counts as one position, so it isn't reported as a
+  pause.
+- A monument is never skipped, since every monument has to be on the line. It gets its own number,
+  even at the same place as the position before.
+- Coming back to an earlier place is no repeat, and neither is a move of one unit.
+- Neither a position off the grid nor a finish changes which position was the last accepted.
+
 ## What to check on the map
 
 - The line can cross itself where the walk didn't, if two parts of the border are within about the
@@ -83,7 +111,7 @@ static void draw(boundary_SegmentList segments) {
 int main(void) {
   boundary_Settings settings = {.tolerance = 500, .pause_radius = 1500, .pause_positions = 8,
                                 .retrace_length = 15000, .retrace_width = 1000,
-                                .burst_length = 3, .jump_distance = 3000};
+                                .burst_length = 3, .jump_distance = 3000, .skip_repeats = true};
   boundary_Landmark well = {.x = 5000, .y = 200};
   boundary_WalkOrProblem walk = boundary_Walk_new(&settings, (boundary_LandmarkSlice){&well, 1});
   if (walk.kind != boundary_WalkOrProblem_ok) return 1;
@@ -92,6 +120,7 @@ int main(void) {
     bool is_monument = x == 12000;
     boundary_SegmentListOrProblem pushed = boundary_Walk_push(&walk.ok, x, 0, is_monument);
     if (pushed.kind == boundary_SegmentListOrProblem_ok) draw(pushed.ok);
+    else if (pushed.failed.kind == boundary_Problem_repeated_position) fputs("a repeat\n", stderr);
     else fputs("that position is off the grid\n", stderr);
   }
 
@@ -111,6 +140,7 @@ are in the same unit, up to 10⁶. Those limits keep the geometry exact.
 | `retrace_width` | How far the way back may be from the way out. |
 | `burst_length` | The most wild readings in a row that are dropped, up to 30. 0 keeps them all. |
 | `jump_distance` | A wild reading is more than this from the positions before and after its burst. Choose more than the longest real stride. |
+| `skip_repeats` | Whether to skip a position that's exactly where the last one accepted was, unless it's a monument. |
 
 Use a walk from one thread at a time. It holds the positions since the last settled vertex. With
 settings like the example's, a million positions among 100,000 landmarks take under a second. It's
@@ -144,7 +174,10 @@ The claims are in boundary.stet, and src/meaning.stet defines the words that the
   vertices are positions that were pushed, in order.
 - A walk is begun exactly when its distances, burst length and landmarks are within the limits above
   and `pause_positions` is at least 2. A refusal names a setting or a landmark that's really wrong.
-- A position is refused exactly when it's off the grid, and that changes nothing.
+- A position is refused as off the grid exactly when it is. It's skipped as a repeat exactly when
+  `skip_repeats` is on, it isn't a monument, and it has the coordinates of the last one accepted.
+  Either leaves the walk just as it was, and the rules above don't count it as pushed. Every other
+  position is accepted.
 - Every call ends, and none panics. That leaves out running out of memory or stack, and a caller that
   misuses a pointer or a handle.
 
@@ -161,7 +194,10 @@ Apart from wild positions, the proofs only limit what may be dropped, so a line 
 rest would satisfy them. These are tested on generated walks and on examples:
 
 - That the line and its reports are what the same walk gives without its wild positions, at a burst
-  length of 0, apart from the numbering, the wild reports and the held bursts.
+  length of 0 and with nothing more skipped, apart from the numbering, the wild reports and the held
+  bursts.
+- That a walk that skips repeats gives the same segments, at the same calls, as one that has the
+  setting off and is never given them.
 - That any `pause_positions` in a row that stay within `pause_radius` of the first are reported or
   are vertices. If a monument is among them, that covers only the ones after it.
 - That a stop whose scribble is no wider than `pause_radius` leaves one vertex at most. A landmark or
