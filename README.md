@@ -52,6 +52,8 @@ segment.
 - A run that's longer than the burst length stays.
 - So does a wild first or last position, and a run that has no B by the next monument or finish. A
   monument is never wild.
+- The shortest burst after A is taken, and its B stays. That B can be a wild reading itself, so a
+  run that jumps 40 m off and then only 10 m off leaves a 10 m spike, which isn't reported.
 - A large burst length can take real border between two losses of signal for a burst.
 - A segment can come up to a burst length of pushes later. A monument or a finish still settles the
   line at once.
@@ -150,36 +152,48 @@ burst that jumps past most of the landmarks is checked against them all, and 10,
 
 ## What's proved
 
-The claims are in boundary.stet, and src/meaning.stet defines the words that they use.
+The claims are in boundary.stet, and src/meaning.stet defines the words that they use. They're about
+the library, and not the small caller. A position that's refused or skipped has no number, and
+doesn't count in these rules.
 
+The line:
 - Every monument is a vertex, with its exact coordinates, and pushing one settles the line up to it.
 - No segment moves a listed landmark to the other side, onto the line or off it. That's judged
   against every position that the segment stands for, including pauses, retracings and wild ones.
-- Every position that isn't reported is within the tolerance of its own segment. One in a pause or a
-  retracing is within `tolerance + retrace_length` of it, plus twice `pause_radius` for a pause.
-- The positions reported as wild are exactly those of the bursts that no landmark holds, and none is
-  a vertex. Bursts are found as NOTES.md says, and later pushes can't change which settled positions
-  are wild.
-- A segment gives exactly the held bursts whose first position it's the first to reach or pass. They
-  are in order, each with its numbers and the lowest index of a landmark that holds it.
-- A position is reported as a pause only if it's in a run of at least `pause_positions` that all stay
-  within `pause_radius` of the first. Here and in the next rule, wild positions don't count.
-- A position is reported as a retracing only if it's on a short there-and-back, where it's the tip,
-  or is within `retrace_width` of a leg that was walked on the other way. The trip's foot is beside
-  the other way too, and is more than that width from the tip. All of the trip is within
-  `retrace_length` of the foot. Pauses don't count toward that length, and a leg may cut across one.
-- A segment's reports are in order, don't overlap, and are strictly between its vertices. So every
-  number in a segment is that of a position that was pushed, and is safe to use as an index.
+- Every position that isn't reported is within the tolerance of its own segment. One in a retracing
+  is within `tolerance + retrace_length` of it, and one in a pause is within that plus twice
+  `pause_radius`.
 - The segments join up, from the first position to the last once the walk is finished, and their
   vertices are positions that were pushed, in order.
+- A segment's reports are in order, don't overlap, and are strictly between its vertices. Every
+  position number in a segment is safe to use as an index into a log of the accepted positions.
+
+Wild readings:
+- The positions reported as wild are exactly those of the bursts that are taken and that no landmark
+  holds. None is a vertex, and later pushes can't change which settled positions are wild. Where
+  bursts overlap, the earliest and then the shortest is taken, so a bad reading can stay on the line.
+- Each held burst is given once, with the first segment that reaches or passes its first position.
+  They come in order, each with its numbers and the lowest index of a landmark that holds it.
+
+Pauses and retracings, which are judged without the wild positions:
+- A position is reported as a pause only if it's in a run of at least `pause_positions` that all stay
+  within `pause_radius` of the first. Slow walking can meet that rule too.
+- A position is reported as a retracing only if it's on a short there-and-back, and is either its tip
+  or within `retrace_width` of the other way. The two ways come within that width of each other at a
+  position, the *foot*, that's more than that width from the tip. *Short* means that all of the trip
+  is within `retrace_length` of the foot. Here, a way may cut straight across a pause, and a pause
+  may be any distance from the foot.
+- The end of a long retracing can meet that rule too, and so can the tip of a sharp corner. So it
+  isn't proved that those stay on the line.
+
+Calls:
 - A walk is begun exactly when its distances, burst length and landmarks are within the limits above
   and `pause_positions` is at least 2. A refusal names a setting or a landmark that's really wrong.
-- A position is refused as off the grid exactly when it is. It's skipped as a repeat exactly when
+- A position is refused exactly when it's off the grid. It's skipped as a repeat exactly when
   `skip_repeats` is on, it isn't a monument, and it has the coordinates of the last one accepted.
-  Either leaves the walk just as it was, and the rules above don't count it as pushed. Every other
-  position is accepted.
-- Every call ends, and none panics. That leaves out running out of memory or stack, and a caller that
-  misuses a pointer or a handle.
+  Either leaves the walk just as it was. Every other position is accepted.
+- Every call ends, and none panics, apart from the two checks below. That leaves out running out of
+  memory or stack, and a caller that misuses a pointer or a handle.
 
 ## What's checked at run time
 
@@ -203,7 +217,8 @@ rest would satisfy them. These are tested on generated walks and on examples:
 - That a stop whose scribble is no wider than `pause_radius` leaves one vertex at most. A landmark or
   a monument can add more.
 - That short retracings are removed, straight or winding. The search isn't perfect: of 300,000
-  generated straight side trips, with noise and uneven strides, 3 stayed in the line.
+  generated straight side trips, with noise and uneven strides, 3 stayed in the line. Generated
+  trips are far apart and don't fork, and others stay more often (see REVIEWS.md).
 - That a long retracing keeps its end, straight or winding. The proofs would let it lose
   `retrace_length` of that, and "What to check on the map" says when it does.
 - That segments settle as soon as NOTES.md says, with or without bursts.
