@@ -74,3 +74,82 @@ These follow the written rules, or are unlikely, but could hurt a user.
    and ends its lines with a bare carriage return is read as empty, so its landmarks can change sides.
 9. **Nothing but monuments is slow if `pause_positions` is huge.** With `-n 1000000000`, 50,000 in a
    row take 9 s and 100,000 take 33 s, against 0.3 s at the default. No real border has that many.
+
+## 2027-01-08, at b68c652
+
+This looks where the review above didn't, and its examples have the same defaults.
+
+### What I tried
+- 30 shapes built from a known answer, such as trips at a monument, a corner or an end of the walk,
+  going back for a missed monument, arcs, notches and small parcels. Each had random headings,
+  strides from 100 mm to 8 m, and doubled, missing or rounded readings.
+- Stops, bursts and freezes around the bends of retracings, with `pause_radius` above
+  `retrace_width`, as the defaults have it. Landmarks beside stops and side trips.
+- About 50 routes of up to 450,000 positions for speed: long stops, drift, spirals and pacing.
+- From C: eight walks on eight threads, moving a walk, freeing its arguments, and a heap limit under
+  `boundary_TRY`. Their answers agreed, and Valgrind found nothing.
+
+### Bugs
+**1. A stop near a bend costs a long retracing its end.** Give (0, 48600) eight times, as #2 to #9:
+
+    (-50000, 0) (0, 0) (0, 48600)×8 (0, 50000) (2000, 50000) (10000, 50000) (2000, 50000) (0, 50000)
+    (0, 0) (50000, 0)
+
+The right answer has the tip, #12 (10000, 50000), as a vertex, as it does if (0, 48600) is given
+once. The trip is 60 m long, turns one right angle, and is retraced exactly. NOTES.md says that a
+long retracing stays, tip and all. Neither it nor README.md lists a stop among the exceptions.
+
+The program gives the vertices #0, #1, #2, #13, #14, #15 and #16, with `pause #3 to #10` and
+`retracing #11 to #12`. So the last 8 m are gone. The walk in reverse loses them too.
+
+With strides of 0.9 to 1.4 m, 100 mm of noise and one stop within 3 m of the bend, this many of 500
+walks lost their end. None did without the stop.
+
+| Turn at the bend | Defaults | `-r 2000` | `-r 3000` |
+|-|-|-|-|
+| 90° | 8 | 72 | 300 |
+| 110° | 74 | 146 | 359 |
+
+**2. A dropped burst at a bend costs a long retracing its end.** With `-b 3`, walk by 1000 through
+
+    (-50000, 0) (0, 0) (0, 50000) (10000, 50000) (0, 50000) (0, 0) (50000, 0)
+
+and replace #99 to #101, at the bend, with (-40000, 50000) (-40100, 50000) (-40200, 50000).
+
+The right answer has the vertex #110 (10000, 50000), as it does without the wild readings. README.md
+says, of what can cost a long retracing its end, "A dropped burst doesn't interrupt it."
+
+The program gives the vertices #0, #50, #98, #119, #120, #170 and #220, with `wild #99 to #101` and
+`retracing #102 to #118`. So the last 9 m are gone. It's the same with `-s`, if the receiver freezes
+at #98 for those three readings. Rule 7 of NOTES.md does hold here, so it may be README.md's promise
+that has to give way.
+
+With the strides and noise above, a burst of one, two or three over the bend cost 12, 232 and 365 of
+500 walks their end.
+
+**3. A stop near a bend keeps a short side trip on the map.** Give (0, 8600) eight times:
+
+    (-50000, 0) (0, 0) (0, 8600)×8 (0, 10000) (2000, 10000) (8000, 10000) (2000, 10000) (0, 10000)
+    (0, 0) (50000, 0)
+
+The right answer is `#0 (-50000, 0) -> #16 (50000, 0)`. The trip is retraced exactly, doesn't fork,
+and is all within 13,000 of its foot. It does give one segment if (0, 8600) is given once.
+
+The program gives the vertices #0, #1, #2, #13, #14, #15 and #16, so a 10 m stem is drawn as border.
+
+### For the owner to decide
+1. **A stop just short of a corner takes the corner with it.** (-50000, 0), then (-1400, 0) eight
+   times, then (0, 0) (0, 50000) reports the corner as part of the pause. The line misses it by
+   1.4 m, at a tolerance of 0.5 m.
+2. **With `-s`, a stop whose readings seldom change is drawn as border.** On a walk east by 2000,
+   give each of (20000, 0) (20000, 700) (20400, -600) (19700, 650) (20100, -700) ten times. All five
+   are vertices, with no report. Without `-s` they're one pause, and the line is one segment. The
+   ticket asks for this, but README.md warns only of a stop whose readings are all the same.
+3. **An interruption can cost a whole straight stretch,** as none of it has settled. After 5 km due
+   east, Ctrl-C ends the small caller with nothing printed. Running out of memory in `boundary_TRY`
+   with a heap loses the walk too, which README.md doesn't say: finishing gives `boundary_HEAP_LOST`.
+4. **The caller takes its two files the wrong way round, with status 0.** It accepts `monument` in
+   the landmarks file, so `simplify demo/walk.txt < demo/landmarks.txt` joins up the landmarks.
+5. **Two unlikely inputs are far slower than README.md says.** A stop of 28,800 positions takes 5 s
+   where two rows of 50,000 landmarks cross, one along each axis. Pacing by 1000 through the points
+   ((-1)ⁱ 50 i, 0) takes 12 s for 200,000 positions, and over a minute for 450,000.
