@@ -1,13 +1,11 @@
 # Notes
 
 ## Open questions
-1. May a monument be skipped as a repeat? The ticket on repeats makes no exception, but SPEC.md says
-   that every monument appears in the output, and a surveyor who stops at a post and then marks it
-   may well push the same coordinates twice. So a monument is never skipped. That goes for one that
-   repeats another monument too, since they may be two posts that a frozen receiver gave one place.
+None.
 
 ## Rules that must always hold
-1. Every monument is a vertex of the line, with its exact coordinates.
+1. Every monument is a vertex of the line, with its exact coordinates. A monument is never skipped as
+   a repeat, even one that repeats a monument.
 2. No listed landmark changes sides, judged against every position pushed, including scribbles, side
    trips and wild positions. "On the line" is a third side: a landmark that's exactly on the walk
    stays on the line, and no other is put on it.
