@@ -34,7 +34,45 @@ test "a wild reading is dropped and reported, unless the burst length is 0" {
   expect_kept(simplify(Settings { ..settings, burst_length: 0 }, east([20])), [0, 19, 20, 21, 40])
 }
 
-test "the shortest burst is taken, and its B is the next A" {
+// The same walk, with other readings from #20 on.
+fn east_with(readings: [(Int, Int)]) -> List<(Int, Int)> {
+  east([])[..20] + readings + east([])[20 + readings.size..]
+}
+
+// #20 alone is a burst too.
+const scattered: List<(Int, Int)> = [(20000, 40000), (21000, 10000)]
+
+test "a run of scattered readings is dropped whole" {
+  run = each(scattered, [(20000, 45000), (21000, -20000), (22000, 10000)])
+  segments = simplify(settings, east_with(run))
+  expect vertex_numbers(segments) == [0, 40]
+  expect reports(segments) == [(:wild, 20, 19 + run.size)]
+}
+
+test "if a landmark holds the longest burst, no shorter one is tried" {
+  segments = simplify(settings, east_with(scattered), landmarks: [(21000, 5000)])
+  expect reports(segments).is_empty() and vertex_numbers(segments).has(20)
+  expect held(segments) == [(19, HeldBurst { first: 20, last: 21, landmark: 0 })]
+}
+
+test "a monument that's the longest burst's B settles the line at once" {
+  var walk = Walk.new(settings, [])
+  for (x, y) in east_with(scattered)[..22] { expect walk.push(x, y, false).is_empty() }
+  segments = walk.push(22000, 0, true)
+  expect vertex_numbers(segments) == [0, 22] and reports(segments) == [(:wild, 20, 21)]
+}
+
+test "a shorter burst is taken if a monument or the burst length rules out the longer" {
+  segments = if each(true, false) {
+    simplify(settings, east_with(scattered), monuments: [21])
+  } else {
+    simplify(Settings { ..settings, burst_length: 1 }, east_with(scattered))
+  }
+
+  expect vertex_numbers(segments) == [0, 19, 21, 22, 40] and reports(segments) == [(:wild, 20, 20)]
+}
+
+test "a good reading parts two bursts, and the first one's B is the next A" {
   segments = simplify(settings, east([20, 22]))
   expect vertex_numbers(segments) == [0, 40]
   expect reports(segments) == [(:wild, 20, 20), (:wild, 22, 22)]
