@@ -15,7 +15,7 @@ None.
    really walked, in their order, and a settled segment is never taken back.
 5. Real border isn't thrown away: only standing still is reported as a pause, and only a short
    there-and-back as a retracing. The positions reported as wild are exactly those of the bursts
-   that no landmark holds.
+   that are taken and that no landmark holds.
 6. Bad input is refused, and costs neither the field program nor the walk so far.
 7. Apart from the numbering, the wild reports and the held notices, the line and what's reported are
    what the same walk gives without its wild positions, at a burst length of 0. That walk has no
@@ -33,8 +33,8 @@ None.
 - A burst is a run of positions, from one up to `burst_length`, between a position A and a position
   B. Each is more than `jump_distance` from both, and farther from both than A is from B. None is a
   monument, or a position at which the walk was finished, though A or B may be.
-- Each position is tried as A in turn, from the walk's first, and the shortest burst that follows it
-  is taken. After a burst, dropped or held, its B is the next A.
+- Each position is tried as A in turn, from the walk's first, and the longest burst that follows it is
+  taken. If that's held, no shorter one is tried. After a burst, dropped or held, its B is the next A.
 - A burst is held if stepping straight from A to B would move a landmark, and its positions then
   count as walked. The segment that first reaches or passes its first position gives its numbers,
   and the lowest index among those landmarks. Any other burst is wild.

@@ -178,16 +178,16 @@ pub spec fn squared_length(a: Point, b: Point) -> Int {
   (b.x - a.x) * (b.x - a.x) + (b.y - a.y) * (b.y - a.y)
 }
 
-// The position that's tried as A after this one: the B of its shortest burst, or else the next.
+// The position that's tried as A after this one: the B of its longest burst, or else the next.
 pub spec fn next_tried(a: Int, readings: Readings) -> Int {
   opaque
 
   claim result == a + 1 or is_burst(a, result, readings)
   claim every b in a + 2..readings.points.size {
-    if is_burst(a, b, readings) { a + 1 < result <= b }
+    if is_burst(a, b, readings) { b <= result }
   }
 
-  for b in a + 2..readings.points.size {
+  for b in reverse a + 2..readings.points.size {
     if is_burst(a, b, readings) { return b }
   }
 

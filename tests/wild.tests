@@ -1,13 +1,14 @@
 // Checks whole walks that have wild readings. A slow model finds the bursts, and the rest has to
 // come out as it does without them, which rules.tests checks.
 
+import math { tau }
 import random
 import /boundary { Landmark, Settings, Walk }
 import /src/grid { Point }
 import /src/segment { HeldBurst, Report, Segment }
 import /src/trail { Reason, Vertex }
 import ./model { is_same_side }
-import ./walks { wander }
+import ./walks { reports, simplify, wander, with_tolerance }
 
 // One push, and whether the walk is finished right after it.
 data Reading { point: Point, is_monument: Bool, is_finish: Bool }
@@ -35,7 +36,7 @@ fn find_bursts(
   var wild = List<Int>(), held = List<HeldBurst>(), a = 0
   while a < readings.size {
     ends = List.filled_by(settings.burst_length, i => a + 2 + i).filter(b => b < readings.size)
-    b = ends.first_where(b => is_burst(settings.jump_distance, readings, a, b)) else {
+    b = ends.last_where(b => is_burst(settings.jump_distance, readings, a, b)) else {
       a += 1
       continue
     }
@@ -177,3 +178,27 @@ test "wild positions are dropped exactly, for a surveyor who wanders under trees
 
   expect_rules(settings, readings, landmarks)
 }
+
+// This goes by which readings were spoiled, and not by the rule for bursts.
+test "no run of up to the burst length leaves a spike, however it's scattered" {
+  var rng = random.new(u64(each(0..500)))
+  burst_length = if rng.chance(0.2) { 30 } else { rng.between(1, 5) }
+  var route: List<(Int, Int)> = [(0, 0)], spoiled = List<(Reason, Size, Size)>()
+  for _ in 0..5 {
+    first = route.size
+    for _ in 0..rng.between(1, burst_length) {
+      // A reading has to be off by more than twice as far as the surveyor gets during its run.
+      (heading, error) = (rng.float() * tau, F64(burst_length + 1) * (2.5 + 10.0 * rng.float()))
+      (dx, dy) = (1000.0 * error * heading.cos(), 1000.0 * error * heading.sin())
+      route.push((1000 * route.size + whole(dx), whole(dy)))
+    }
+
+    spoiled.push((:wild, first, route.size - 1))
+    for _ in 0..rng.between(1, 5) { route.push((1000 * route.size, 0)) }
+  }
+
+  segments = simplify(Settings { ..with_tolerance(500), burst_length, jump_distance: 3000 }, route)
+  expect segments.size == 1 and reports(segments) == spoiled
+}
+
+fn whole(x: F64) -> Int { x.to_int() else panic("it's on the grid") }
