@@ -52,8 +52,8 @@ segment.
 - A run that's longer than the burst length stays.
 - So does a wild first or last position, and a run that has no B by the next monument or finish. A
   monument is never wild.
-- The shortest burst after A is taken, and its B stays. That B can be a wild reading itself, so a
-  run that jumps 40 m off and then only 10 m off leaves a 10 m spike, which isn't reported.
+- The longest burst after A is taken, and its B stays. If a landmark holds it, all of it counts as
+  walked, and no shorter one is tried.
 - A large burst length can take real border between two losses of signal for a burst.
 - A segment can come up to a burst length of pushes later. A monument or a finish still settles the
   line at once.
@@ -171,7 +171,7 @@ The line:
 Wild readings:
 - The positions reported as wild are exactly those of the bursts that are taken and that no landmark
   holds. None is a vertex, and later pushes can't change which settled positions are wild. Where
-  bursts overlap, the earliest and then the shortest is taken, so a bad reading can stay on the line.
+  bursts overlap, the earliest and then the longest is taken.
 - Each held burst is given once, with the first segment that reaches or passes its first position.
   They come in order, each with its numbers and the lowest index of a landmark that holds it.
 

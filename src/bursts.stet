@@ -132,7 +132,7 @@ pub fn Bursts.next(edit self, landmarks: Landmarks) -> Vertex? {
   if @waiting.size <= if @is_closing { 0 } else { @length } { return none }
 
   first = @waiting[0].number
-  if @last_passed is some(a) and first > @held_until and @shortest(a) is some(size) {
+  if @last_passed is some(a) and first > @held_until and @longest(a) is some(size) {
     path = [a] + @waiting[..size + 1].map(position => position.point)
     prove path == @readings.points[first - 1..first + size + 1]
     prove hop_to(first, @readings) == Run { first: first - 1, last: first + size }
@@ -201,18 +201,16 @@ fn Bursts.take_held(edit self, upto: Size) -> List<HeldBurst> {
   taken
 }
 
-// Returns how many of the waiting positions make the shortest burst after A.
-fn Bursts.shortest(self, a: Point) -> Size? {
+// Returns how many of the waiting positions make the longest burst after A.
+fn Bursts.longest(self, a: Point) -> Size? {
   proved require @last_passed == a
   claim next_tried(@decided() - 1, @readings) == @decided() + (result else 0)
   claim if result is some(size) { 0 < size < @waiting.size }
 
-  for size in 1..@waiting.size {
-    invariant every b in @decided() + 1..@decided() + size {
-      not is_burst(@decided() - 1, b, @readings)
-    }
-
-    if @waiting[size - 1].point.is_near(a, @jump) { return none }
+  // No burst goes on past a position that's near A, which is usually the very first.
+  away = @waiting.find_where(position => position.point.is_near(a, @jump)) else @waiting.size
+  for size in reverse 1..min(away + 1, @waiting.size) {
+    invariant every b in @decided() + size..@end { not is_burst(@decided() - 1, b, @readings) }
 
     b = @waiting[size].point
     if @waiting[..size].all(position => is_far_off(position.point, a, b, @jump)) {
