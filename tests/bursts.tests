@@ -1,17 +1,8 @@
 import /boundary { Settings, Walk }
 import /src/segment { HeldBurst, Segment }
-import ./walks { paced, reports, simplify, vertex_numbers }
+import ./walks { defaults, paced, reports, simplify, vertex_numbers }
 
-// The C caller's defaults, with -b 3.
-const settings = Settings {
-  tolerance: 500,
-  pause_radius: 1500,
-  pause_positions: 8,
-  retrace_length: 15000,
-  retrace_width: 1000,
-  burst_length: 3,
-  jump_distance: 3000,
-}
+const settings = Settings { ..defaults, burst_length: 3 }
 
 // A walk of 41 positions, with some of them lifted 40 m to the north.
 fn east(lifted: [Int]) -> List<(Int, Int)> {

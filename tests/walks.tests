@@ -5,6 +5,16 @@ import /boundary { Landmark, Settings, Walk }
 import /src/segment { Segment }
 import /src/trail { Reason }
 
+// The C caller's.
+pub const defaults = Settings {
+  tolerance: 500,
+  pause_radius: 1500,
+  pause_positions: 8,
+  retrace_length: 15000,
+  retrace_width: 1000,
+  jump_distance: 3000,
+}
+
 // These settings find no pauses or retracings.
 pub fn with_tolerance(tolerance: Int) -> Settings {
   Settings {

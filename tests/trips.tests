@@ -1,0 +1,32 @@
+// Side trips at the C caller's defaults, where a pause is wider than a retracing's two ways.
+
+import ./walks { defaults, reports, simplify, vertex_numbers }
+
+// A border along the x axis, which the surveyor leaves at (0, 0) and comes back to there.
+fn off_border(trip: [(Int, Int)]) -> List<(Int, Int)> {
+  [(-50000, 0), (0, 0)] + trip + [(0, 0), (50000, 0)]
+}
+
+// The way out stops 1.4 m short of a right angle, and the way back doesn't.
+fn stop_before_bend(stem: Int, leg: Int) -> List<(Int, Int)> {
+  off_border(
+    List.filled(8, (0, stem - 1400))
+      + [(0, stem), (2000, stem), (leg, stem), (2000, stem), (0, stem)]
+  )
+}
+
+test "a stop near a bend doesn't cost a long retracing its end" {
+  route = stop_before_bend(50000, 10000)
+  (walked, tip) = each((route, 12), (route.reversed(), 4))
+  segments = simplify(defaults, walked)
+  expect vertex_numbers(segments).has(tip)
+  expect reports(segments).size > 0 and reports(segments).all(it => it.0 == :pause)
+}
+
+test "a stop near a bend doesn't keep a short side trip on the map" {
+  route = stop_before_bend(10000, 8000)
+  segments = simplify(defaults, route)
+  expect vertex_numbers(segments) == [0, 16]
+  expect reports(segments) == [(:retracing, 1, 1), (:pause, 2, 10), (:retracing, 11, 14)]
+  expect vertex_numbers(simplify(defaults, route.reversed())) == [0, 16]
+}
