@@ -5,7 +5,7 @@ import random
 import /boundary { Settings }
 import /src/grid { Point }
 import ./model { distance_to_segment }
-import ./walks { paced, reports, simplify }
+import ./walks { ahead, paced, reports, simplify }
 
 const length = 100
 const width = 8
@@ -20,11 +20,6 @@ const settings = Settings {
   pause_positions: 30,
   retrace_length: length,
   retrace_width: width,
-}
-
-fn ahead(from: (Int, Int), heading: F64, distance: Int) -> (Int, Int) {
-  (dx, dy) = (F64(distance) * heading.cos(), F64(distance) * heading.sin())
-  (from.0 + dx.to_int_clamped(-distance, distance), from.1 + dy.to_int_clamped(-distance, distance))
 }
 
 fn walk_to(edit route: List<(Int, Int)>, to: (Int, Int), edit rng: random.Rng) {

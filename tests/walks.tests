@@ -26,6 +26,11 @@ pub fn with_tolerance(tolerance: Int) -> Settings {
   }
 }
 
+pub fn ahead(from: (Int, Int), heading: F64, distance: Int) -> (Int, Int) {
+  (dx, dy) = (F64(distance) * heading.cos(), F64(distance) * heading.sin())
+  (from.0 + dx.to_int_clamped(-distance, distance), from.1 + dy.to_int_clamped(-distance, distance))
+}
+
 // Walks from corner to corner, with a position about every `stride`.
 pub fn paced(corners: [(Int, Int)], stride: Int) -> List<(Int, Int)> {
   var route: List<(Int, Int)> = [corners[0]]

@@ -1,0 +1,73 @@
+// Draws side trips whose right answer is known from their shape. They're at the scale of the C
+// caller's defaults, where a stride is about the retrace width and a pause is wider.
+
+import math { tau }
+import random
+import /boundary { Settings }
+import /src/grid { Point }
+import /src/segment { Segment }
+import ./walks { ahead, defaults, paced, reports, simplify, vertices }
+
+type Place = (Int, Int)
+
+const foot: Place = (0, 0)
+
+fn are_near(limit: Int, a: Place, b: Place) -> Bool {
+  Point { x: a.0, y: a.1 }.is_near(Point { x: b.0, y: b.1 }, limit)
+}
+
+// An angle between two numbers of degrees, to the left or the right.
+fn turn(least: Int, most: Int, edit rng: random.Rng) -> F64 {
+  F64(rng.between(least, most)).to_radians() * if rng.chance(0.5) { 1.0 } else { -1.0 }
+}
+
+// Walks each leg at a pace of its own. A few legs have no position but their ends.
+fn walk(corners: [Place], edit rng: random.Rng) -> List<Place> {
+  var route: List<Place> = [corners[0]]
+  for i in 1..corners.size {
+    stride = if rng.chance(0.2) { 1_000_000 } else { rng.between(900, 1400) }
+    route.extend(paced(corners[i - 1..i + 1], stride)[1..])
+  }
+
+  route
+}
+
+// A straight border through the foot, with a trip from there.
+fn survey(heading: F64, trip: [Place], edit rng: random.Rng) -> List<Place> {
+  (start, end) = (ahead(foot, heading + tau / 2.0, 50000), ahead(foot, heading, 50000))
+  walk([start, foot] + trip + [foot, end], edit rng)
+}
+
+// Returns the bend and the tip of a trip that leaves the border at a right angle.
+fn bent(heading: F64, stem: Int, leg: Int, edit rng: random.Rng) -> (Place, Place) {
+  out = heading + turn(90, 90, edit rng)
+  bend = ahead(foot, out, stem)
+  (bend, ahead(bend, out + turn(30, 110, edit rng), leg))
+}
+
+fn expect_end_kept(segments: [Segment], tip: Place) {
+  expect vertices(segments).any(vertex => are_near(defaults.tolerance, vertex, tip))
+  expect reports(segments).all(((reason, _, _)) => reason == :pause)
+}
+
+// Stands still at some position of the route that's within the pause radius of a place.
+fn stop_near(place: Place, settings: Settings, edit route: List<Place>, edit rng: random.Rng) {
+  numbers = List.filled_by(route.size, i => i)
+  at = rng.choice(numbers.filter(i => are_near(settings.pause_radius, route[i], place))) else return
+  ((x, y), shake) = (route[at], rng.below(3) * 150)
+  for _ in 0..settings.pause_positions + rng.below(20) {
+    route.insert(at + 1, (x + rng.between(-shake, shake), y + rng.between(-shake, shake)))
+  }
+}
+
+test "stops near a bend don't change whether a side trip stays" {
+  var rng = random.new(u64(each(0..1000)))
+  settings = Settings { ..defaults, pause_radius: rng.between(1500, 3000), pause_positions: 20 }
+  (heading, is_long) = (rng.float() * tau, rng.chance(0.5))
+  (bend, tip) = bent(heading, if is_long { 50000 } else { 6000 }, 8000, edit rng)
+  var route = survey(heading, [bend, tip, bend], edit rng)
+  for _ in 0..rng.between(1, 3) { stop_near(bend, settings, edit route, edit rng) }
+
+  segments = simplify(settings, route)
+  if is_long { expect_end_kept(segments, tip) } else { expect segments.size == 1 }
+}
