@@ -16,10 +16,18 @@ part proofs/retracings
 
 // A position that's been kept so far. If it's a foot, it stands for those from `first` to `last`,
 // and `covers` holds them, so that a long or a wide stretch can't be eaten away a little at a time.
-type Step { number: Size, point: Point, first: Size, last: Size, covers: Bounds }
+type Step {
+  number: Size,
+  point: Point,
+  first: Size,
+  last: Size,
+  covers: Bounds,
+  // If a pause comes just before it, the way that was really walked from the step before.
+  approach: List<Size>,
+}
 
 fn Step.absorb(edit self, other: Step) {
-  @first = min(@first, other.first)
+  if other.first < @first { (@first, @approach) = (other.first, other.approach) }
   @last = max(@last, other.last)
   @covers = @covers.union(other.covers)
 }
@@ -112,7 +120,35 @@ fn Retracings.add(edit self, trail: Trail, number: Size) {
   claim @fit(trail) and @are_true_to(trail.history)
 
   point = trail.point(number)
-  @steps.push(Step { number, point, first: number, last: number, covers: Bounds.at(point) })
+  approach = way_through_pause(trail, @steps.last()?.last else number, number)
+  @steps.push(Step {
+    number,
+    point,
+    first: number,
+    last: number,
+    covers: Bounds.at(point),
+    approach,
+  })
+}
+
+// A pause takes in the walking on either side of the stop, which may turn a corner. This returns
+// the ends of a leg and the positions that got farther from its start than any before, or nothing
+// if there's no pause between them. That leaves out nearly all of a long stop.
+fn way_through_pause(trail: Trail, from: Size, to: Size) -> List<Size> {
+  proved require trail.has(from) and trail.has(to)
+
+  if to <= from + 1 { return [] }
+
+  var way: List<Size> = [from], farthest = i128(0)
+  for number in from + 1..to {
+    reach = trail.point(number).squared_distance(trail.point(from))
+    if reach > farthest {
+      way.push(number)
+      farthest = reach
+    }
+  }
+
+  way + [to]
 }
 
 fn Retracings.is_near(self, a: Size, b: Size, limit: Int) -> Bool {
@@ -180,7 +216,7 @@ fn Retracings.is_behind(self, trail: Trail, index: Size) -> Bool {
   false
 }
 
-// Whether a step is beside the leg that was walked to reach step `to`, and hasn't turned back
+// Whether a step is beside the way that was walked to reach step `to`, and hasn't turned back
 // along the zip. Next to a foot, the straight line between two steps is a shortcut that nobody
 // walked.
 fn Retracings.is_match(self, trail: Trail, index: Size, to: Size) -> Bool {
@@ -190,9 +226,26 @@ fn Retracings.is_match(self, trail: Trail, index: Size, to: Size) -> Bool {
     is_beside(@steps[index].number, @steps[to - 1].leg_to(@steps[to]), trail.history)
   }
 
-  (a, b) = (trail.point(@steps[to - 1].last), trail.point(@steps[to].first))
-  @steps[index].point.is_near_segment(a, b, @width)
-    and not (@heads_back(index) and @is_on_zip(index))
+  is_beside_way = @is_beside_leg(trail, index, @steps[to - 1].last, @steps[to].first)
+    or @is_beside_approach(trail, index, to)
+  is_beside_way and not (@heads_back(index) and @is_on_zip(index))
+}
+
+fn Retracings.is_beside_leg(self, trail: Trail, index: Size, from: Size, to: Size) -> Bool {
+  proved require index < @steps.size and trail.has(from) and trail.has(to)
+
+  @steps[index].point.is_near_segment(trail.point(from), trail.point(to), @width)
+}
+
+fn Retracings.is_beside_approach(self, trail: Trail, index: Size, to: Size) -> Bool {
+  proved require @fit(trail) and index < @steps.size and 0 < to < @steps.size
+
+  way = @steps[to].approach
+  for at in 1..way.size {
+    if @is_beside_leg(trail, index, way[at - 1], way[at]) { return true }
+  }
+
+  false
 }
 
 // Whether a step has clearly left the foot, and is no farther from the bend.
