@@ -1,6 +1,6 @@
 // Side trips at the C caller's defaults, where a pause is wider than a retracing's two ways.
 
-import ./walks { defaults, reports, simplify, vertex_numbers }
+import ./walks { defaults, paced, reports, simplify, vertex_numbers }
 
 // A border along the x axis, which the surveyor leaves at (0, 0) and comes back to there.
 fn off_border(trip: [(Int, Int)]) -> List<(Int, Int)> {
@@ -29,4 +29,20 @@ test "a stop near a bend doesn't keep a short side trip on the map" {
   expect vertex_numbers(segments) == [0, 16]
   expect reports(segments) == [(:retracing, 1, 1), (:pause, 2, 10), (:retracing, 11, 14)]
   expect vertex_numbers(simplify(defaults, route.reversed())) == [0, 16]
+}
+
+// The walk gives one segment in either direction, with only its corners or a position every meter.
+fn expect_removed(trip: [(Int, Int)]) {
+  route = paced(off_border(trip), each(1_000_000, 1000))
+  segments = simplify(defaults, if each(true, false) { route } else { route.reversed() })
+  expect segments.size == 1
+  expect reports(segments).size > 0 and reports(segments).all(it => it.0 == :retracing)
+}
+
+test "a short side trip goes though it forks" {
+  expect_removed([(0, 12000), (11000, 4000), (0, 12000), (-5000, 12000), (0, 12000)])
+}
+
+test "a short side trip goes though another left from the same place" {
+  expect_removed([(0, 12000), (10000, 6000), (0, 12000), (0, 0), (0, -8000)])
 }
