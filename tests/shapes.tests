@@ -71,3 +71,55 @@ test "stops near a bend don't change whether a side trip stays" {
   segments = simplify(settings, route)
   if is_long { expect_end_kept(segments, tip) } else { expect segments.size == 1 }
 }
+
+// The angle at a corner, in degrees from 0 to 180.
+fn angle(a: Place, corner: Place, b: Place) -> F64 {
+  (ax, ay, bx, by) = (a.0 - corner.0, a.1 - corner.1, b.0 - corner.0, b.1 - corner.1)
+  F64((ax * by - ay * bx).abs()).atan2(F64(ax * bx + ay * by)).to_degrees()
+}
+
+// Whether a branch is deeper than a corner, and parts clearly from each other way at its fork.
+fn is_own_branch(tip: Place, fork: Place, others: [Place]) -> Bool {
+  not are_near(4000, tip, fork) and others.all(other => angle(tip, fork, other) >= 50.0)
+}
+
+// Somewhere off to one side of the border, and within the retrace length of the foot.
+fn within_reach(side: F64, edit rng: random.Rng) -> Place {
+  ahead(foot, side + turn(0, 70, edit rng), rng.between(5000, 13000))
+}
+
+test "a short side trip goes, however it forks" {
+  var rng = random.new(u64(each(0..3000)))
+  heading = rng.float() * tau
+  side = heading + turn(90, 90, edit rng)
+  fork = ahead(foot, side + turn(0, 35, edit rng), rng.between(5000, 13000))
+  var ends: List<Place> = [foot], trip: List<Place> = [fork]
+  for _ in 0..6 {
+    tip = within_reach(side, edit rng)
+    if is_own_branch(tip, fork, ends) {
+      ends.push(tip)
+      trip.extend([tip, fork])
+    }
+  }
+
+  // NOTES.md lets it stay if two branches are long in their own right.
+  if ends.count(end => not are_near(defaults.retrace_length, end, fork)) >= 2 { return }
+  expect simplify(defaults, survey(heading, trip, edit rng)).size == 1
+}
+
+test "short side trips go, however many leave from one place" {
+  var rng = random.new(u64(each(0..2000)))
+  heading = rng.float() * tau
+  var trips = List<Place>(), previous = ahead(foot, heading + tau / 2.0, 50000)
+  for _ in 0..4 {
+    out = heading + turn(55, 125, edit rng)
+    bend = ahead(foot, out, rng.between(5000, 13000))
+    if not is_own_branch(bend, foot, [previous]) { continue }
+    tip = within_reach(out, edit rng)
+    if is_own_branch(tip, bend, [foot]) { trips.extend([bend, tip]) }
+    trips.extend([bend, foot])
+    previous = bend
+  }
+
+  expect simplify(defaults, survey(heading, trips, edit rng)).size == 1
+}
