@@ -71,9 +71,3 @@ pub fn Bounds.union(self, other: Bounds) -> Bounds {
 pub fn Bounds.has(self, point: Point) -> Bool {
   @low.x <= point.x <= @high.x and @low.y <= point.y <= @high.y
 }
-
-// Whether all of the rectangle is at most `limit` from the point.
-pub fn Bounds.is_near(self, point: Point, limit: Distance) -> Bool {
-  corners = [@low, @high, Point { x: @low.x, y: @high.y }, Point { x: @high.x, y: @low.y }]
-  corners.all(corner => corner.is_near(point, limit))
-}

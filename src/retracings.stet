@@ -4,24 +4,26 @@
 // the way back from there, like closing a zip. The match that's farthest along is the *foot*, where
 // the two ways part. If that makes a short retracing, the foot is all that's kept of it.
 
-import ./grid { Bounds, Distance, Point, inside_is_near }
+import ./grid { Distance, Point }
 import ./landmarks { Landmarks }
 import ./meaning {
   History, Run, Trip, are_near, is_beside, is_in_pause, is_leg, is_passed_twice, is_retraced,
   is_retraced_by, is_retracing, is_short,
 }
+import ./outline { keep_corners }
 import ./trail { Trail, grows_into, leads, pauses_and_legs_stay }
 
 part proofs/retracings
 
-// A position that's been kept so far. If it's a foot, it stands for those from `first` to `last`,
-// and `covers` holds them, so that a long or a wide stretch can't be eaten away a little at a time.
+// A position that's been kept so far. If it's a foot, it stands for those from `first` to `last`.
 type Step {
   number: Size,
   point: Point,
   first: Size,
   last: Size,
-  covers: Bounds,
+  // The outline of the others that it stands for, so that a long or a wide stretch can't be eaten
+  // away a little at a time.
+  covers: List<Point> = [],
   // If a pause comes just before it, the way that was really walked from the step before.
   approach: List<Size>,
 }
@@ -29,7 +31,13 @@ type Step {
 fn Step.absorb(edit self, other: Step) {
   if other.first < @first { (@first, @approach) = (other.first, other.approach) }
   @last = max(@last, other.last)
-  @covers = @covers.union(other.covers)
+  @covers.push(other.point)
+  @covers.extend(other.covers)
+}
+
+// Whether all that it stands for, apart from pauses, is at most `limit` from the center.
+fn Step.is_near(self, center: Point, limit: Distance) -> Bool {
+  @point.is_near(center, limit) and @covers.all(corner => corner.is_near(center, limit))
 }
 
 // Indexes of steps. All those from `first` to `last` have been matched. Progress is measured from
@@ -121,14 +129,7 @@ fn Retracings.add(edit self, trail: Trail, number: Size) {
 
   point = trail.point(number)
   approach = way_through_pause(trail, @steps.last()?.last else number, number)
-  @steps.push(Step {
-    number,
-    point,
-    first: number,
-    last: number,
-    covers: Bounds.at(point),
-    approach,
-  })
+  @steps.push(Step { number, point, first: number, last: number, approach })
 }
 
 // A pause takes in the walking on either side of the stop, which may turn a corner. This returns
@@ -316,7 +317,7 @@ fn Retracings.is_removable(self, landmarks: Landmarks) -> Bool {
   if @is_near(foot, @zip.tip, @width) { return false }
 
   (before, after) = @zip_neighbors()
-  @steps[before + 1..after].all(step => step.covers.is_near(@steps[foot].point, @length))
+  @steps[before + 1..after].all(step => step.is_near(@steps[foot].point, @length))
     and @can_join(before, foot, landmarks)
     and @can_join(foot, after, landmarks)
 }
@@ -343,9 +344,10 @@ fn Retracings.remove_zip(edit self, edit trail: Trail) {
       == (old @steps)[if index == before + 1 { foot } else { min(foot, before + 1) }].first
     invariant @steps[foot].last == (old @steps)[max(foot, index - 1)].last
 
-    @steps[foot].absorb(@steps[index])
+    if index != foot { @steps[foot].absorb(@steps[index]) }
   }
 
+  keep_corners(edit @steps[foot].covers)
   spec merged = @steps[foot]
   proof foot_is_true(old self, trail, merged)
   if foot < after { @remove_between(foot, after, edit trail) }

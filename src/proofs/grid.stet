@@ -40,8 +40,3 @@ proof fn scaled_length(dx: Int, dy: Int, scale: Int, x: Int, y: Int, squared: In
   require dx == scale * x, dy == scale * y, squared == x * x + y * y
   claim dx * dx + dy * dy == scale * scale * squared
 }
-
-// No point of a rectangle is farther away than all of its corners.
-pub proof fn inside_is_near(bounds: Bounds, p: Point, center: Point, limit: Distance) {
-  claim if bounds.has(p) and bounds.is_near(center, limit) { are_near(limit, p, center) }
-}

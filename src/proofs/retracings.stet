@@ -30,12 +30,23 @@ spec fn Step.is_true_to(self, history: History) -> Bool {
   is_short(@run(), @number, history)
     and @point == history.points[@number]
     and every number in @first..@last + 1 {
-      is_in_pause(number, history) or @covers.has(history.points[number])
+      is_in_pause(number, history) or @has(history.points[number])
     }
 }
 
+// Whether a point is within the step's outline.
+spec fn Step.has(self, point: Point) -> Bool {
+  every center: Point {
+    every limit: Distance {
+      if @is_near(center, limit) { are_near(limit, point, center) }
+    }
+  }
+}
+
 // Whether it covers all that the other does.
-spec fn Step.holds(self, other: Step) -> Bool { @covers.union(other.covers) == @covers }
+spec fn Step.holds(self, other: Step) -> Bool {
+  @has(other.point) and every corner in other.covers { @has(corner) }
+}
 
 // The leg that was really walked between two steps.
 spec fn Step.leg_to(self, next: Step) -> Run { Run { first: @last, last: next.first } }
@@ -64,7 +75,7 @@ spec fn Retracings.zip_is_short_and_deep(self) -> Bool {
   (before, after) = @zip_neighbors()
   foot = @steps[@zip.foot].point
   not are_near(@width, foot, @steps[@zip.tip].point)
-    and every i in before + 1..after { @steps[i].covers.is_near(foot, @length) }
+    and every i in before + 1..after { @steps[i].is_near(foot, @length) }
 }
 
 // The foot can be one of the neighbors, and the trip then takes it in too.
@@ -100,9 +111,6 @@ proof fn trip_is_short(retracings: Retracings, trail: Trail) {
     is_in_pause(number, trail.history) or are_near(length, points[number], foot)
   } by {
     stood_for(retracings, trail, number, steps.size - 1)
-    if steps.find_where(step => step.first <= number <= step.last) is some(i) {
-      inside_is_near(steps[i].covers, points[number], foot, length)
-    }
   }
 }
 
@@ -121,7 +129,7 @@ proof fn foot_is_true(retracings: Retracings, trail: Trail, foot: Step) {
 
   trip_is_short(retracings, trail)
   prove every number in foot.first..foot.last + 1 {
-    is_in_pause(number, trail.history) or foot.covers.has(trail.history.points[number])
+    is_in_pause(number, trail.history) or foot.has(trail.history.points[number])
   } by {
     stood_for(retracings, trail, number, steps.size - 1)
   }
