@@ -229,6 +229,7 @@ fn Retracings.is_match(self, trail: Trail, index: Size, to: Size) -> Bool {
 
   is_beside_way = @is_beside_leg(trail, index, @steps[to - 1].last, @steps[to].first)
     or @is_beside_approach(trail, index, to)
+    or @is_beside_removed(trail, index, if index < @zip.tip { to - 1 } else { to })
   is_beside_way and not (@heads_back(index) and @is_on_zip(index))
 }
 
@@ -244,6 +245,27 @@ fn Retracings.is_beside_approach(self, trail: Trail, index: Size, to: Size) -> B
   way = @steps[to].approach
   for at in 1..way.size {
     if @is_beside_leg(trail, index, way[at - 1], way[at]) { return true }
+  }
+
+  false
+}
+
+// A branch that was removed may have taken its fork with it. This returns whether a step is beside
+// what an earlier foot on the other way stands for. It tries 1, 2, 4, ... legs in from the outer
+// end.
+fn Retracings.is_beside_removed(self, trail: Trail, index: Size, foot: Size) -> Bool {
+  proved require @can_zip(trail) and index < @steps.size and foot < @steps.size
+
+  (is_way_out, tip) = (index < @zip.tip, @steps[@zip.tip].number)
+  Step { first, last, .. } = @steps[foot]
+  var count = 1
+  while count <= if is_way_out { last - max(first, tip) } else { min(last, tip) - first } {
+    outer = if is_way_out { last + 1 - count } else { first - 1 + count }
+    if not @steps[index].point.is_near(trail.point(outer), 2 * @width) { break }
+
+    from = if is_way_out { outer - 1 } else { outer }
+    if @is_beside_leg(trail, index, from, from + 1) { return true }
+    count *= 2
   }
 
   false

@@ -46,3 +46,10 @@ test "a short side trip goes though it forks" {
 test "a short side trip goes though another left from the same place" {
   expect_removed([(0, 12000), (10000, 6000), (0, 12000), (0, 0), (0, -8000)])
 }
+
+test "a fork goes though its first branch took the start of the second with it" {
+  stem = (0, 6800)
+  fork = (0, 8000)
+  second = [(500, 7600), (1000, 7200), (1500, 6800), (5000, 4000)]
+  expect_removed([stem, fork, (-5000, 8000), fork] + second + [fork, stem])
+}
