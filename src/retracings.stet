@@ -46,6 +46,9 @@ type Zip { first: Size, tip: Size, bend: Size, foot: Size, last: Size }
 
 fn Zip.at(tip: Size) -> Zip { Zip { first: tip, tip, bend: tip, foot: tip, last: tip } }
 
+// The position numbers of a zip's tip and its last step.
+type Stall { tip: Size, last: Size }
+
 pub type Retracings {
   length: Distance,
   width: Distance,
@@ -54,6 +57,8 @@ pub type Retracings {
   zip: Zip = Zip.at(1),
   // Up to this position, a jammed zip has had its one retry. More could take quadratic time.
   retried_to: Size = 0,
+  // The latest zip that turned back and wasn't removed. It may have stopped at a second branch.
+  stalled: Stall? = none,
 }
 
 // The latest position that's sure to be kept, and the latest that has come in.
@@ -312,6 +317,10 @@ fn Retracings.try_next_tip(edit self) {
   proved require @zip_fits() and @zip.last < @steps.size
 
   Zip { tip, foot, last, .. } = @zip
+  if not @is_near(foot, tip, @width) {
+    @stalled = Stall { tip: @steps[tip].number, last: @steps[last].number }
+  }
+
   is_jammed = last < @steps.size - 1
   if is_jammed and foot > tip and @steps[tip].number >= @retried_to {
     @retried_to = @steps[last].number
@@ -374,8 +383,19 @@ fn Retracings.remove_zip(edit self, edit trail: Trail) {
   proof foot_is_true(old self, trail, merged)
   if foot < after { @remove_between(foot, after, edit trail) }
   if before < foot { @remove_between(before, foot, edit trail) }
-  @zip = Zip.at(before + 1)
+  @zip = Zip.at(@next_tip(before))
   proof foot_fills_gap(old self, self, trail, merged)
+}
+
+// Returns where to go on once the steps after `before` are removed. If those had stopped the zip of
+// an earlier branch, that can now go on down the stem.
+fn Retracings.next_tip(self, before: Size) -> Size {
+  proved require before < @steps.size
+  claim 0 < result <= before + 1
+
+  stalled = @stalled else return before + 1
+  tip = @steps.partition_point(step => step.number < stalled.tip)
+  if 0 < tip <= before and @steps[before].number <= stalled.last { tip } else { before + 1 }
 }
 
 fn Retracings.remove_between(edit self, from: Size, to: Size, edit trail: Trail) {

@@ -1,6 +1,6 @@
 // Side trips at the C caller's defaults, where a pause is wider than a retracing's two ways.
 
-import ./walks { defaults, paced, reports, simplify, vertex_numbers }
+import ./walks { defaults, paced, reports, simplify, vertex_numbers, vertices }
 
 // A border along the x axis, which the surveyor leaves at (0, 0) and comes back to there.
 fn off_border(trip: [(Int, Int)]) -> List<(Int, Int)> {
@@ -52,4 +52,17 @@ test "a fork goes though its first branch took the start of the second with it" 
   fork = (0, 8000)
   second = [(500, 7600), (1000, 7200), (1500, 6800), (5000, 4000)]
   expect_removed([stem, fork, (-5000, 8000), fork] + second + [fork, stem])
+}
+
+test "a fork goes though its first branch is too long or too shallow to go by itself" {
+  fork = (-3000, 10000)
+  tip = each((12000, 5000), (-1200, 10000))
+  expect_removed([fork, tip, fork, (-8000, 10000), fork])
+}
+
+test "a long branch stays if the stem is long too" {
+  fork = (0, 50000)
+  tip = (15500, 50000)
+  route = paced(off_border([fork, tip, fork, (-5000, 50000), fork]), each(1_000_000, 1000))
+  expect vertices(simplify(defaults, route)).has(tip)
 }
