@@ -66,3 +66,19 @@ test "a long branch stays if the stem is long too" {
   route = paced(off_border([fork, tip, fork, (-5000, 50000), fork]), each(1_000_000, 1000))
   expect vertices(simplify(defaults, route)).has(tip)
 }
+
+fn straight_trip(depth: Int) -> List<(Int, Int)> {
+  paced([(0, 0), (20000, 0), (20000, depth), (20000, 0), (40000, 0)], 1000)
+}
+
+test "a side trip that's only just short goes" {
+  var route = straight_trip(15000)
+  route[35] = (20000, each(15000, 14999))
+  segments = simplify(defaults, route)
+  expect vertex_numbers(segments) == [0, 70] and reports(segments) == [(:retracing, 21, 49)]
+}
+
+test "a side trip that's only just long stays" {
+  segments = simplify(defaults, straight_trip(each(15001, 16000)))
+  expect vertex_numbers(segments) == [0, 20, 36, 52, 72] and reports(segments).is_empty()
+}
