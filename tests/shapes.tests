@@ -85,14 +85,14 @@ fn is_own_branch(tip: Place, fork: Place, others: [Place]) -> Bool {
 
 // Somewhere off to one side of the border, and within the retrace length of the foot.
 fn within_reach(side: F64, edit rng: random.Rng) -> Place {
-  ahead(foot, side + turn(0, 70, edit rng), rng.between(5000, 13000))
+  ahead(foot, side + turn(0, 70, edit rng), rng.between(5000, defaults.retrace_length))
 }
 
 test "a short side trip goes, however it forks" {
   var rng = random.new(u64(each(0..3000)))
   heading = rng.float() * tau
   side = heading + turn(90, 90, edit rng)
-  fork = ahead(foot, side + turn(0, 35, edit rng), rng.between(5000, 13000))
+  fork = ahead(foot, side + turn(0, 35, edit rng), rng.between(5000, defaults.retrace_length))
   var ends: List<Place> = [foot], trip: List<Place> = [fork]
   for _ in 0..6 {
     tip = within_reach(side, edit rng)
@@ -113,7 +113,7 @@ test "short side trips go, however many leave from one place" {
   var trips = List<Place>(), previous = ahead(foot, heading + tau / 2.0, 50000)
   for _ in 0..4 {
     out = heading + turn(55, 125, edit rng)
-    bend = ahead(foot, out, rng.between(5000, 13000))
+    bend = ahead(foot, out, rng.between(5000, defaults.retrace_length))
     if not is_own_branch(bend, foot, [previous]) { continue }
     tip = within_reach(out, edit rng)
     if is_own_branch(tip, bend, [foot]) { trips.extend([bend, tip]) }
@@ -122,4 +122,44 @@ test "short side trips go, however many leave from one place" {
   }
 
   expect simplify(defaults, survey(heading, trips, edit rng)).size == 1
+}
+
+// `ahead` rounds toward its start by less than 2, so a depth just over the limit is left out.
+fn near_limit(is_long: Bool, edit rng: random.Rng) -> Int {
+  margin = rng.below(if rng.chance(0.5) { 30 } else { 1000 })
+  defaults.retrace_length + if is_long { 2 + margin } else { -margin }
+}
+
+test "a side trip goes just if it's within the retrace length of where it leaves the border" {
+  var rng = random.new(u64(each(0..2000)))
+  (heading, is_long) = (rng.float() * tau, rng.chance(0.5))
+  tip = ahead(foot, heading + turn(45, 135, edit rng), near_limit(is_long, edit rng))
+  segments = simplify(defaults, survey(heading, [tip], edit rng))
+  if is_long { expect_end_kept(segments, tip) } else { expect segments.size == 1 }
+}
+
+test "overshooting a corner goes just if it's within the retrace length of the corner" {
+  var rng = random.new(u64(each(0..2000)))
+  (heading, is_long) = (rng.float() * tau, rng.chance(0.5))
+  start = ahead(foot, heading + tau / 2.0, 50000)
+  tip = ahead(foot, heading, near_limit(is_long, edit rng))
+  end = ahead(foot, heading + turn(60, 120, edit rng), 50000)
+  segments = simplify(defaults, walk([start, tip, foot, end], edit rng))
+  if is_long {
+    expect_end_kept(segments, tip)
+  } else {
+    expect vertices(segments).all(it => it == start or it == end or are_near(2000, it, foot))
+  }
+}
+
+test "a side trip that's only just short doesn't keep the next one on the map" {
+  var rng = random.new(u64(each(0..2000)))
+  heading = rng.float() * tau
+  side = heading + turn(90, 90, edit rng)
+  next = ahead(foot, heading, rng.below(3000))
+  first = ahead(foot, side, near_limit(false, edit rng))
+  second = ahead(next, side + tau / 2.0, rng.between(4000, defaults.retrace_length))
+  (start, end) = (ahead(foot, heading + tau / 2.0, 50000), ahead(foot, heading, 50000))
+  route = walk([start, foot, first, foot, next, second, next, end], edit rng)
+  expect simplify(defaults, route).size == 1
 }
