@@ -363,6 +363,9 @@ fn Stages.settle(edit self, edit trail: Trail, rules: Rules, is_closing: Bool) -
     proof_only(trail.history),
     proof_only(trail.pushed_as(@line.reached)),
   )
-  if not segments.is_empty() { trail.forget_before(min(@line.reached, @pauses.start)) }
+  if not segments.is_empty() {
+    trail.forget_before(min(@retracings.oldest(), min(@line.reached, @pauses.start)))
+  }
+
   segments
 }

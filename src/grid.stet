@@ -1,4 +1,4 @@
-// Exact geometry on the survey grid. Nothing here rounds, so ties have one answer on every machine.
+// Geometry on the survey grid. Every test here is exact, so ties have one answer on every machine.
 
 import ./meaning { Fraction, are_near, is_within, is_within_at }
 
@@ -54,6 +54,15 @@ pub fn Point.is_near_segment(self, a: Point, b: Point, limit: Leeway) -> Bool {
   area = cross(a, b, self).abs()
   area <= 3 * max_coordinate * max_leeway
     and area * area <= i128(limit * limit) * a.squared_distance(b)
+}
+
+// These two round, so they're only for guesses that an exact test then checks.
+pub fn Point.distance(self, other: Point) -> F64 { F64(@squared_distance(other)).sqrt() }
+
+pub fn Point.distance_to_segment(self, a: Point, b: Point) -> F64 {
+  if dot(a, b, self) <= 0 { return @distance(a) }
+  if dot(b, a, self) <= 0 { return @distance(b) }
+  F64(cross(a, b, self).abs()) / a.distance(b)
 }
 
 // A rectangle along the grid's axes, including its edges.

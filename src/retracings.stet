@@ -13,7 +13,7 @@ import ./meaning {
 import ./outline { keep_corners }
 import ./trail { Trail, grows_into, leads, pauses_and_legs_stay }
 
-part proofs/retracings
+part junctions, proofs/retracings
 
 // A position that's been kept so far. If it's a foot, it stands for those from `first` to `last`.
 type Step {
@@ -24,9 +24,13 @@ type Step {
   // The outline of the others that it stands for, so that a long or a wide stretch can't be eaten
   // away a little at a time.
   covers: List<Point> = [],
+  // The position where the walk really went through: the step's own, or a foot's junction.
+  junction: Size,
   // If a pause comes just before it, the way that was really walked from the step before.
   approach: List<Size>,
 }
+
+fn Step.is_foot(self) -> Bool { @first < @last }
 
 fn Step.absorb(edit self, other: Step) {
   if other.first < @first { (@first, @approach) = (other.first, other.approach) }
@@ -45,6 +49,9 @@ fn Step.is_near(self, center: Point, limit: Distance) -> Bool {
 type Zip { first: Size, tip: Size, bend: Size, foot: Size, last: Size }
 
 fn Zip.at(tip: Size) -> Zip { Zip { first: tip, tip, bend: tip, foot: tip, last: tip } }
+
+// Indexes of steps. Those strictly between `before` and `after` are to go, apart from the foot.
+type Cut { before: Size, foot: Size, after: Size }
 
 // The position numbers of a zip's tip and its last step.
 type Stall { tip: Size, last: Size }
@@ -80,6 +87,9 @@ pub spec fn Retracings.are_true_to(self, history: History) -> Bool {
 pub fn Retracings.new(length: Distance, width: Distance) -> Retracings {
   Retracings { length, width }
 }
+
+// The earliest position that it may still look at.
+pub fn Retracings.oldest(self) -> Size { @steps.first()?.first else 0 }
 
 // Takes the numbers of more positions, and returns those that are now sure to be kept. If
 // `is_closing`, it decides them all, and keeps the last.
@@ -118,7 +128,7 @@ pub fn Retracings.sift(
     match @next_match(trail) {
       some(index) if @is_near(index, @zip.tip, 2 * @length) => @extend_zip(index)
       some(_) => @skip_zip()  // It's a long retracing, so even its tip stays.
-      none => if @is_removable(landmarks) { @remove_zip(edit trail) } else { @try_next_tip() }
+      none => @end_zip(edit trail, landmarks)
     }
   }
 
@@ -134,7 +144,7 @@ fn Retracings.add(edit self, trail: Trail, number: Size) {
 
   point = trail.point(number)
   approach = way_through_pause(trail, @steps.last()?.last else number, number)
-  @steps.push(Step { number, point, first: number, last: number, approach })
+  @steps.push(Step { number, point, first: number, last: number, junction: number, approach })
 }
 
 // A pause takes in the walking on either side of the stop, which may turn a corner. This returns
@@ -234,7 +244,7 @@ fn Retracings.is_match(self, trail: Trail, index: Size, to: Size) -> Bool {
 
   is_beside_way = @is_beside_leg(trail, index, @steps[to - 1].last, @steps[to].first)
     or @is_beside_approach(trail, index, to)
-    or @is_beside_removed(trail, index, if index < @zip.tip { to - 1 } else { to })
+    or @is_at_junction(trail, index, if index < @zip.tip { to - 1 } else { to })
   is_beside_way and not (@heads_back(index) and @is_on_zip(index))
 }
 
@@ -255,25 +265,15 @@ fn Retracings.is_beside_approach(self, trail: Trail, index: Size, to: Size) -> B
   false
 }
 
-// A branch that was removed may have taken its fork with it. This returns whether a step is beside
-// what an earlier foot on the other way stands for. It tries 1, 2, 4, ... legs in from the outer
-// end.
-fn Retracings.is_beside_removed(self, trail: Trail, index: Size, foot: Size) -> Bool {
+// A branch that was removed may have taken its fork with it. This returns whether a step is at the
+// junction of an earlier foot on the other way.
+fn Retracings.is_at_junction(self, trail: Trail, index: Size, foot: Size) -> Bool {
   proved require @can_zip(trail) and index < @steps.size and foot < @steps.size
 
-  (is_way_out, tip) = (index < @zip.tip, @steps[@zip.tip].number)
-  Step { first, last, .. } = @steps[foot]
-  var count = 1
-  while count <= if is_way_out { last - max(first, tip) } else { min(last, tip) - first } {
-    outer = if is_way_out { last + 1 - count } else { first - 1 + count }
-    if not @steps[index].point.is_near(trail.point(outer), 2 * @width) { break }
-
-    from = if is_way_out { outer - 1 } else { outer }
-    if @is_beside_leg(trail, index, from, from + 1) { return true }
-    count *= 2
-  }
-
-  false
+  (junction, tip) = (@steps[foot].junction, @steps[@zip.tip].number)
+  @steps[foot].is_foot()
+    and (if index < @zip.tip { tip <= junction } else { junction <= tip })
+    and @steps[index].point.is_near(trail.point(junction), @width)
 }
 
 // Whether a step has clearly left the foot, and is no farther from the bend.
@@ -314,13 +314,10 @@ fn Retracings.skip_zip(edit self) {
 
 // A zip can jam because the walk turned back a little after the supposed tip, at the foot.
 fn Retracings.try_next_tip(edit self) {
-  proved require @zip_fits() and @zip.last < @steps.size
+  proved require @zip_fits() and @zip.tip < @steps.size - 1
 
+  @note_stall()
   Zip { tip, foot, last, .. } = @zip
-  if not @is_near(foot, tip, @width) {
-    @stalled = Stall { tip: @steps[tip].number, last: @steps[last].number }
-  }
-
   is_jammed = last < @steps.size - 1
   if is_jammed and foot > tip and @steps[tip].number >= @retried_to {
     @retried_to = @steps[last].number
@@ -330,6 +327,16 @@ fn Retracings.try_next_tip(edit self) {
   }
 }
 
+// Where a branch meets its stem there's a sharp corner, which mustn't take the branch's place.
+fn Retracings.note_stall(edit self) {
+  proved require @zip_fits() and @zip.tip < @steps.size - 1
+
+  Zip { tip, foot, last, .. } = @zip
+  stall = Stall { tip: @steps[tip].number, last: @steps[last].number }
+  is_inside = @stalled is some(earlier) and earlier.tip < stall.tip <= earlier.last
+  if @is_deep(foot) or not (is_inside or @is_near(foot, tip, @width)) { @stalled = stall }
+}
+
 // The steps on either side of those that the zip would remove. The very first and last always stay.
 fn Retracings.zip_neighbors(self) -> (Size, Size) {
   proved require @steps.size > 0
@@ -337,20 +344,44 @@ fn Retracings.zip_neighbors(self) -> (Size, Size) {
   (max(@zip.first - 1, 0), min(@zip.last + 1, @steps.size - 1))
 }
 
-fn Retracings.is_removable(self, landmarks: Landmarks) -> Bool {
-  proved require @zip_fits() and @zip.tip < @steps.size - 1
-  claim if result { @zip_is_short_and_deep() }
+// Removes the zip if it's a short retracing and no landmark holds it, and goes on to another tip.
+fn Retracings.end_zip(edit self, edit trail: Trail, landmarks: Landmarks) {
+  proved require @can_zip(trail) and @are_true_to(trail.history)
 
-  // The two sides of any corner match for a little way, though nothing was retraced.
+  if @find_cut(trail) is some(cut)
+      and @can_join(cut.before, cut.foot, landmarks)
+      and @can_join(cut.foot, cut.after, landmarks) {
+    @remove_zip(cut, edit trail)
+  } else {
+    @try_next_tip()
+  }
+}
+
+// Returns what's to go, if the zip is a short retracing.
+fn Retracings.find_cut(self, trail: Trail) -> Cut? {
+  proved require @can_zip(trail)
+
   foot = @zip.foot
+  if not @is_deep(foot) { return none }
+
+  (before, after) = @zip_neighbors()
+  if @is_short_from(foot) { Cut { before, foot, after } } else { @cut_at_junction(trail) }
+}
+
+// The two sides of any corner match for a little way, though nothing was retraced.
+fn Retracings.is_deep(self, foot: Size) -> Bool {
+  proved require @zip_fits() and @zip.tip < @steps.size - 1 and foot < @steps.size
+
   matched = @steps[@zip.first..@zip.last + 1]
-  if matched.all(step => step.point.is_near(@steps[foot].point, 2 * @width)) { return false }
-  if @is_near(foot, @zip.tip, @width) { return false }
+  matched.any(step => not step.point.is_near(@steps[foot].point, 2 * @width))
+    and not @is_near(foot, @zip.tip, @width)
+}
+
+fn Retracings.is_short_from(self, foot: Size) -> Bool {
+  proved require @zip_fits() and @zip.tip < @steps.size - 1 and foot < @steps.size
 
   (before, after) = @zip_neighbors()
   @steps[before + 1..after].all(step => step.is_near(@steps[foot].point, @length))
-    and @can_join(before, foot, landmarks)
-    and @can_join(foot, after, landmarks)
 }
 
 fn Retracings.can_join(self, from: Size, to: Size, landmarks: Landmarks) -> Bool {
@@ -359,15 +390,16 @@ fn Retracings.can_join(self, from: Size, to: Size, landmarks: Landmarks) -> Bool
   from == to or landmarks.allow_shortcut(@steps[from..to + 1].map(step => step.point))
 }
 
-fn Retracings.remove_zip(edit self, edit trail: Trail) {
+fn Retracings.remove_zip(edit self, cut: Cut, edit trail: Trail) {
   proved require @can_zip(trail) and @zip_is_short_and_deep() and @are_true_to(trail.history)
   claim @are_true_to(trail.history)
   claim trail.history == old trail.history and trail.first == old trail.first
   claim @fit(trail) and 0 < @steps.size < old @steps.size
   claim @last_kept() == old @last_kept() and @last_given() == old @last_given()
 
-  (before, after) = @zip_neighbors()
-  foot = @zip.foot
+  Cut { before, foot, after } = cut
+  parted = @partings(trail).junction
+  junction = @steps[if before < parted < after { parted } else { foot }].junction
   proof zipped_is_retraced(self, trail)
   for index in before + 1..after {
     invariant every i, step in old @steps { i == foot or @steps[i] == step }
@@ -378,6 +410,7 @@ fn Retracings.remove_zip(edit self, edit trail: Trail) {
     if index != foot { @steps[foot].absorb(@steps[index]) }
   }
 
+  @steps[foot].junction = junction
   keep_corners(edit @steps[foot].covers)
   spec merged = @steps[foot]
   proof foot_is_true(old self, trail, merged)

@@ -6,14 +6,19 @@ import random
 import /boundary { Settings }
 import /src/grid { Point }
 import /src/segment { Segment }
+import ./model { distance_to_segment }
 import ./walks { ahead, defaults, paced, reports, simplify, vertices }
 
 type Place = (Int, Int)
 
 const foot: Place = (0, 0)
 
-fn are_near(limit: Int, a: Place, b: Place) -> Bool {
-  Point { x: a.0, y: a.1 }.is_near(Point { x: b.0, y: b.1 }, limit)
+fn point(place: Place) -> Point { Point { x: place.0, y: place.1 } }
+
+fn are_near(limit: Int, a: Place, b: Place) -> Bool { point(a).is_near(point(b), limit) }
+
+fn is_along(place: Place, from: Place, to: Place) -> Bool {
+  distance_to_segment(point(place), point(from), point(to)) <= F64(defaults.tolerance)
 }
 
 // An angle between two numbers of degrees, to the left or the right.
@@ -148,7 +153,7 @@ test "overshooting a corner goes just if it's within the retrace length of the c
   if is_long {
     expect_end_kept(segments, tip)
   } else {
-    expect vertices(segments).all(it => it == start or it == end or are_near(2000, it, foot))
+    expect vertices(segments).all(it => is_along(it, start, foot) or is_along(it, foot, end))
   }
 }
 

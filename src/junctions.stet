@@ -1,0 +1,106 @@
+// Finds where a side trip really leaves the line, which is its *junction*.
+//
+// A zip runs on for up to a width after its two ways have parted, so its foot is a little way past
+// the junction. That matters for a trip that's nearly too long, and for the next one from there.
+
+part of retracings
+
+// Indexes of steps: where each way parts from the other, and which of those is the junction. They
+// can differ, since one way may go straight through it and have no position there.
+type Partings { out: Size, back: Size, junction: Size }
+
+fn Retracings.partings(self, trail: Trail) -> Partings {
+  proved require @can_zip(trail)
+
+  (out, back) = (@parting(trail, @zip.first), @parting(trail, @zip.last))
+  junction = if @misfit(trail, out) < @misfit(trail, back) { out } else { back }
+  Partings { out, back, junction }
+}
+
+// From one end of the zip, follows a way toward the tip for as long as it's closing in on the other
+// way at 30 degrees or more. Noise, or a trip that narrows to its tip, is less than that.
+fn Retracings.parting(self, trail: Trail, end: Size) -> Size {
+  proved require @can_zip(trail) and @zip.first <= end <= @zip.last
+
+  tip = @zip.tip
+  var at = end, gap = @gap(trail, end)
+  while (at - tip).abs() > 1 {
+    next = if at < tip { at + 1 } else { at - 1 }
+    stride = @steps[at].point.distance(@steps[next].point)
+    next_gap = if stride == 0.0 { gap } else { @gap(trail, next) }
+    if 2.0 * (gap - next_gap) < stride { break }
+    (at, gap) = (next, next_gap)
+  }
+
+  at
+}
+
+// By the same measure, this is least for the step that's farthest from the bend and on both ways.
+fn Retracings.misfit(self, trail: Trail, index: Size) -> F64 {
+  proved require @can_zip(trail) and index < @steps.size
+
+  2.0 * @gap(trail, index) - @steps[index].point.distance(@steps[@zip.bend].point)
+}
+
+// How near the other way comes to a step, as it goes by on its way in from the zip's end.
+fn Retracings.gap(self, trail: Trail, index: Size) -> F64 {
+  proved require @can_zip(trail) and index < @steps.size
+
+  (before, after) = @zip_neighbors()
+  tip = @zip.tip
+  var at = if index < tip { after } else { before }, gap = F64.infinity()
+  while at != tip {
+    next = if at < tip { at + 1 } else { at - 1 }
+    (a, b) = (trail.point(@steps[at].junction), trail.point(@steps[next].junction))
+    distance = @steps[index].point.distance_to_segment(a, b)
+    if gap <= F64(@width) and distance > F64(2 * @width) { break }
+    (at, gap) = (next, min(gap, distance))
+  }
+
+  gap
+}
+
+// Returns the cut for a zip that's too long from its foot, if it's short from its junction.
+fn Retracings.cut_at_junction(self, trail: Trail) -> Cut? {
+  proved require @can_zip(trail)
+
+  Zip { first, tip, foot, last, .. } = @zip
+  if not @is_near(foot, tip, @length + 2 * @width) { return none }
+
+  Partings { out, back, junction } = @partings(trail)
+  if not @stays_near(trail, junction) { return none }
+
+  // What the zip matched beyond the junction is part of the line, so it stays.
+  (before, after) = @zip_neighbors()
+  if @can_be_foot(junction) {
+    if out < back and @is_near(out, back, 0) { return Cut { before: out, foot: back, after: back } }
+    return Cut { before: max(out - 1, before), foot: junction, after: min(back + 1, after) }
+  }
+
+  // The zip may have taken in the foot of another trip, which is short only from there.
+  for at in first..last + 1 {
+    if @steps[at].is_foot() and @is_near(at, junction, 2 * @width) and @can_be_foot(at) {
+      return Cut { before, foot: at, after }
+    }
+  }
+
+  none
+}
+
+// Whether the zip's own steps are within the length of one. A pause may be hiding the real tip, so
+// the ways through those count too.
+fn Retracings.stays_near(self, trail: Trail, index: Size) -> Bool {
+  proved require @can_zip(trail) and index < @steps.size
+
+  center = @steps[index].point
+  @steps[@zip.first + 1..@zip.last + 1].all(
+    step => step.point.is_near(center, @length)
+      and step.approach.all(number => trail.point(number).is_near(center, @length))
+  )
+}
+
+fn Retracings.can_be_foot(self, index: Size) -> Bool {
+  proved require @zip_fits() and @zip.tip < @steps.size - 1 and index < @steps.size
+
+  @is_deep(index) and @is_short_from(index)
+}
