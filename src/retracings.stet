@@ -365,7 +365,8 @@ fn Retracings.find_cut(self, trail: Trail) -> Cut? {
   if not @is_deep(foot) { return none }
 
   (before, after) = @zip_neighbors()
-  if @is_short_from(foot) { Cut { before, foot, after } } else { @cut_at_junction(trail) }
+  if @is_short_from(foot) and @stays_near(trail, foot) { return Cut { before, foot, after } }
+  @cut_at_junction(trail)
 }
 
 // The two sides of any corner match for a little way, though nothing was retraced.

@@ -82,3 +82,14 @@ test "a side trip that's only just long stays" {
   segments = simplify(defaults, straight_trip(each(15001, 16000)))
   expect vertex_numbers(segments) == [0, 20, 36, 52, 72] and reports(segments).is_empty()
 }
+
+test "a stop that hides the tip doesn't make a long side trip short" {
+  segments = simplify(defaults, off_border(List.filled(8, (0, 14600)) + [(0, 16000)]))
+  expect vertices(segments).has((0, 14600)) and reports(segments).all(it => it.0 == :pause)
+}
+
+test "a stop that hides the junction doesn't make a long side trip short" {
+  way_out = paced([(-50000, 0), (0, 0)], 1000) + List.filled(8, (0, 900)) + [(0, 15500)]
+  segments = simplify(defaults, way_out + paced([(0, 0), (50000, 0)], 1000))
+  expect vertices(segments).has((0, 15500)) and reports(segments).all(it => it.0 == :pause)
+}
