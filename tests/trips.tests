@@ -93,3 +93,33 @@ test "a stop that hides the junction doesn't make a long side trip short" {
   segments = simplify(defaults, way_out + paced([(0, 0), (50000, 0)], 1000))
   expect vertices(segments).has((0, 15500)) and reports(segments).all(it => it.0 == :pause)
 }
+
+const long_trip: List<(Int, Int)> = off_border([(0, 90000), (0, 100000), (0, 90000)])
+
+test "a finish on the way out doesn't cost a long retracing its end" {
+  segments = simplify(defaults, long_trip, finishes: [2])
+  expect vertex_numbers(segments) == [0, 1, 2, 3, 5, 6] and reports(segments).is_empty()
+
+  by_meters = simplify(defaults, paced(long_trip, 1000), finishes: [140])
+  expect vertex_numbers(by_meters).has(150) and reports(by_meters).is_empty()
+}
+
+test "a short side trip from a finish still goes" {
+  segments = simplify(defaults, off_border([(0, 8000)]), finishes: [1])
+  expect vertex_numbers(segments) == [0, 1, 4] and reports(segments) == [(:retracing, 2, 2)]
+}
+
+test "a finish on the way out of a short side trip keeps only what it settled" {
+  segments = simplify(defaults, off_border([(0, 5000), (0, 12000), (0, 5000)]), finishes: [2])
+  expect vertex_numbers(segments) == [0, 1, 2, 5, 6] and reports(segments) == [(:retracing, 3, 3)]
+}
+
+test "a finish on the way back judges by what has been walked so far" {
+  segments = simplify(defaults, long_trip[..5])
+  expect vertex_numbers(segments) == [0, 1, 4] and reports(segments) == [(:retracing, 2, 3)]
+}
+
+test "a monument on the way out still ends a long retracing" {
+  segments = simplify(defaults, long_trip, monuments: [2], finishes: [each(1, 2)])
+  expect vertex_numbers(segments) == [0, 1, 2, 5, 6] and reports(segments) == [(:retracing, 3, 3)]
+}

@@ -61,15 +61,21 @@ pub fn wander(edit rng: random.Rng) -> List<(Int, Int)> {
   route.map(((x, y)) => (x + rng.between(-noise, noise), y + rng.between(-noise, noise)))
 }
 
+// The walk is finished after each of the positions in `finishes`, and at its end.
 pub fn simplify(
   settings: Settings,
   route: [(Int, Int)],
   monuments: [Int] = [],
   landmarks: [(Int, Int)] = [],
+  finishes: [Int] = [],
 ) -> List<Segment> {
   var walk = Walk.new(settings, landmarks.map(((x, y)) => Landmark { x, y }))
   var segments = List<Segment>()
-  for number, (x, y) in route { segments.append(walk.push(x, y, monuments.has(number))) }
+  for number, (x, y) in route {
+    segments.append(walk.push(x, y, monuments.has(number)))
+    if finishes.has(number) { segments.append(walk.finish()) }
+  }
+
   segments + walk.finish()
 }
 
