@@ -168,3 +168,27 @@ test "a side trip that's only just short doesn't keep the next one on the map" {
   route = walk([start, foot, first, foot, next, second, next, end], edit rng)
   expect simplify(defaults, route).size == 1
 }
+
+// Some positions up to the first that's at a place, mostly among the last few.
+fn finishes_before(place: Place, route: [Place], edit rng: random.Rng) -> List<Int> {
+  last = route.find(place) else panic("each corner is a position")
+  List.filled_by(if rng.chance(0.2) { 30 } else { rng.between(1, 3) }, _ => last - rng.below(20))
+}
+
+test "finishes on the way out don't cost a long side trip its end" {
+  var rng = random.new(u64(each(0..2000)))
+  heading = rng.float() * tau
+  (bend, tip) = bent(heading, rng.between(20000, 50000), rng.between(5000, 20000), edit rng)
+  var route = survey(heading, [bend, tip, bend], edit rng)
+  if rng.chance(0.3) { stop_near(bend, defaults, edit route, edit rng) }
+  expect_end_kept(simplify(defaults, route, finishes: finishes_before(tip, route, edit rng)), tip)
+}
+
+test "finishes on the border don't keep the next short side trip on the map" {
+  var rng = random.new(u64(each(0..2000)))
+  heading = rng.float() * tau
+  tip = ahead(foot, heading + turn(55, 125, edit rng), rng.between(4000, defaults.retrace_length))
+  route = survey(heading, [tip], edit rng)
+  segments = simplify(defaults, route, finishes: finishes_before(foot, route, edit rng))
+  expect vertices(segments).all(vertex => is_along(vertex, route[0], route[route.size - 1]))
+}
