@@ -46,7 +46,12 @@ fn Step.is_near(self, center: Point, limit: Distance) -> Bool {
 
 // Indexes of steps. All those from `first` to `last` have been matched. Progress is measured from
 // `bend`, which starts at the tip, and moves up to the foot whenever the ways curve back toward it.
-type Zip { first: Size, tip: Size, bend: Size, foot: Size, last: Size }
+type Zip { first: Size, tip: Size, bend: Size, foot: Size, last: Size, scope: Scope = :unsettled }
+
+// Steps that a finish has settled can't be removed, but they can show that a retracing is long. So
+// a short zip that has reached them goes on over the `whole` way out. If it's still short, it's
+// zipped again as `checked`, and only what's unsettled goes.
+type Scope = unsettled | whole | checked
 
 fn Zip.at(tip: Size) -> Zip { Zip { first: tip, tip, bend: tip, foot: tip, last: tip } }
 
@@ -59,8 +64,10 @@ type Stall { tip: Size, last: Size }
 pub type Retracings {
   length: Distance,
   width: Distance,
-  // The first of these is already decided, and the rest may yet be removed.
+  // Those up to the index `settled` are already decided, and the rest may yet be removed. That
+  // index is 0, unless the walk has lately been finished.
   steps: List<Step> = [],
+  settled: Size = 0,
   zip: Zip = Zip.at(1),
   // Up to this position, a jammed zip has had its one retry. More could take quadratic time.
   retried_to: Size = 0,
@@ -69,7 +76,7 @@ pub type Retracings {
 }
 
 // The latest position that's sure to be kept, and the latest that has come in.
-pub spec fn Retracings.last_kept(self) -> Int { @steps.first()?.number else 0 }
+pub spec fn Retracings.last_kept(self) -> Int { @steps.get(@settled)?.number else 0 }
 pub spec fn Retracings.last_given(self) -> Int { @steps.last()?.number else 0 }
 
 // Whether the steps are in order on the trail, and the zip is among them.
@@ -132,7 +139,7 @@ pub fn Retracings.sift(
     }
   }
 
-  @release(proof_only(trail), is_closing)
+  @release(trail, is_closing)
 }
 
 fn Retracings.add(edit self, trail: Trail, number: Size) {
@@ -192,7 +199,7 @@ fn Retracings.next_match(self, trail: Trail) -> Size? {
   }
 
   Zip { first, last, .. } = @zip
-  (before, after) = (max(first - 1, 0), min(last + 1, @steps.size - 1))
+  (before, after) = @zip_neighbors()
   matches_before = before < first and @is_match(trail, before, after)
   matches_after = after > last and @is_match(trail, after, before + 1)
   if matches_before and matches_after {
@@ -337,24 +344,41 @@ fn Retracings.note_stall(edit self) {
   if @is_deep(foot) or not (is_inside or @is_near(foot, tip, @width)) { @stalled = stall }
 }
 
-// The steps on either side of those that the zip would remove. The very first and last always stay.
+// The steps on either side of those that the zip would remove. The first that it may reach, and the
+// very last, always stay.
 fn Retracings.zip_neighbors(self) -> (Size, Size) {
   proved require @steps.size > 0
 
-  (max(@zip.first - 1, 0), min(@zip.last + 1, @steps.size - 1))
+  floor = if @zip.scope is :whole { 0 } else { @settled }
+  (max(@zip.first - 1, floor), min(@zip.last + 1, @steps.size - 1))
 }
 
 // Removes the zip if it's a short retracing and no landmark holds it, and goes on to another tip.
 fn Retracings.end_zip(edit self, edit trail: Trail, landmarks: Landmarks) {
   proved require @can_zip(trail) and @are_true_to(trail.history)
 
-  if @find_cut(trail) is some(cut)
-      and @can_join(cut.before, cut.foot, landmarks)
-      and @can_join(cut.foot, cut.after, landmarks) {
-    @remove_zip(cut, edit trail)
-  } else {
+  cut = @find_cut(trail) else return @try_next_tip()
+  if @zip.scope is :whole {
+    @zip_unsettled_again()
+  } else if not @can_join(cut.before, cut.foot, landmarks)
+      or not @can_join(cut.foot, cut.after, landmarks) {
     @try_next_tip()
+  } else if @zip.scope is :unsettled and 0 < @settled and @zip.first == @settled {
+    @zip.scope = :whole
+  } else {
+    @remove_zip(cut, edit trail)
   }
+}
+
+// The settled steps that the zip went over are part of a short trip, and can't make another long.
+// So they're forgotten, or a finish at each lap of some pacing would take quadratic time.
+fn Retracings.zip_unsettled_again(edit self) {
+  proved require @zip_fits() and @zip.tip < @steps.size - 1
+
+  count = max(@settled - @zip.first - 1, 0)
+  @steps.remove_range(@settled - count, @settled)
+  @settled -= count
+  @zip = Zip { ..Zip.at(@zip.tip - count), scope: :checked }
 }
 
 // Returns what's to go, if the zip is a short retracing.
@@ -429,7 +453,7 @@ fn Retracings.next_tip(self, before: Size) -> Size {
 
   stalled = @stalled else return before + 1
   tip = @steps.partition_point(step => step.number < stalled.tip)
-  if 0 < tip <= before and @steps[before].number <= stalled.last { tip } else { before + 1 }
+  if @settled < tip <= before and @steps[before].number <= stalled.last { tip } else { before + 1 }
 }
 
 fn Retracings.remove_between(edit self, from: Size, to: Size, edit trail: Trail) {
@@ -450,23 +474,31 @@ fn Retracings.remove_between(edit self, from: Size, to: Size, edit trail: Trail)
 }
 
 // No retracing is more than twice the length across, so a step that's been left that far behind is
-// safe.
-fn Retracings.release(edit self, trail: ProofOnly<Trail>, is_closing: Bool) -> List<Size> {
+// safe, and is forgotten. A monument ends a retracing, so all before one is forgotten too.
+fn Retracings.release(edit self, trail: Trail, is_closing: Bool) -> List<Size> {
   proved require @fit(trail) and @are_true_to(trail.history) and @steps.size > 0
   claim @fit(trail) and @are_true_to(trail.history)
   claim @last_given() == old @last_given() and leads(result, old @last_kept(), @last_kept())
   claim if is_closing { @last_kept() == @last_given() }
 
-  var count = if is_closing { @steps.size - 1 } else { 0 }
-  while not is_closing
-      and count + 1 < @zip.first
-      and not @is_near(count + 1, @zip.tip, 2 * @length) {
+  newest = @steps.size - 1
+  if is_closing { @zip = Zip.at(newest + 1) }
+
+  var count = if is_closing and trail.vertex(@steps[newest].number).is_monument {
+    newest
+  } else {
+    0
+  }
+
+  while count + 1 < @zip.first and not @is_near(count + 1, min(@zip.tip, newest), 2 * @length) {
     count += 1
   }
 
-  released = @steps[1..count + 1].map(step => step.number)
+  decided = if is_closing { newest } else { max(count, @settled) }
+  released = @steps[@settled + 1..decided + 1].map(step => step.number)
   @steps.remove_range(0, count)
-  @zip = if is_closing { Zip.at(1) } else { @zip.moved_back(count) }
+  @settled = decided - count
+  @zip = @zip.moved_back(count)
   released
 }
 
@@ -479,5 +511,6 @@ fn Zip.moved_back(self, count: Size) -> Zip {
     bend: @bend - count,
     foot: @foot - count,
     last: @last - count,
+    scope: @scope,
   }
 }

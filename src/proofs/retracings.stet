@@ -11,7 +11,7 @@ spec fn Retracings.steps_fit(self, trail: Trail) -> Bool {
 }
 
 spec fn Retracings.zip_fits(self) -> Bool {
-  Zip { first, tip, bend, foot, last } = @zip
+  Zip { first, tip, bend, foot, last, .. } = @zip
   1 <= tip
     and first <= tip <= last
     and first <= bend <= last
