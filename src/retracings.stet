@@ -339,9 +339,11 @@ fn Retracings.note_stall(edit self) {
   proved require @zip_fits() and @zip.tip < @steps.size - 1
 
   Zip { tip, foot, last, .. } = @zip
+  if @is_near(foot, tip, @width) { return }
+
   stall = Stall { tip: @steps[tip].number, last: @steps[last].number }
   is_inside = @stalled is some(earlier) and earlier.tip < stall.tip <= earlier.last
-  if @is_deep(foot) or not (is_inside or @is_near(foot, tip, @width)) { @stalled = stall }
+  if not is_inside or @is_deep(foot) { @stalled = stall }
 }
 
 // The steps on either side of those that the zip would remove. The first that it may reach, and the
@@ -473,33 +475,48 @@ fn Retracings.remove_between(edit self, from: Size, to: Size, edit trail: Trail)
   @steps.remove_range(from + 1, to)
 }
 
-// No retracing is more than twice the length across, so a step that's been left that far behind is
-// safe, and is forgotten. A monument ends a retracing, so all before one is forgotten too.
+// Decides the steps that have been left behind, or all if `is_closing`, and returns their numbers.
 fn Retracings.release(edit self, trail: Trail, is_closing: Bool) -> List<Size> {
   proved require @fit(trail) and @are_true_to(trail.history) and @steps.size > 0
   claim @fit(trail) and @are_true_to(trail.history)
   claim @last_given() == old @last_given() and leads(result, old @last_kept(), @last_kept())
   claim if is_closing { @last_kept() == @last_given() }
 
-  newest = @steps.size - 1
-  if is_closing { @zip = Zip.at(newest + 1) }
-
-  var count = if is_closing and trail.vertex(@steps[newest].number).is_monument {
-    newest
-  } else {
-    0
+  was_settled = @settled
+  if is_closing {
+    @settled = @steps.size - 1
+    @zip = Zip.at(@steps.size)
   }
 
-  while count + 1 < @zip.first and not @is_near(count + 1, min(@zip.tip, newest), 2 * @length) {
-    count += 1
+  while @is_left_behind(@settled + 1) { @settled += 1 }
+  released = @steps[was_settled + 1..@settled + 1].map(step => step.number)
+
+  // A monument ends a retracing, but a finish doesn't. Settled steps are forgotten half at a time,
+  // or finishing at every position would shift them all each time.
+  is_at_monument = is_closing and trail.vertex(@steps[@settled].number).is_monument
+  if is_at_monument or (not is_closing and @settled > was_settled) {
+    @forget(@settled)
+  } else if @settled > 1 and @is_left_behind(@settled / 2) {
+    @forget(@settled / 2)
   }
 
-  decided = if is_closing { newest } else { max(count, @settled) }
-  released = @steps[@settled + 1..decided + 1].map(step => step.number)
-  @steps.remove_range(0, count)
-  @settled = decided - count
-  @zip = @zip.moved_back(count)
   released
+}
+
+// No retracing is more than twice the length across, so a step that far from the tip is safe.
+fn Retracings.is_left_behind(self, index: Size) -> Bool {
+  proved require @zip_fits() and @steps.size > 0
+
+  index < min(@zip.first, @steps.size)
+    and not @is_near(index, min(@zip.tip, @steps.size - 1), 2 * @length)
+}
+
+fn Retracings.forget(edit self, count: Size) {
+  proved require @zip_fits() and count <= @settled and count <= @zip.first
+
+  @steps.remove_range(0, count)
+  @settled -= count
+  @zip = @zip.moved_back(count)
 }
 
 fn Zip.moved_back(self, count: Size) -> Zip {

@@ -20,7 +20,7 @@ static boundary_Vertex route[position_count];
 static boundary_Landmark landmarks[max_landmarks];
 static size_t landmark_count;
 static int64_t wild_count, held_count;
-static int repeats_of_each_position;
+static int repeats_of_each_position, positions_to_a_finish;
 
 static int64_t noise(int64_t size) {
   static uint64_t state = 1;
@@ -92,6 +92,8 @@ static boundary_Vertex wild_reading_then_away(int64_t i) {
 
 static boundary_Vertex drifting(int64_t i) { return near(i / 100, 0, 300); }
 
+static boundary_Vertex creeping(int64_t i) { return near(i, 0, 0); }
+
 static boundary_Vertex too_shaky_for_a_pause(int64_t i) { return near(i % 2 * 1600, 0, 100); }
 
 // The shaking dies down, and then the surveyor walks on.
@@ -101,6 +103,25 @@ static boundary_Vertex shaky_then_away(int64_t i) {
 }
 
 static boundary_Vertex pacing(int64_t i) { return near(1000 * (i % 20 < 10 ? i % 20 : 20 - i % 20), 0, 100); }
+
+static boundary_Vertex standing_then_pacing(int64_t i) { return i < position_count / 2 ? near(0, 0, 400) : pacing(i); }
+
+// Each lap is 12 m north and then down to the southeast, so a box around it would be too long.
+static boundary_Vertex pacing_a_hook(int64_t i) {
+  int64_t along = 22 - labs(i % 44 - 22), turned = along > 12 ? along - 12 : 0;
+  return near(1100 * turned, 1000 * (along - turned) - 800 * turned, 100);
+}
+
+// The first trip is only just long, and each lap from its foot gives it another turn.
+static boundary_Vertex long_trip_then_pacing(int64_t i) {
+  return i < 32 ? near(0, 970 * (16 - labs(i - 16)), 0) : pacing(i - 32);
+}
+
+// Each trip is only just short, and is measured from its junction.
+static boundary_Vertex trips_at_the_limit(int64_t i) {
+  int64_t phase = i % 40;
+  return near(1000 * (i / 40 * 10 + (phase < 10 ? phase : 10)), phase < 10 ? 0 : 1000 * (15 - labs(phase - 25)), 0);
+}
 
 static boundary_Vertex circling_a_house(int64_t i) {
   if (i == 0) add_landmark(near(0, 0, 0));
@@ -193,6 +214,9 @@ static void test(const char *name, boundary_Vertex position(int64_t), size_t max
       assert(pushed.kind == boundary_SegmentListOrProblem_failed);
       assert(pushed.failed.kind == boundary_Problem_repeated_position);
     }
+    if (positions_to_a_finish && at > route && (at - route) % positions_to_a_finish == 0) {
+      count += check_and_free(boundary_Walk_finish(&walk.ok), &reached);
+    }
   }
   count += check_and_free(boundary_Walk_finish(&walk.ok), &reached);
   boundary_drop_Walk(&walk.ok);
@@ -225,6 +249,26 @@ static void test_routes(int64_t pause_positions) {
   test("drifting", drifting, is_pause ? 100 : position_count);
 }
 
+static void test_side_trips(void) {
+  fputs("Side trips, over and over:\n", stderr);
+  settings.pause_positions = 8;
+  test("standing, then pacing", standing_then_pacing, 100);
+  test("pacing a hook", pacing_a_hook, 100);
+  test("long trip, then pacing", long_trip_then_pacing, 100);
+  test("trips at the limit", trips_at_the_limit, 2);
+}
+
+static void test_finishes(int positions) {
+  fprintf(stderr, "A finish comes after every %d:\n", positions);
+  positions_to_a_finish = positions;
+  test("winding border", winding_border, position_count / positions + position_count / 20);
+  test("standing to the end", standing_to_the_end, position_count / positions + 100);
+  test("creeping", creeping, position_count / positions + 100);
+  test("too shaky for a pause", too_shaky_for_a_pause, position_count);
+  test("pacing", pacing, position_count / positions + position_count / 100);
+  positions_to_a_finish = 0;
+}
+
 static void test_bursts(void) {
   fputs("A burst is up to 30 positions:\n", stderr);
   settings.pause_positions = 8;
@@ -255,6 +299,9 @@ int main(void) {
   test_routes(8);
   test_routes(position_count / 10);
   test_routes(INT64_MAX);
+  test_side_trips();
+  test_finishes(1);
+  test_finishes(20);
   test_bursts();
   test_repeats();
 }
