@@ -11,6 +11,8 @@ type Partings { out: Size, back: Size, junction: Size }
 
 fn Retracings.partings(self, trail: Trail) -> Partings {
   proved require @can_zip(trail)
+  claim @zip.first <= result.out <= @zip.tip <= result.back <= @zip.last
+  claim result.junction == result.out or result.junction == result.back
 
   (out, back) = (@parting(trail, @zip.first), @parting(trail, @zip.last))
   junction = if @misfit(trail, out) < @misfit(trail, back) { out } else { back }
@@ -21,10 +23,14 @@ fn Retracings.partings(self, trail: Trail) -> Partings {
 // way at 30 degrees or more. Noise, or a trip that narrows to its tip, is less than that.
 fn Retracings.parting(self, trail: Trail, end: Size) -> Size {
   proved require @can_zip(trail) and @zip.first <= end <= @zip.last
+  claim min(end, @zip.tip) <= result <= max(end, @zip.tip)
 
   tip = @zip.tip
   var at = end, gap = @gap(trail, end)
-  while (at - tip).abs() > 1 {
+  while at + 1 < tip or tip < at - 1 {
+    decreases max(at - tip, tip - at)
+    invariant min(end, tip) <= at <= max(end, tip)
+
     next = if at < tip { at + 1 } else { at - 1 }
     stride = @steps[at].point.distance(@steps[next].point)
     next_gap = if stride == 0.0 { gap } else { @gap(trail, next) }
@@ -50,6 +56,9 @@ fn Retracings.gap(self, trail: Trail, index: Size) -> F64 {
   tip = @zip.tip
   var at = if index < tip { after } else { before }, gap = F64.infinity()
   while at != tip {
+    decreases max(at - tip, tip - at)
+    invariant 0 <= at < @steps.size
+
     next = if at < tip { at + 1 } else { at - 1 }
     distance = @distance_to_way(trail, @steps[index].point, max(at, next))
     if gap <= F64(@width) and distance > F64(2 * @width) { break }
@@ -77,6 +86,7 @@ fn Retracings.distance_to_way(self, trail: Trail, point: Point, to: Size) -> F64
 // Returns the cut for a zip that's too long from its foot, if it's short from its junction.
 fn Retracings.cut_at_junction(self, trail: Trail) -> Cut? {
   proved require @can_zip(trail)
+  claim if result is some(cut) { @can_cut(cut) }
 
   Zip { first, tip, foot, last, .. } = @zip
   if not @is_near(foot, tip, @length + 2 * @width) { return none }
@@ -87,7 +97,10 @@ fn Retracings.cut_at_junction(self, trail: Trail) -> Cut? {
   // What the zip matched beyond the junction is part of the line, so it stays.
   (before, after) = @zip_neighbors()
   if @can_be_foot(junction) {
-    if out < back and @is_near(out, back, 0) { return Cut { before: out, foot: back, after: back } }
+    if @steps[out].point == @steps[back].point {
+      return Cut { before: out, foot: junction, after: back }
+    }
+
     return Cut { before: max(out - 1, before), foot: junction, after: min(back + 1, after) }
   }
 

@@ -7,10 +7,10 @@
 import ./grid { Distance, Point }
 import ./landmarks { Landmarks }
 import ./meaning {
-  History, Run, Trip, are_near, is_beside, is_in_pause, is_leg, is_passed_twice, is_retraced,
-  is_retraced_by, is_retracing, is_short,
+  Fraction, History, Run, Trip, are_near, is_beside, is_in_pause, is_leg, is_passed_twice,
+  is_retraced, is_retraced_by, is_retracing, is_short, is_within, is_within_at,
 }
-import ./outline { keep_corners }
+import ./outline { keep_corners, surround }
 import ./trail { Trail, grows_into, leads, pauses_and_legs_stay }
 
 part junctions, proofs/retracings
@@ -33,10 +33,20 @@ type Step {
 fn Step.is_foot(self) -> Bool { @first < @last }
 
 fn Step.absorb(edit self, other: Step) {
+  claim @holds(old self) and @holds(other)
+
   if other.first < @first { (@first, @approach) = (other.first, other.approach) }
   @last = max(@last, other.last)
   @covers.push(other.point)
   @covers.extend(other.covers)
+}
+
+// Ends a run of `absorb`s.
+fn Step.close(edit self, junction: Size) {
+  claim @holds(old self)
+
+  @junction = junction
+  keep_corners(edit @covers)
 }
 
 // Whether all that it stands for, apart from pauses, is at most `limit` from the center.
@@ -119,6 +129,7 @@ pub fn Retracings.sift(
   claim trail.history == old trail.history and trail.first == old trail.first
   claim @fit(trail) and @last_given() == given and leads(result, old @last_kept(), @last_kept())
   claim if is_closing { @last_kept() == given }
+  claim trail.first <= @oldest()
 
   if @steps.is_empty() { @add(trail, trail.first) }
   for at, number in numbers {
@@ -130,10 +141,10 @@ pub fn Retracings.sift(
 
   while @zip.tip < @steps.size - 1 and (@zip.last < @steps.size - 1 or is_closing) {
     invariant @fit(trail) and @steps.size > 0
-    decreases (@steps.size, @steps.size - @zip.tip, @steps.size - (@zip.last - @zip.first))
+    decreases (@work_left().0, @work_left().1, @work_left().2, @work_left().3)
 
     match @next_match(trail) {
-      some(index) if @is_near(index, @zip.tip, 2 * @length) => @extend_zip(index)
+      some(index) if @is_near(index, @zip.tip, 2 * @length) => @extend_zip(index, proof_only(trail))
       some(_) => @skip_zip()  // It's a long retracing, so even its tip stays.
       none => @end_zip(edit trail, landmarks)
     }
@@ -159,6 +170,7 @@ fn Retracings.add(edit self, trail: Trail, number: Size) {
 // if there's no pause between them. That leaves out nearly all of a long stop.
 fn way_through_pause(trail: Trail, from: Size, to: Size) -> List<Size> {
   proved require trail.has(from) and trail.has(to)
+  claim goes_along(result, Run { first: from, last: to })
 
   if to <= from + 1 { return [] }
 
@@ -190,13 +202,7 @@ fn Retracings.depth(self, index: Size) -> i128 {
 // Returns the step just before the zip or just after it, if one is beside the other way.
 fn Retracings.next_match(self, trail: Trail) -> Size? {
   proved require @can_zip(trail) and @are_true_to(trail.history)
-  claim if result is some(index) {
-    is_passed_twice(@steps[index].number, @zipped(), @steps[@zip.tip].number, trail.history)
-  }
-
-  claim if result is some(index) {
-    index < @steps.size and (index == @zip.first - 1 or index == @zip.last + 1)
-  }
+  claim if result is some(index) { @is_next_to_zip(index) and @is_matched(index, trail.history) }
 
   Zip { first, last, .. } = @zip
   (before, after) = @zip_neighbors()
@@ -218,10 +224,8 @@ fn Retracings.next_match(self, trail: Trail) -> Size? {
 // is beside a leg that it has just passed. It tries 1, 2, 4, ... legs back, as there can be many.
 fn Retracings.is_behind(self, trail: Trail, index: Size) -> Bool {
   proved require @can_zip(trail) and @are_true_to(trail.history)
-  proved require index < @steps.size and (index == @zip.first - 1 or index == @zip.last + 1)
-  claim if result {
-    is_passed_twice(@steps[index].number, @zipped(), @steps[@zip.tip].number, trail.history)
-  }
+  proved require @is_next_to_zip(index)
+  claim if result { @is_matched(index, trail.history) }
 
   // So near the tip, a slow walk straight on would pass for a retracing.
   Zip { first, tip, foot, last, .. } = @zip
@@ -243,44 +247,48 @@ fn Retracings.is_behind(self, trail: Trail, index: Size) -> Bool {
 // along the zip. Next to a foot, the straight line between two steps is a shortcut that nobody
 // walked.
 fn Retracings.is_match(self, trail: Trail, index: Size, to: Size) -> Bool {
-  proved require @can_zip(trail) and index < @steps.size and 0 < to < @steps.size
-  proved require @are_true_to(trail.history)
-  claim if result {
-    is_beside(@steps[index].number, @steps[to - 1].leg_to(@steps[to]), trail.history)
-  }
+  proved require @can_zip(trail) and @are_true_to(trail.history) and @is_across(index, to)
+  claim if result { @is_matched(index, trail.history) }
 
-  is_beside_way = @is_beside_leg(trail, index, @steps[to - 1].last, @steps[to].first)
-    or @is_beside_approach(trail, index, to)
-    or @is_at_junction(trail, index, if index < @zip.tip { to - 1 } else { to })
+  is_beside_way = @is_beside_leg(trail, index, to, [@steps[to - 1].last, @steps[to].first])
+    or @is_beside_leg(trail, index, to, @steps[to].approach)
+    or @is_at_junction(trail, index, to)
   is_beside_way and not (@heads_back(index) and @is_on_zip(index))
 }
 
-fn Retracings.is_beside_leg(self, trail: Trail, index: Size, from: Size, to: Size) -> Bool {
-  proved require index < @steps.size and trail.has(from) and trail.has(to)
+// Whether a step is beside a line through some positions of the leg that leads to step `to`.
+fn Retracings.is_beside_leg(self, trail: Trail, index: Size, to: Size, way: [Size]) -> Bool {
+  proved require @can_zip(trail) and @are_true_to(trail.history) and @is_across(index, to)
+  proved require goes_along(way, @steps[to - 1].leg_to(@steps[to]))
+  claim if result { @is_matched(index, trail.history) }
 
-  @steps[index].point.is_near_segment(trail.point(from), trail.point(to), @width)
-}
-
-fn Retracings.is_beside_approach(self, trail: Trail, index: Size, to: Size) -> Bool {
-  proved require @fit(trail) and index < @steps.size and 0 < to < @steps.size
-
-  way = @steps[to].approach
   for at in 1..way.size {
-    if @is_beside_leg(trail, index, way[at - 1], way[at]) { return true }
+    if @steps[index].point.is_near_segment(trail.point(way[at - 1]), trail.point(way[at]), @width) {
+      proof beside_is_matched(self, trail, index, to, Run { first: way[at - 1], last: way[at] })
+      return true
+    }
   }
 
   false
 }
 
 // A branch that was removed may have taken its fork with it. This returns whether a step is at the
-// junction of an earlier foot on the other way.
-fn Retracings.is_at_junction(self, trail: Trail, index: Size, foot: Size) -> Bool {
-  proved require @can_zip(trail) and index < @steps.size and foot < @steps.size
+// junction of an earlier foot, at the zip's end of the leg that leads to step `to`.
+fn Retracings.is_at_junction(self, trail: Trail, index: Size, to: Size) -> Bool {
+  proved require @can_zip(trail) and @are_true_to(trail.history) and @is_across(index, to)
+  claim if result { @is_matched(index, trail.history) }
 
-  (junction, tip) = (@steps[foot].junction, @steps[@zip.tip].number)
-  @steps[foot].is_foot()
-    and (if index < @zip.tip { tip <= junction } else { junction <= tip })
-    and @steps[index].point.is_near(trail.point(junction), @width)
+  (is_way_out, tip) = (index < @zip.tip, @steps[@zip.tip].number)
+  foot = @steps[if is_way_out { to - 1 } else { to }]
+  is_across = if is_way_out { tip <= foot.junction } else { foot.junction <= tip }
+  if foot.is_foot()
+      and is_across
+      and @steps[index].point.is_near(trail.point(foot.junction), @width) {
+    proof near_is_matched(self, trail, index, foot.junction)
+    return true
+  }
+
+  false
 }
 
 // Whether a step has clearly left the foot, and is no farther from the bend.
@@ -303,13 +311,16 @@ fn Retracings.is_on_zip(self, index: Size) -> Bool {
   false
 }
 
-fn Retracings.extend_zip(edit self, index: Size) {
-  proved require @zip_fits() and @zip.last < @steps.size and index < @steps.size
+fn Retracings.extend_zip(edit self, index: Size, trail: ProofOnly<Trail>) {
+  proved require @can_zip(trail) and @are_true_to(trail.history)
+  proved require @is_next_to_zip(index) and @is_matched(index, trail.history)
+  claim @fit(trail) and @are_true_to(trail.history)
 
   if @heads_back(index) { @zip.bend = @zip.foot }
   if @depth(index) > @depth(@zip.foot) { @zip.foot = index }
   @zip.first = min(@zip.first, index)
   @zip.last = max(@zip.last, index)
+  proof matches_stay((old self).zipped(), @zipped(), @steps[@zip.tip].number, trail.history)
 }
 
 // A tip inside the zip would mostly repeat its matches, and trying each would take quadratic time.
@@ -358,10 +369,14 @@ fn Retracings.zip_neighbors(self) -> (Size, Size) {
 // Removes the zip if it's a short retracing and no landmark holds it, and goes on to another tip.
 fn Retracings.end_zip(edit self, edit trail: Trail, landmarks: Landmarks) {
   proved require @can_zip(trail) and @are_true_to(trail.history)
+  claim trail.history == old trail.history and trail.first == old trail.first
+  claim @fit(trail) and @are_true_to(trail.history) and @steps.size > 0
+  claim @last_kept() == old @last_kept() and @last_given() == old @last_given()
+  claim @work_left() < old @work_left()
 
   cut = @find_cut(trail) else return @try_next_tip()
   if @zip.scope is :whole {
-    @zip_unsettled_again()
+    @zip_unsettled_again(proof_only(trail))
   } else if not @can_join(cut.before, cut.foot, landmarks)
       or not @can_join(cut.foot, cut.after, landmarks) {
     @try_next_tip()
@@ -374,8 +389,11 @@ fn Retracings.end_zip(edit self, edit trail: Trail, landmarks: Landmarks) {
 
 // The settled steps that the zip went over are part of a short trip, and can't make another long.
 // So they're forgotten, or a finish at each lap of some pacing would take quadratic time.
-fn Retracings.zip_unsettled_again(edit self) {
-  proved require @zip_fits() and @zip.tip < @steps.size - 1
+fn Retracings.zip_unsettled_again(edit self, trail: ProofOnly<Trail>) {
+  proved require @can_zip(trail) and @are_true_to(trail.history) and @zip.scope is :whole
+  claim @fit(trail) and @are_true_to(trail.history) and @steps.size > 0
+  claim @last_kept() == old @last_kept() and @last_given() == old @last_given()
+  claim @work_left() < old @work_left()
 
   count = max(@settled - @zip.first - 1, 0)
   @steps.remove_range(@settled - count, @settled)
@@ -386,6 +404,7 @@ fn Retracings.zip_unsettled_again(edit self) {
 // Returns what's to go, if the zip is a short retracing.
 fn Retracings.find_cut(self, trail: Trail) -> Cut? {
   proved require @can_zip(trail)
+  claim if result is some(cut) { @can_cut(cut) }
 
   foot = @zip.foot
   if not @is_deep(foot) { return none }
@@ -418,40 +437,54 @@ fn Retracings.can_join(self, from: Size, to: Size, landmarks: Landmarks) -> Bool
 }
 
 fn Retracings.remove_zip(edit self, cut: Cut, edit trail: Trail) {
-  proved require @can_zip(trail) and @zip_is_short_and_deep() and @are_true_to(trail.history)
+  proved require @can_zip(trail) and @are_true_to(trail.history)
+  proved require @can_cut(cut) and @zip.scope is not :whole
   claim @are_true_to(trail.history)
   claim trail.history == old trail.history and trail.first == old trail.first
   claim @fit(trail) and 0 < @steps.size < old @steps.size
   claim @last_kept() == old @last_kept() and @last_given() == old @last_given()
 
   Cut { before, foot, after } = cut
-  parted = @partings(trail).junction
-  junction = @steps[if before < parted < after { parted } else { foot }].junction
-  proof zipped_is_retraced(self, trail)
-  for index in before + 1..after {
-    invariant every i, step in old @steps { i == foot or @steps[i] == step }
-    invariant @steps[foot].first
-      == (old @steps)[if index == before + 1 { foot } else { min(foot, before + 1) }].first
-    invariant @steps[foot].last == (old @steps)[max(foot, index - 1)].last
-
-    if index != foot { @steps[foot].absorb(@steps[index]) }
-  }
-
-  @steps[foot].junction = junction
-  keep_corners(edit @steps[foot].covers)
+  proof cut_is_retraced(self, trail, cut)
+  @steps[foot] = @merged(cut, trail)
   spec merged = @steps[foot]
-  proof foot_is_true(old self, trail, merged)
+  proof foot_is_true(old self, trail, cut, merged)
   if foot < after { @remove_between(foot, after, edit trail) }
   if before < foot { @remove_between(before, foot, edit trail) }
   @zip = Zip.at(@next_tip(before))
-  proof foot_fills_gap(old self, self, trail, merged)
+  proof foot_fills_gap(old self, self, trail, cut, merged)
+}
+
+// Returns the foot, as it is once it stands for all of the cut.
+fn Retracings.merged(self, cut: Cut, trail: Trail) -> Step {
+  proved require @can_zip(trail) and @can_cut(cut)
+  claim result.is_merger_of(@steps, cut)
+
+  Cut { before, foot, after } = cut
+  var merged = @steps[foot]
+  for index in before + 1..after {
+    invariant merged.number == @steps[foot].number and merged.point == @steps[foot].point
+    invariant merged.junction == @steps[foot].junction
+    invariant merged.first == @steps[if index == before + 1 { foot } else { cut.start() }].first
+    invariant merged.approach
+      == @steps[if index == before + 1 { foot } else { cut.start() }].approach
+    invariant merged.last == @steps[max(foot, index - 1)].last
+    invariant merged.holds(@steps[foot])
+      and every i in before + 1..index { merged.holds(@steps[i]) }
+
+    if index != foot { merged.absorb(@steps[index]) }
+  }
+
+  junction = @partings(trail).junction
+  merged.close(if before < junction < after { @steps[junction].junction } else { merged.junction })
+  merged
 }
 
 // Returns where to go on once the steps after `before` are removed. If those had stopped the zip of
 // an earlier branch, that can now go on down the stem.
 fn Retracings.next_tip(self, before: Size) -> Size {
-  proved require before < @steps.size
-  claim 0 < result <= before + 1
+  proved require @settled <= before < @steps.size
+  claim @settled < result <= before + 1
 
   stalled = @stalled else return before + 1
   tip = @steps.partition_point(step => step.number < stalled.tip)
@@ -481,6 +514,7 @@ fn Retracings.release(edit self, trail: Trail, is_closing: Bool) -> List<Size> {
   claim @fit(trail) and @are_true_to(trail.history)
   claim @last_given() == old @last_given() and leads(result, old @last_kept(), @last_kept())
   claim if is_closing { @last_kept() == @last_given() }
+  claim @steps.size > 0
 
   was_settled = @settled
   if is_closing {
@@ -488,16 +522,23 @@ fn Retracings.release(edit self, trail: Trail, is_closing: Bool) -> List<Size> {
     @zip = Zip.at(@steps.size)
   }
 
-  while @is_left_behind(@settled + 1) { @settled += 1 }
+  while @is_left_behind(@settled + 1) {
+    decreases @steps.size - @settled
+    invariant @fit(trail) and @are_true_to(trail.history) and @settled >= was_settled
+    invariant if is_closing { @settled == @steps.size - 1 }
+
+    @settled += 1
+  }
+
   released = @steps[was_settled + 1..@settled + 1].map(step => step.number)
 
   // A monument ends a retracing, but a finish doesn't. Settled steps are forgotten half at a time,
   // or finishing at every position would shift them all each time.
   is_at_monument = is_closing and trail.vertex(@steps[@settled].number).is_monument
   if is_at_monument or (not is_closing and @settled > was_settled) {
-    @forget(@settled)
+    @forget(@settled, proof_only(trail))
   } else if @settled > 1 and @is_left_behind(@settled / 2) {
-    @forget(@settled / 2)
+    @forget(@settled / 2, proof_only(trail))
   }
 
   released
@@ -511,8 +552,11 @@ fn Retracings.is_left_behind(self, index: Size) -> Bool {
     and not @is_near(index, min(@zip.tip, @steps.size - 1), 2 * @length)
 }
 
-fn Retracings.forget(edit self, count: Size) {
-  proved require @zip_fits() and count <= @settled and count <= @zip.first
+fn Retracings.forget(edit self, count: Size, trail: ProofOnly<Trail>) {
+  proved require @fit(trail) and @are_true_to(trail.history) and @steps.size > 0
+  proved require count <= @settled and count <= @zip.first
+  claim @fit(trail) and @are_true_to(trail.history) and @steps.size > 0
+  claim @last_kept() == old @last_kept() and @last_given() == old @last_given()
 
   @steps.remove_range(0, count)
   @settled -= count

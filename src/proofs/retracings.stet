@@ -4,24 +4,39 @@ part of retracings
 
 spec fn Retracings.steps_fit(self, trail: Trail) -> Bool {
   every i, step in @steps {
-    step.first <= step.number <= step.last <= @last_given()
-      and trail.has(step.number)
+    trail.first <= step.first <= step.number <= step.last < trail.end()
+      and step.first <= step.junction <= step.last <= @last_given()
       and every j in 0..i { @steps[j].last < step.first }
   }
+    and every to in 1..@steps.size {
+      goes_along(@steps[to].approach, @steps[to - 1].leg_to(@steps[to]))
+    }
+}
+
+// Whether the positions are all in the run, in order.
+spec fn goes_along(way: [Size], run: Run) -> Bool {
+  every number in way { run.has(number) } and every at in 1..way.size { way[at - 1] < way[at] }
 }
 
 spec fn Retracings.zip_fits(self) -> Bool {
-  Zip { first, tip, bend, foot, last, .. } = @zip
-  1 <= tip
+  Zip { first, tip, bend, foot, last, scope } = @zip
+  @settled < min(tip, max(@steps.size, 1))
+    and (scope is :whole or @settled <= first)
     and first <= tip <= last
     and first <= bend <= last
     and first <= foot <= last
-    and (last < @steps.size or first == last == 1)
+    and (last < @steps.size or first == last == @settled + 1)
 }
 
 // Whether there's also a step after the tip.
 spec fn Retracings.can_zip(self, trail: Trail) -> Bool {
   @fit(trail) and @zip.tip < @steps.size - 1
+}
+
+// Each turn of the search makes this smaller.
+spec fn Retracings.work_left(self) -> (Int, Int, Int, Int) {
+  Zip { first, tip, last, scope, .. } = @zip
+  (@steps.size, @steps.size - tip, 2 - Int(scope), @steps.size - (last - first))
 }
 
 spec fn Step.run(self) -> Run { Run { first: @first, last: @last } }
@@ -30,136 +45,243 @@ spec fn Step.is_true_to(self, history: History) -> Bool {
   is_short(@run(), @number, history)
     and @point == history.points[@number]
     and every number in @first..@last + 1 {
-      is_in_pause(number, history) or @has(history.points[number])
+      is_in_pause(number, history) or @surrounds(history.points[number])
     }
 }
 
 // Whether a point is within the step's outline.
-spec fn Step.has(self, point: Point) -> Bool {
-  every center: Point {
-    every limit: Distance {
-      if @is_near(center, limit) { are_near(limit, point, center) }
-    }
-  }
+spec fn Step.surrounds(self, point: Point) -> Bool {
+  opaque
+  surround(@covers + [@point], point)
 }
 
 // Whether it covers all that the other does.
 spec fn Step.holds(self, other: Step) -> Bool {
-  @has(other.point) and every corner in other.covers { @has(corner) }
+  every point: Point {
+    if other.surrounds(point) { @surrounds(point) }
+  }
 }
 
 // The leg that was really walked between two steps.
 spec fn Step.leg_to(self, next: Step) -> Run { Run { first: @last, last: next.first } }
 
+// That needn't hold among the settled steps, since some of those may have been forgotten.
 spec fn Retracings.has_legs(self, history: History) -> Bool {
-  every to in 1..@steps.size { is_leg(@steps[to - 1].leg_to(@steps[to]), history) }
+  every to in @settled + 1..@steps.size { is_leg(@steps[to - 1].leg_to(@steps[to]), history) }
 }
 
-// The positions that the steps between the zip's neighbors stand for.
+// The positions between the zip's neighbors.
 spec fn Retracings.zipped(self) -> Run {
   Run {
-    first: @steps.get(max(@zip.first, 1))?.first else 0,
-    last: @steps.get(min(@zip.last, @steps.size - 2))?.last else 0,
+    first: (@steps.get(max(@zip.first - 1, @settled))?.last else 0) + 1,
+    last: (@steps.get(min(@zip.last + 1, @steps.size - 1))?.first else 0) - 1,
   }
+}
+
+spec fn Retracings.is_next_to_zip(self, index: Int) -> Bool {
+  (before, after) = @zip_neighbors()
+  (index == before and before < @zip.first) or (index == after and after > @zip.last)
+}
+
+// Whether a step was passed on the zip's other way too. That isn't needed of a zip over the whole
+// way out, which removes nothing.
+spec fn Retracings.is_matched(self, index: Int, history: History) -> Bool {
+  @zip.scope is :whole
+    or is_passed_twice(@steps[index].number, @zipped(), @steps[@zip.tip].number, history)
 }
 
 spec fn Retracings.zip_is_matched(self, history: History) -> Bool {
   Zip { first, tip, last, .. } = @zip
   first == last
-    or (1 <= tip < @steps.size - 1 and first < last < @steps.size and every i in first..last + 1 {
-      i == tip or is_passed_twice(@steps[i].number, @zipped(), @steps[tip].number, history)
-    })
+    or (1 <= tip < @steps.size - 1
+      and first < last < @steps.size
+      and every i in first..last + 1 { i == tip or @is_matched(i, history) })
 }
 
-spec fn Retracings.zip_is_short_and_deep(self) -> Bool {
+// Whether the way that leads to step `to` is on the other side of the tip from a step, and is
+// between the zip's neighbors.
+spec fn Retracings.is_across(self, index: Int, to: Int) -> Bool {
   (before, after) = @zip_neighbors()
-  foot = @steps[@zip.foot].point
-  not are_near(@width, foot, @steps[@zip.tip].point)
-    and every i in before + 1..after { @steps[i].is_near(foot, @length) }
+  (0 <= index < @zip.tip < to <= after) or (before < to <= @zip.tip < index < @steps.size)
+}
+
+// Whether the zip is short and deep from a step of its own.
+spec fn Retracings.is_trip_from(self, foot: Int) -> Bool {
+  (before, after) = @zip_neighbors()
+  @zip.first <= foot <= @zip.last
+    and not are_near(@width, @steps[foot].point, @steps[@zip.tip].point)
+    and every i in before + 1..after { @steps[i].is_near(@steps[foot].point, @length) }
+}
+
+// Whether it takes the tip, and only steps that have been matched.
+spec fn Retracings.can_cut(self, cut: Cut) -> Bool {
+  (before, after) = @zip_neighbors()
+  before <= cut.before < @zip.tip < cut.after <= after
+    and cut.before <= cut.foot <= cut.after
+    and cut.foot != @zip.tip
+    and @is_trip_from(cut.foot)
+}
+
+// The indexes of the steps that become one. The foot can be one of the two ends.
+spec fn Cut.start(self) -> Int { min(@before + 1, @foot) }
+spec fn Cut.end(self) -> Int { max(@after - 1, @foot) + 1 }
+
+// Whether a step is the cut's foot, and stands for all that it cuts.
+spec fn Step.is_merger_of(self, steps: [Step], cut: Cut) -> Bool {
+  @number == steps[cut.foot].number
+    and @point == steps[cut.foot].point
+    and @first == steps[cut.start()].first
+    and @approach == steps[cut.start()].approach
+    and @last == steps[cut.end() - 1].last
+    and @first <= @junction <= @last
+    and every i in cut.start()..cut.end() { @holds(steps[i]) }
 }
 
 // The foot can be one of the neighbors, and the trip then takes it in too.
-spec fn Retracings.trip(self) -> Trip {
-  foot = @steps[@zip.foot]
+spec fn Retracings.trip(self, index: Int) -> Trip {
+  foot = @steps[index]
   run = Run { first: min(@zipped().first, foot.first), last: max(@zipped().last, foot.last) }
   Trip { run, tip: @steps[@zip.tip].number, foot: foot.number }
 }
 
-proof fn zipped_is_retraced(retracings: Retracings, trail: Trail) {
+// A step that's beside part of a leg across the tip has been passed twice.
+proof fn beside_is_matched(retracings: Retracings, trail: Trail, index: Int, to: Int, part: Run) {
   spec steps = retracings.steps
-  spec zip = retracings.zip
+  spec leg = steps[to - 1].leg_to(steps[to])
 
   require retracings.can_zip(trail), retracings.are_true_to(trail.history)
-  require retracings.zip_is_short_and_deep()
+  require retracings.is_across(index, to), leg.first <= part.first < part.last <= leg.last
+  require is_within(
+    retracings.width,
+    steps[index].point,
+    trail.history.points[part.first],
+    trail.history.points[part.last],
+  )
 
-  claim is_retracing(retracings.trip(), trail.history)
-  claim every i in max(zip.first, 1)..min(zip.last + 1, steps.size - 1) {
-    is_retraced(steps[i].number, trail.history)
-  }
+  claim retracings.is_matched(index, trail.history)
 
-  trip_is_short(retracings, trail)
+  prove retracings.zip.scope is :whole or is_beside(steps[index].number, part, trail.history)
 }
 
-proof fn trip_is_short(retracings: Retracings, trail: Trail) {
-  require retracings.can_zip(trail), retracings.are_true_to(trail.history)
-  require retracings.zip_is_short_and_deep()
-  claim is_short(retracings.trip().run, retracings.trip().foot, trail.history)
+// So has one that's near a position across the tip, since some leg ends there.
+proof fn near_is_matched(retracings: Retracings, trail: Trail, index: Int, other: Int) {
+  spec number = retracings.steps[index].number
+  spec tip = retracings.steps[retracings.zip.tip].number
+  spec points = trail.history.points
 
-  Retracings { steps, zip, length, .. } = retracings
-  (run, foot, points) = (retracings.trip().run, steps[zip.foot].point, trail.history.points)
+  require retracings.can_zip(trail), retracings.are_true_to(trail.history)
+  require 0 <= index < retracings.steps.size
+  require retracings.zip.scope is :whole or retracings.zipped().has(other)
+  require number < tip <= other or other <= tip < number
+  require are_near(retracings.width, points[number], points[other])
+
+  claim retracings.is_matched(index, trail.history)
+
+  leg = if number < tip {
+    Run { first: other, last: other + 1 }
+  } else {
+    Run { first: other - 1, last: other }
+  }
+
+  if retracings.zip.scope is not :whole {
+    ends_are_within(retracings.width, points[number], points[leg.first], points[leg.last])
+    prove is_beside(number, leg, trail.history)
+  }
+}
+
+proof fn matches_stay(was: Run, now: Run, tip: Int, history: History) {
+  require now.first <= was.first, was.last <= now.last
+  claim every number: Int {
+    if is_passed_twice(number, was, tip, history) { is_passed_twice(number, now, tip, history) }
+  }
+}
+
+proof fn ends_are_within(limit: Int, p: Point, a: Point, b: Point) {
+  claim if are_near(limit, p, a) { is_within(limit, p, a, b) } by {
+    prove is_within_at(limit, p, a, b, Fraction { part: 0, whole: 1 })
+  }
+
+  claim if are_near(limit, p, b) { is_within(limit, p, a, b) } by {
+    prove is_within_at(limit, p, a, b, Fraction { part: 1, whole: 1 })
+  }
+}
+
+proof fn cut_is_retraced(retracings: Retracings, trail: Trail, cut: Cut) {
+  require retracings.can_zip(trail), retracings.are_true_to(trail.history)
+  require retracings.can_cut(cut), retracings.zip.scope is not :whole
+
+  claim is_retracing(retracings.trip(cut.foot), trail.history)
+  claim every i in cut.before + 1..cut.after {
+    is_retraced(retracings.steps[i].number, trail.history)
+  }
+
+  trip_is_short(retracings, trail, cut.foot)
+}
+
+proof fn trip_is_short(retracings: Retracings, trail: Trail, index: Int) {
+  require retracings.can_zip(trail), retracings.are_true_to(trail.history)
+  require retracings.is_trip_from(index), retracings.zip.scope is not :whole
+  claim is_short(retracings.trip(index).run, retracings.trip(index).foot, trail.history)
+
+  Retracings { steps, length, .. } = retracings
+  (run, foot, points) = (retracings.trip(index).run, steps[index].point, trail.history.points)
   prove every number in run.first..run.last + 1 {
     is_in_pause(number, trail.history) or are_near(length, points[number], foot)
   } by {
     stood_for(retracings, trail, number, steps.size - 1)
+    if steps.find_where(step => step.first <= number <= step.last) is some(i) {
+      inside_is_near(steps[i], points[number], foot, length)
+    }
   }
 }
 
+proof fn inside_is_near(step: Step, point: Point, center: Point, limit: Distance) {
+  claim if step.surrounds(point) and step.is_near(center, limit) { are_near(limit, point, center) }
+}
+
 // The foot is still true to the walk once it has absorbed the other steps.
-proof fn foot_is_true(retracings: Retracings, trail: Trail, foot: Step) {
+proof fn foot_is_true(retracings: Retracings, trail: Trail, cut: Cut, foot: Step) {
   spec steps = retracings.steps
-  spec zip = retracings.zip
 
   require retracings.can_zip(trail), retracings.are_true_to(trail.history)
-  require retracings.zip_is_short_and_deep()
-  require foot.number == steps[zip.foot].number, foot.point == steps[zip.foot].point
-  require foot.run() == retracings.trip().run, foot.holds(steps[zip.foot])
-  require every i in max(zip.first, 1)..min(zip.last + 1, steps.size - 1) { foot.holds(steps[i]) }
+  require retracings.can_cut(cut), retracings.zip.scope is not :whole
+  require foot.is_merger_of(steps, cut)
 
   claim foot.is_true_to(trail.history)
 
-  trip_is_short(retracings, trail)
+  trip_is_short(retracings, trail, cut.foot)
   prove every number in foot.first..foot.last + 1 {
-    is_in_pause(number, trail.history) or foot.has(trail.history.points[number])
+    is_in_pause(number, trail.history) or foot.surrounds(trail.history.points[number])
   } by {
     stood_for(retracings, trail, number, steps.size - 1)
   }
 }
 
-// With the foot in place of the zip, the steps are still in order and joined by the same legs.
-proof fn foot_fills_gap(was: Retracings, now: Retracings, trail: Trail, foot: Step) {
-  spec start = min(max(was.zip.first, 1), was.zip.foot)
-  spec end = max(min(was.zip.last, was.steps.size - 2), was.zip.foot) + 1
-
+// With the foot in place of the cut, the steps are still in order and joined by the same legs.
+proof fn foot_fills_gap(was: Retracings, now: Retracings, trail: Trail, cut: Cut, foot: Step) {
   require was.can_zip(trail), was.has_legs(trail.history)
-  require foot.number == was.steps[was.zip.foot].number
-  require foot.first == was.steps[start].first, foot.last == was.steps[end - 1].last
-  require now.steps == was.steps[..start] + [foot] + was.steps[end..]
+  require was.settled <= cut.start() <= cut.foot < cut.end() <= was.steps.size
+  require was.settled <= cut.before < cut.after < was.steps.size
+  require foot.is_merger_of(was.steps, cut), now.settled == was.settled
+  require now.steps == was.steps[..cut.start()] + [foot] + was.steps[cut.end()..]
 
   claim now.last_kept() == was.last_kept() and now.last_given() == was.last_given()
   claim now.steps_fit(trail) and now.has_legs(trail.history)
 }
 
-// Only pauses lie between the steps, so some step stands for any other position.
+// Only pauses lie between the unsettled steps, so some step stands for any other position.
 proof fn stood_for(retracings: Retracings, trail: Trail, number: Int, upto: Int) {
   spec steps = retracings.steps
 
-  require retracings.are_true_to(trail.history), 0 <= upto < steps.size
-  require steps[0].first <= number <= steps[upto].last
+  require retracings.are_true_to(trail.history), retracings.settled <= upto < steps.size
+  require steps[retracings.settled].first <= number <= steps[upto].last
 
   claim is_in_pause(number, trail.history)
     or any step in steps { step.first <= number <= step.last }
 
-  if upto > 0 and number <= steps[upto - 1].last { stood_for(retracings, trail, number, upto - 1) }
+  if upto > retracings.settled and number <= steps[upto - 1].last {
+    stood_for(retracings, trail, number, upto - 1)
+  }
 }
 
 pub proof fn steps_stay_true(retracings: Retracings, before: History, after: History) {
