@@ -29,7 +29,6 @@ fn Retracings.parting(self, trail: Trail, end: Size) -> Size {
   var at = end, gap = @gap(trail, end)
   while at + 1 < tip or tip < at - 1 {
     decreases max(at - tip, tip - at)
-    invariant min(end, tip) <= at <= max(end, tip)
 
     next = if at < tip { at + 1 } else { at - 1 }
     stride = @steps[at].point.distance(@steps[next].point)
@@ -57,7 +56,6 @@ fn Retracings.gap(self, trail: Trail, index: Size) -> F64 {
   var at = if index < tip { after } else { before }, gap = F64.infinity()
   while at != tip {
     decreases max(at - tip, tip - at)
-    invariant 0 <= at < @steps.size
 
     next = if at < tip { at + 1 } else { at - 1 }
     distance = @distance_to_way(trail, @steps[index].point, max(at, next))

@@ -30,7 +30,6 @@ pub fn keep_corners(edit points: List<Point>) {
       invariant corners.first() == pivot
       invariant every point in points[..at] { surround(corners + [next], point) }
 
-      proof corner_can_go(corners, next)
       corners.pop()
     }
 

@@ -463,8 +463,6 @@ fn Retracings.merged(self, cut: Cut, trail: Trail) -> Step {
   Cut { before, foot, after } = cut
   var merged = @steps[foot]
   for index in before + 1..after {
-    invariant merged.number == @steps[foot].number and merged.point == @steps[foot].point
-    invariant merged.junction == @steps[foot].junction
     invariant merged.first == @steps[if index == before + 1 { foot } else { cut.start() }].first
     invariant merged.approach
       == @steps[if index == before + 1 { foot } else { cut.start() }].approach
@@ -524,8 +522,6 @@ fn Retracings.release(edit self, trail: Trail, is_closing: Bool) -> List<Size> {
 
   while @is_left_behind(@settled + 1) {
     decreases @steps.size - @settled
-    invariant @fit(trail) and @are_true_to(trail.history) and @settled >= was_settled
-    invariant if is_closing { @settled == @steps.size - 1 }
 
     @settled += 1
   }

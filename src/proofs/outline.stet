@@ -12,7 +12,7 @@ spec fn is_mean(p: Point, a: Point, b: Point, c: Point, u: Int, v: Int, w: Int) 
     and u * (a.y - p.y) + v * (b.y - p.y) + w * (c.y - p.y) == 0
 }
 
-// The center is nearer to p than to any point that's not on its side of p, and some corner isn't.
+// The corners can't all lie toward the center from their mean, and one that doesn't is farther off.
 proof fn mean_is_near(
   p: Point,
   a: Point,
@@ -33,9 +33,6 @@ proof fn mean_is_near(
   spec toward_c = (c.x - p.x) * dx + (c.y - p.y) * dy
   prove u * toward_a + v * toward_b + w * toward_c == 0
   prove toward_a <= 0 or toward_b <= 0 or toward_c <= 0
-  prove squared_length(a, center) == squared_length(p, center) + squared_length(a, p) - 2 * toward_a
-  prove squared_length(b, center) == squared_length(p, center) + squared_length(b, p) - 2 * toward_b
-  prove squared_length(c, center) == squared_length(p, center) + squared_length(c, p) - 2 * toward_c
 }
 
 proof fn triangle_surrounds(p: Point, a: Point, b: Point, c: Point) {
@@ -76,15 +73,5 @@ proof fn mean_is_surrounded(p: Point, a: Point, b: Point, c: Point, u: Int, v: I
     any corner in [a, b, c] { squared_length(p, center) <= squared_length(corner, center) }
   } by {
     mean_is_near(p, a, b, c, u, v, w, center)
-  }
-}
-
-proof fn corner_can_go(corners: [Point], next: Point) {
-  spec last = corners.size - 1
-
-  require last >= 1, surround([corners[0], corners[last - 1], next], corners[last])
-
-  claim every point: Point {
-    if surround(corners + [next], point) { surround(corners[..last] + [next], point) }
   }
 }

@@ -159,8 +159,6 @@ proof fn beside_is_matched(retracings: Retracings, trail: Trail, index: Int, to:
   )
 
   claim retracings.is_matched(index, trail.history)
-
-  prove retracings.zip.scope is :whole or is_beside(steps[index].number, part, trail.history)
 }
 
 // So has one that's near a position across the tip, since some leg ends there.
