@@ -217,6 +217,14 @@ fn Retracings.next_match(self, trail: Trail) -> Size? {
   if matches_after { return after }
   if before < first and @is_behind(trail, before) { return before }
   if after > last and @is_behind(trail, after) { return after }
+
+  // A finish settles the first readings of a stop before they can be a pause. They wander to and
+  // fro, so the way back may have gone by already.
+  is_back_ahead = @zip.foot > @zip.tip
+  if @zip.scope is :whole and before < first and is_back_ahead and @is_on_zip(before) {
+    return before
+  }
+
   none
 }
 

@@ -104,6 +104,13 @@ test "a finish on the way out doesn't cost a long retracing its end" {
   expect vertex_numbers(by_meters).has(150) and reports(by_meters).is_empty()
 }
 
+test "a finish a few readings into a stop doesn't cost a long retracing its end" {
+  stop = [(0, 90000), (100, 90000), (200, 90600), (0, 89700)] + List.filled(8, (0, 89400))
+  way_back = paced([(0, 92100), (0, 86100)], 1200)
+  segments = simplify(defaults, off_border(stop + [(0, 100000)] + way_back), finishes: [5])
+  expect vertex_numbers(segments).has(14) and reports(segments).all(it => it.0 == :pause)
+}
+
 test "a short side trip from a finish still goes" {
   segments = simplify(defaults, off_border([(0, 8000)]), finishes: [1])
   expect vertex_numbers(segments) == [0, 1, 4] and reports(segments) == [(:retracing, 2, 2)]
