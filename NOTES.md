@@ -4,8 +4,8 @@
 None.
 
 ## Rules that must always hold
-1. Every monument is a vertex of the line, with its exact coordinates. A monument is never skipped as
-   a repeat, even one that repeats a monument.
+1. Every monument is a vertex of the line, with its exact coordinates. A monument is never skipped
+   as a repeat, even one that repeats a monument.
 2. No listed landmark changes sides, judged against every position pushed, including scribbles, side
    trips and wild positions. "On the line" is a third side: a landmark that's exactly on the walk
    stays on the line, and no other is put on it.
@@ -15,7 +15,8 @@ None.
    really walked, in their order, and a settled segment is never taken back.
 5. Real border isn't thrown away: only standing still is reported as a pause, and only a short
    there-and-back as a retracing. The positions reported as wild are exactly those of the bursts
-   that are taken and that no landmark holds.
+   that are taken and that no landmark holds. Neither a stop near a bend nor a finish on the way out
+   costs a long retracing its end.
 6. Bad input is refused, and costs neither the field program nor the walk so far.
 7. Apart from the numbering, the wild reports and the held notices, the line and what's reported are
    what the same walk gives without its wild positions, at a burst length of 0. That walk has no
@@ -33,8 +34,9 @@ None.
 - A burst is a run of positions, from one up to `burst_length`, between a position A and a position
   B. Each is more than `jump_distance` from both, and farther from both than A is from B. None is a
   monument, or a position at which the walk was finished, though A or B may be.
-- Each position is tried as A in turn, from the walk's first, and the longest burst that follows it is
-  taken. If that's held, no shorter one is tried. After a burst, dropped or held, its B is the next A.
+- Each position is tried as A in turn, from the walk's first, and the longest burst that follows it
+  is taken. If that's held, no shorter one is tried. After a burst, dropped or held, its B is the
+  next A.
 - A burst is held if stepping straight from A to B would move a landmark, and its positions then
   count as walked. The segment that first reaches or passes its first position gives its numbers,
   and the lowest index among those landmarks. Any other burst is wild.
@@ -56,6 +58,11 @@ None.
   than `retrace_width` apart, as at a side trip or a stray reading that isn't dropped. A place where
   it turns very sharply or meets itself can end it too. The part beyond is then a retracing of its
   own. If that's short, it goes and is reported, while the side trip or stray reading stays.
+- A finish settles the line at once, like a monument, so the readings of a stop before it are a
+  pause only if there are enough of them by then. If not, they count as walked, and can be stray
+  readings.
+- A side trip is short if all of it, with any branches, is within `retrace_length` of where its two
+  ways part. The readings of a stop along it count too. One exactly that far off is short.
 - Very rarely, noise or a sharp angle with the border hides a short retracing. It then stays.
 - A side trip stays if it reaches a monument, or if removing it would move a landmark.
 - A pause during a retracing is still reported as a pause.

@@ -93,7 +93,16 @@ This caller names it on standard error, but it doesn't change the exit status.
 - A long retracing can lose its end if something interrupts it within `retrace_length` of its tip: a
   monument, a place where it turns very sharply or meets itself, or one where its two ways are more
   than `retrace_width` apart, as at a side trip or a stray reading that isn't dropped. The part
-  beyond that goes, and is reported as a retracing. A dropped burst doesn't interrupt it.
+  beyond that goes, and is reported as a retracing. A dropped burst doesn't interrupt it, unless it
+  hides a bend. Nor does a pause, or a finish on the way out. A stop that's too brief for a pause
+  can, though rarely, and so can the first readings of one that a finish cuts short.
+- A finish on the way *back* judges by what has been walked so far, since nothing yet shows how far
+  back the surveyor will go. So a retracing that's still short by then goes, however long it later
+  turns out to be. To keep its end, don't finish until you're more than `retrace_length` from the
+  tip, as the crow flies.
+- A finish settles the line, so what's been walked of a short side trip by then stays on the map.
+- A short side trip stays if it forks into two branches that each reach more than `retrace_length`
+  from the fork.
 
 ## Call it from C
 
@@ -144,11 +153,12 @@ are in the same unit, up to 10⁶. Those limits keep the geometry exact.
 | `jump_distance` | A wild reading is more than this from the positions before and after its burst. Choose more than the longest real stride. |
 | `skip_repeats` | Whether to skip a position that's exactly where the last one accepted was, unless it's a monument. |
 
-Use a walk from one thread at a time. It holds the positions since the last settled vertex. With
-settings like the example's, a million positions among 100,000 landmarks take under a second. It's
-slower if thousands of positions fit in one distance: 6 s, with 10,000 to a `retrace_length`. A
-burst that jumps past most of the landmarks is checked against them all, and 10,000 of those add
-4 s. Running out of memory aborts the process, unless you use the header's `boundary_TRY`.
+Use a walk from one thread at a time. It holds the positions since the last settled vertex, and
+after a finish, those that a retracing could still go back over. With settings like the example's, a
+million positions among 100,000 landmarks take under a second. It's slower if thousands of positions
+fit in one distance: 6 s, with 10,000 to a `retrace_length`. A burst that jumps past most of the
+landmarks is checked against them all, and 10,000 of those add 4 s. Running out of memory aborts the
+process, unless you use the header's `boundary_TRY`.
 
 ## What's proved
 
@@ -216,11 +226,14 @@ rest would satisfy them. These are tested on generated walks and on examples:
   are vertices. If a monument is among them, that covers only the ones after it.
 - That a stop whose scribble is no wider than `pause_radius` leaves one vertex at most. A landmark or
   a monument can add more.
-- That short retracings are removed, straight or winding. The search isn't perfect: of 300,000
-  generated straight side trips, with noise and uneven strides, 3 stayed in the line. Generated
-  trips are far apart and don't fork, and others stay more often (see REVIEWS.md).
-- That a long retracing keeps its end, straight or winding. The proofs would let it lose
-  `retrace_length` of that, and "What to check on the map" says when it does.
+- That short retracings are removed, whether they're straight, wind, fork, leave from one place,
+  have a stop near a bend or are only just short. The search isn't perfect: of 300,000 generated
+  straight side trips, with noise and uneven strides, 2 stayed in the line. About 1 in 100 stays if
+  pauses take in both a sharp bend and the tip.
+- That a long retracing keeps its end, straight or winding, with stops near its bends or finishes on
+  its way out, and that one that's only just long stays. The proofs would let it lose
+  `retrace_length` of its end, and "What to check on the map" says when it does.
+- That no spike is left by a run of wild readings that are each far off, however they're scattered.
 - That segments settle as soon as NOTES.md says, with or without bursts.
 
 Only examples test that the line has few vertices, which position stands for a pause, the speed, and

@@ -45,6 +45,7 @@ out='#0 (0, 0) -> #19 (19000, 0)\n#19 (19000, 0) -> #20 (20000, 40000)\n'
 back='#20 (20000, 40000) -> #21 (21000, 0)\n#21 (21000, 0) -> #40 (40000, 0)\n'
 check 'a wild reading, by default' '' "$(east 20)" 0 "$out$back"
 check 'a burst' '' "$(east 20 21 22)" 0 "$straight  wild #20 to #22\n" -b 3
+check 'a scattered burst' '' "$(east 20 | sed 's/^21000 0/21000 10000/')" 0 "$straight  wild #20 to #21\n" -b 3
 check 'a reading within the jump distance' '' "$(east 20)" 0 "$out$back" -b 3 -j 41000
 check 'just beyond the default jump distance' '' '0 0\n0 3001\n0 0\n' 0 \
   '#0 (0, 0) -> #2 (0, 0)\n  wild #1 to #1\n' -b 3
