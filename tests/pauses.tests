@@ -1,6 +1,6 @@
 import random
 import /boundary { Settings, Walk }
-import ./walks { reports, simplify, vertices, with_tolerance }
+import ./walks { defaults, reports, simplify, vertex_numbers, vertices, with_tolerance }
 
 const settings = Settings { ..with_tolerance(1), pause_radius: 10, pause_positions: 5 }
 
@@ -18,6 +18,12 @@ test "a pause at a corner collapses to its middle" {
   segments = simplify(settings, start + scribble + [(100, 100)])
   expect vertices(segments) == [(0, 0), (100, 0), (100, 100)]
   expect reports(segments) == [(:pause, 1, 3), (:pause, 5, 5)]
+}
+
+test "a stop just short of a corner can take the corner" {
+  route = [(-50000, 0)] + List.filled(8, (-1400, 0)) + [(0, 0), (0, 50000)]
+  segments = simplify(defaults, route)
+  expect vertex_numbers(segments) == [0, 1, 10] and reports(segments) == [(:pause, 2, 9)]
 }
 
 test "the last step toward a stop doesn't cut its pause short" {

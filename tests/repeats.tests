@@ -1,7 +1,7 @@
 import random
 import /boundary { Landmark, Settings, Walk }
 import /src/segment { HeldBurst, Segment }
-import ./walks { reports, simplify, vertex_numbers, vertices, wander }
+import ./walks { paced, reports, simplify, vertex_numbers, vertices, wander }
 
 // The C caller's defaults, with -s.
 const settings = Settings {
@@ -73,6 +73,25 @@ test "a stop whose readings differ by one unit is still a pause" {
   (segments, skipped) = walk_skipping(settings, east(List.filled_by(20, i => (20000, i / 2 % 2))))
   expect vertex_numbers(segments) == [0, 49] and reports(segments) == [(:pause, 19, 30)]
   expect skipped == List.filled_by(10, i => 21 + 2 * i)
+}
+
+test "a stop whose readings seldom change is drawn as border, unless the setting is off" {
+  readings = [(20000, 0), (20000, 700), (20400, -600), (19700, 650), (20100, -700)]
+  stop = readings.flat_map(reading => List.filled(10, reading))
+  route = [(0, 0), (10000, 0)] + stop + [(30000, 0), (40000, 0)]
+  (segments, _) = walk_skipping(settings, route)
+  expect vertex_numbers(segments) == [0, 2, 3, 4, 5, 6, 8] and reports(segments).is_empty()
+
+  kept = simplify(Settings { ..settings, skip_repeats: false }, route)
+  expect vertex_numbers(kept) == [0, 53] and reports(kept) == [(:pause, 2, 51)]
+}
+
+test "a retracing is reported in parts around a wild reading that's repeated" {
+  route = paced([(0, 0), (20000, 0), (20000, 8000), (20000, 0), (40000, 0)], 1000)
+  frozen = List.filled(5, (60000, 4000))
+  (segments, _) = walk_skipping(with_bursts, route[..24] + frozen + route[25..])
+  expect vertex_numbers(segments) == [0, 56]
+  expect reports(segments) == [(:retracing, 19, 23), (:wild, 24, 24), (:retracing, 25, 36)]
 }
 
 test "the first position is never a repeat" {

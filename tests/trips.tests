@@ -67,6 +67,32 @@ test "a long branch stays if the stem is long too" {
   expect vertices(simplify(defaults, route)).has(tip)
 }
 
+test "a fork stays if two of its branches are long from the fork" {
+  fork = (0, 14000)
+  segments = simplify(defaults, off_border([fork, (13000, 4000), fork, (-13000, 4000), fork]))
+  expect vertex_numbers(segments) == [0, 1, 2, 3, 4, 5, 6, 7, 8] and reports(segments).is_empty()
+}
+
+test "a landmark keeps a fork's stem and the branch that holds it, but not the other" {
+  route = off_border([(0, 8000), (5000, 8000), (0, 8400), (-5000, 8400), (0, 8400)])
+  free = simplify(defaults, route)
+  expect vertex_numbers(free) == [0, 8] and reports(free) == [(:retracing, 1, 6)]
+
+  held = simplify(defaults, route, landmarks: [(1000, 8100)])
+  expect vertex_numbers(held) == [0, 1, 2, 3, 6, 7, 8] and reports(held) == [(:retracing, 4, 5)]
+}
+
+test "a few steps back near its tip can cost a long retracing its end" {
+  segments = simplify(defaults, off_border([(0, 100000), (0, 88000), (0, 91000)]))
+  expect vertex_numbers(segments) == [0, 1, 4, 5, 6] and reports(segments) == [(:retracing, 2, 2)]
+}
+
+test "a short side trip stays if the surveyor then goes back along the border" {
+  route = paced([(-50000, 0), (0, 0), (0, 5000), (0, 0), (-30000, 0), (50000, 0)], 1000)
+  segments = simplify(defaults, route)
+  expect vertex_numbers(segments) == [0, 50, 55, 60, 90, 170] and reports(segments).is_empty()
+}
+
 fn straight_trip(depth: Int) -> List<(Int, Int)> {
   paced([(0, 0), (20000, 0), (20000, depth), (20000, 0), (40000, 0)], 1000)
 }
@@ -124,6 +150,15 @@ test "a finish on the way out of a short side trip keeps only what it settled" {
 test "a finish on the way back judges by what has been walked so far" {
   segments = simplify(defaults, long_trip[..5])
   expect vertex_numbers(segments) == [0, 1, 4] and reports(segments) == [(:retracing, 2, 3)]
+}
+
+test "a finish on the way back keeps the tip only from beyond the retrace length" {
+  way_out: List<(Int, Int)> = [(-50000, 0), (0, 0), (0, 100000)]
+  within = simplify(defaults, way_out + [(0, 85000)])
+  expect vertex_numbers(within) == [0, 1, 3] and reports(within) == [(:retracing, 2, 2)]
+
+  beyond = simplify(defaults, way_out + [(0, 84999)])
+  expect vertex_numbers(beyond) == [0, 1, 2, 3] and reports(beyond).is_empty()
 }
 
 test "a monument on the way out still ends a long retracing" {
