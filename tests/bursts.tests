@@ -1,13 +1,8 @@
 import /boundary { Settings, Walk }
 import /src/segment { HeldBurst, Segment }
-import ./walks { defaults, paced, reports, simplify, vertex_numbers }
+import ./walks { defaults, east, east_with, paced, reports, simplify, vertex_numbers }
 
 const settings = Settings { ..defaults, burst_length: 3 }
-
-// A walk of 41 positions, with some of them lifted 40 m to the north.
-fn east(lifted: [Int]) -> List<(Int, Int)> {
-  List.filled_by(41, i => (1000 * i, if lifted.has(i) { 40000 } else { 0 }))
-}
 
 fn expect_kept(segments: [Segment], numbers: [Int]) {
   expect vertex_numbers(segments) == numbers and reports(segments).is_empty()
@@ -25,39 +20,35 @@ test "a wild reading is dropped and reported, unless the burst length is 0" {
   expect_kept(simplify(Settings { ..settings, burst_length: 0 }, east([20])), [0, 19, 20, 21, 40])
 }
 
-// The same walk, with other readings from #20 on.
-fn east_with(readings: [(Int, Int)]) -> List<(Int, Int)> {
-  east([])[..20] + readings + east([])[20 + readings.size..]
-}
-
 // #20 alone is a burst too.
 const scattered: List<(Int, Int)> = [(20000, 40000), (21000, 10000)]
+const scattered_walk = east_with(scattered, replacing: 2)
 
 test "a run of scattered readings is dropped whole" {
   run = each(scattered, [(20000, 45000), (21000, -20000), (22000, 10000)])
-  segments = simplify(settings, east_with(run))
+  segments = simplify(settings, east_with(run, replacing: run.size))
   expect vertex_numbers(segments) == [0, 40]
   expect reports(segments) == [(:wild, 20, 19 + run.size)]
 }
 
 test "if a landmark holds the longest burst, no shorter one is tried" {
-  segments = simplify(settings, east_with(scattered), landmarks: [(21000, 5000)])
+  segments = simplify(settings, scattered_walk, landmarks: [(21000, 5000)])
   expect reports(segments).is_empty() and vertex_numbers(segments).has(20)
   expect held(segments) == [(19, HeldBurst { first: 20, last: 21, landmark: 0 })]
 }
 
 test "a monument that's the longest burst's B settles the line at once" {
   var walk = Walk.new(settings, [])
-  for (x, y) in east_with(scattered)[..22] { expect walk.push(x, y, false).is_empty() }
+  for (x, y) in scattered_walk[..22] { expect walk.push(x, y, false).is_empty() }
   segments = walk.push(22000, 0, true)
   expect vertex_numbers(segments) == [0, 22] and reports(segments) == [(:wild, 20, 21)]
 }
 
 test "a shorter burst is taken if a monument or the burst length rules out the longer" {
   segments = if each(true, false) {
-    simplify(settings, east_with(scattered), monuments: [21])
+    simplify(settings, scattered_walk, monuments: [21])
   } else {
-    simplify(Settings { ..settings, burst_length: 1 }, east_with(scattered))
+    simplify(Settings { ..settings, burst_length: 1 }, scattered_walk)
   }
 
   expect vertex_numbers(segments) == [0, 19, 21, 22, 40] and reports(segments) == [(:wild, 20, 20)]
@@ -98,7 +89,7 @@ test "a position exactly at either distance isn't wild" {
 
 test "a pause is reported in parts around a wild reading, which doesn't count toward it" {
   stop = List.filled(5, (20000, 0))
-  route = east([])[..20] + stop + [(20000, 40000)] + stop + east([])[21..]
+  route = east_with(stop + [(20000, 40000)] + stop)
   segments = simplify(settings, route)
   expect vertex_numbers(segments) == [0, 50]
   expect reports(segments) == [(:pause, 19, 24), (:wild, 25, 25), (:pause, 26, 31)]
@@ -154,13 +145,7 @@ test "a monument can be a burst's B, and still settles the line at once" {
 }
 
 test "a run that has no B by the finish is no burst, though the walk goes on" {
-  var walk = Walk.new(settings, []), segments = List<Segment>()
-  for number, (x, y) in east([20]) {
-    segments.append(walk.push(x, y, false))
-    if number == 20 { segments.append(walk.finish()) }
-  }
-
-  expect_kept(segments + walk.finish(), [0, 19, 20, 21, 40])
+  expect_kept(simplify(settings, east([20]), finishes: [20]), [0, 19, 20, 21, 40])
 }
 
 test "bad burst settings are refused" {

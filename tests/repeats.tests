@@ -1,50 +1,18 @@
 import random
 import /boundary { Landmark, Settings, Walk }
-import /src/segment { HeldBurst, Segment }
-import ./walks { paced, reports, simplify, vertex_numbers, vertices, wander }
-
-// The C caller's defaults, with -s.
-const settings = Settings {
-  tolerance: 500,
-  pause_radius: 1500,
-  pause_positions: 8,
-  retrace_length: 15000,
-  retrace_width: 1000,
-  jump_distance: 3000,
-  skip_repeats: true,
+import /src/segment { HeldBurst }
+import ./walks {
+  Outcome, defaults, east_with, paced, push_all, readings_along, reports, simplify, vertex_numbers,
+  vertices, wander,
 }
+
+const settings = Settings { ..defaults, skip_repeats: true }
 
 const with_bursts = Settings { ..settings, burst_length: 3 }
 
-// A walk of 41 positions, with others in place of (20000, 0).
-fn east(middle: [(Int, Int)]) -> List<(Int, Int)> {
-  route = List.filled_by(41, i => (1000 * i, 0))
-  route[..20] + middle + route[21..]
-}
-
-// Returns the line, and the places in the route of the positions that were skipped.
-fn walk_skipping(
-  chosen: Settings,
-  route: [(Int, Int)],
-  monuments: [Int] = [],
-  landmarks: [Landmark] = [],
-) -> (List<Segment>, List<Int>) {
-  var walk = Walk.new(chosen, landmarks), segments = List<Segment>(), skipped = List<Int>()
-  for at, (x, y) in route {
-    settled = walk.push(x, y, monuments.has(at)) catch :repeated_position {
-      skipped.push(at)
-      continue
-    }
-
-    segments.append(settled)
-  }
-
-  (segments + walk.finish(), skipped)
-}
-
 test "a frozen receiver makes no pause, unless the setting is off" {
-  route = east(List.filled(10, (20000, 0)))
-  (segments, skipped) = walk_skipping(settings, route)
+  route = east_with(List.filled(10, (20000, 0)))
+  Outcome { segments, skipped, .. } = push_all(settings, readings_along(route))
   expect vertex_numbers(segments) == [0, 40] and reports(segments).is_empty()
   expect skipped == List.filled_by(9, i => 21 + i)
 
@@ -53,8 +21,8 @@ test "a frozen receiver makes no pause, unless the setting is off" {
 }
 
 test "a wild reading that's repeated is still a burst, unless the setting is off" {
-  route = east(List.filled(10, (20000, 40000)))
-  (segments, _) = walk_skipping(with_bursts, route)
+  route = east_with(List.filled(10, (20000, 40000)))
+  segments = push_all(with_bursts, readings_along(route)).segments
   expect vertex_numbers(segments) == [0, 40] and reports(segments) == [(:wild, 20, 20)]
 
   kept = simplify(Settings { ..with_bursts, skip_repeats: false }, route)
@@ -62,15 +30,16 @@ test "a wild reading that's repeated is still a burst, unless the setting is off
 }
 
 test "a held burst's numbers leave out its repeats" {
-  route = east(List.filled(10, (20000, 40000)))
-  (segments, _) = walk_skipping(with_bursts, route, landmarks: [Landmark { x: 20000, y: 20000 }])
+  route = east_with(List.filled(10, (20000, 40000)))
+  segments = push_all(with_bursts, readings_along(route), landmarks: [(20000, 20000)]).segments
   expect vertex_numbers(segments) == [0, 19, 20, 21, 40] and reports(segments).is_empty()
   expect segments.map(it => it.held.size) == [0, 1, 0, 0]
   expect segments[1].held == [HeldBurst { first: 20, last: 20, landmark: 0 }]
 }
 
 test "a stop whose readings differ by one unit is still a pause" {
-  (segments, skipped) = walk_skipping(settings, east(List.filled_by(20, i => (20000, i / 2 % 2))))
+  route = east_with(List.filled_by(20, i => (20000, i / 2 % 2)))
+  Outcome { segments, skipped, .. } = push_all(settings, readings_along(route))
   expect vertex_numbers(segments) == [0, 49] and reports(segments) == [(:pause, 19, 30)]
   expect skipped == List.filled_by(10, i => 21 + 2 * i)
 }
@@ -79,7 +48,7 @@ test "a stop whose readings seldom change is drawn as border, unless the setting
   readings = [(20000, 0), (20000, 700), (20400, -600), (19700, 650), (20100, -700)]
   stop = readings.flat_map(reading => List.filled(10, reading))
   route = [(0, 0), (10000, 0)] + stop + [(30000, 0), (40000, 0)]
-  (segments, _) = walk_skipping(settings, route)
+  segments = push_all(settings, readings_along(route)).segments
   expect vertex_numbers(segments) == [0, 2, 3, 4, 5, 6, 8] and reports(segments).is_empty()
 
   kept = simplify(Settings { ..settings, skip_repeats: false }, route)
@@ -89,23 +58,26 @@ test "a stop whose readings seldom change is drawn as border, unless the setting
 test "a retracing is reported in parts around a wild reading that's repeated" {
   route = paced([(0, 0), (20000, 0), (20000, 8000), (20000, 0), (40000, 0)], 1000)
   frozen = List.filled(5, (60000, 4000))
-  (segments, _) = walk_skipping(with_bursts, route[..24] + frozen + route[25..])
+  segments = push_all(with_bursts, readings_along(route[..24] + frozen + route[25..])).segments
   expect vertex_numbers(segments) == [0, 56]
   expect reports(segments) == [(:retracing, 19, 23), (:wild, 24, 24), (:retracing, 25, 36)]
 }
 
 test "the first position is never a repeat" {
-  (segments, skipped) = walk_skipping(each(settings, with_bursts), List.filled(3, (0, 0)))
+  route = List.filled(3, (0, 0))
+  Outcome { segments, skipped, .. } = push_all(each(settings, with_bursts), readings_along(route))
   expect vertex_numbers(segments) == [0, 0] and skipped == [1, 2]
 }
 
 test "coming back to an earlier place is no repeat" {
-  (segments, skipped) = walk_skipping(settings, [(0, 0), (0, 1), (0, 0), (1, 0), (9000, 0)])
+  route = [(0, 0), (0, 1), (0, 0), (1, 0), (9000, 0)]
+  Outcome { segments, skipped, .. } = push_all(settings, readings_along(route))
   expect vertex_numbers(segments) == [0, 4] and skipped.is_empty()
 }
 
 test "coming back from a wild reading is no repeat" {
-  (segments, skipped) = walk_skipping(with_bursts, east([(20000, 0), (20000, 40000), (20000, 0)]))
+  route = east_with([(20000, 0), (20000, 40000), (20000, 0)])
+  Outcome { segments, skipped, .. } = push_all(with_bursts, readings_along(route))
   expect vertex_numbers(segments) == [0, 42] and reports(segments) == [(:wild, 21, 21)]
   expect skipped.is_empty()
 }
@@ -132,15 +104,16 @@ test "finishing doesn't change which position was the last accepted" {
 }
 
 test "a monument is never skipped, though its repeats are" {
-  route = east(List.filled(4, (20000, 0)))
-  (segments, skipped) = walk_skipping(each(settings, with_bursts), route, monuments: [22])
+  route = east_with(List.filled(4, (20000, 0)))
+  Outcome { segments, skipped, .. } =
+    push_all(each(settings, with_bursts), readings_along(route, monuments: [22]))
   expect vertex_numbers(segments) == [0, 21, 41] and skipped == [21, 23]
   expect vertices(segments)[1] == (20000, 0) and segments[0].to.is_monument
 }
 
 test "two monuments at one place are both vertices" {
-  route = east(List.filled(2, (20000, 0)))
-  (segments, skipped) = walk_skipping(settings, route, monuments: [20, 21])
+  route = east_with(List.filled(2, (20000, 0)))
+  Outcome { segments, skipped, .. } = push_all(settings, readings_along(route, monuments: [20, 21]))
   expect vertex_numbers(segments) == [0, 20, 21, 41] and skipped.is_empty()
 }
 

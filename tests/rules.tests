@@ -1,11 +1,11 @@
 // Checks the rules in NOTES.md on whole walks, from nothing but what went in and what came out.
 
 import random
-import /boundary { Landmark, Settings, Walk }
+import /boundary { Settings }
 import /src/grid { Point }
 import /src/segment { Segment }
 import ./model { distance_to_segment, is_same_side, rounding_error }
-import ./walks { reports, simplify, wander }
+import ./walks { Outcome, push_all, readings_along, reports, simplify, wander }
 
 fn is_within(limit: Int, point: Point, a: Point, b: Point) -> Bool {
   distance_to_segment(point, a, b) <= F64(limit) + rounding_error
@@ -144,25 +144,17 @@ fn expect_no_pause_missed(
   }
 }
 
-// Pushes the route again, and checks after each position that the next of its segments isn't
-// overdue.
-fn expect_prompt_settling(
-  settings: Settings,
-  walked: [Point],
-  monuments: [Int],
-  landmarks: [(Int, Int)],
-  segments: [Segment],
-) {
+// Checks that after each push, the next of the segments wasn't overdue.
+fn expect_prompt_settling(settings: Settings, walked: [Point], monuments: [Int], outcome: Outcome) {
+  Outcome { segments, came_at, .. } = outcome
   var is_reported = List.filled(walked.size, false)
   for (_, first, last) in reports(segments) {
     for number in first..=last { is_reported[number] = true }
   }
 
   reach = 2 * (settings.retrace_length + settings.retrace_width + settings.pause_radius)
-  var walk = Walk.new(settings, landmarks.map(((x, y)) => Landmark { x, y }))
-  var settled = 0, standing_since = 0, left_behind = 0
-  for now, here in walked {
-    settled += walk.push(here.x, here.y, monuments.has(now)).size
+  var standing_since = 0, left_behind = 0
+  for now in 0..walked.size {
     while not stays_near(settings.pause_radius, walked[standing_since..now + 1]) {
       standing_since += 1
     }
@@ -174,7 +166,7 @@ fn expect_prompt_settling(
       left_behind += 1
     }
 
-    next = segments.get(settled) else continue
+    next = segments.get(came_at.partition_point(at => at <= now)) else continue
     if left_behind > next.to.number {
       beyond = is_reported[next.to.number + 1..left_behind].count(it => not it)
       expect beyond < next.to.number - next.from.number
@@ -189,9 +181,11 @@ fn expect_rules(
   landmarks: [(Int, Int)],
 ) {
   walked = route.map(((x, y)) => Point { x, y })
-  segments = simplify(settings, route, monuments, landmarks)
+  outcome = push_all(settings, readings_along(route, monuments), landmarks)
+  segments = outcome.segments
   line = [segments[0].from] + segments.map(segment => segment.to)
 
+  expect outcome.skipped.is_empty()
   expect line[0].number == 0 and line[line.size - 1].number == walked.size - 1
   expect line.all(vertex => vertex.point == walked[vertex.number])
   expect line.filter(vertex => vertex.is_monument).map(vertex => Int(vertex.number)) == monuments
@@ -216,7 +210,7 @@ fn expect_rules(
 
   expect_pauses_collapse(settings, route, monuments)
   expect_no_pause_missed(settings, walked, monuments, segments)
-  expect_prompt_settling(settings, walked, monuments, landmarks, segments)
+  expect_prompt_settling(settings, walked, monuments, outcome)
 
   // What's reported is what it's said to be, and is never far from the line.
   paused = List.filled_by(walked.size, number => is_in_pause(settings, walked, number))

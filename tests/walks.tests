@@ -2,6 +2,7 @@
 
 import random
 import /boundary { Landmark, Settings, Walk }
+import /src/grid { Point }
 import /src/segment { Segment }
 import /src/trail { Reason }
 
@@ -44,6 +45,16 @@ pub fn paced(corners: [(Int, Int)], stride: Int) -> List<(Int, Int)> {
   route
 }
 
+// A walk of 41 positions to the east, with some of them lifted 40 m to the north.
+pub fn east(lifted: [Int] = []) -> List<(Int, Int)> {
+  List.filled_by(41, i => (1000 * i, if lifted.has(i) { 40000 } else { 0 }))
+}
+
+// The same walk, with others in place of #20, or of several from there on.
+pub fn east_with(others: [(Int, Int)], replacing: Int = 1) -> List<(Int, Int)> {
+  east()[..20] + others + east()[20 + replacing..]
+}
+
 // A surveyor who walks on, stands about and doubles back, with a noisy receiver.
 pub fn wander(edit rng: random.Rng) -> List<(Int, Int)> {
   var route: List<(Int, Int)> = [(0, 0)]
@@ -61,7 +72,50 @@ pub fn wander(edit rng: random.Rng) -> List<(Int, Int)> {
   route.map(((x, y)) => (x + rng.between(-noise, noise), y + rng.between(-noise, noise)))
 }
 
-// The walk is finished after each of the positions in `finishes`, and at its end.
+// One push, and whether the walk is finished right after it.
+pub data Reading { point: Point, is_monument: Bool, is_finish: Bool }
+
+// The monuments and the finishes are indexes in the route.
+pub fn readings_along(
+  route: [(Int, Int)],
+  monuments: [Int] = [],
+  finishes: [Int] = [],
+) -> List<Reading> {
+  List.filled_by(route.size, at => Reading {
+    point: Point { x: route[at].0, y: route[at].1 },
+    is_monument: monuments.has(at),
+    is_finish: finishes.has(at),
+  })
+}
+
+pub data Outcome {
+  segments: List<Segment> = [],
+  // For each segment, the index of the reading that had last been pushed when it came.
+  came_at: List<Int> = [],
+  // The indexes of the readings that were skipped as repeats.
+  skipped: List<Int> = [],
+}
+
+// The walk is finished once more at its end, and what that gives comes at `readings.size`.
+pub fn push_all(settings: Settings, readings: [Reading], landmarks: [(Int, Int)] = []) -> Outcome {
+  var walk = Walk.new(settings, landmarks.map(((x, y)) => Landmark { x, y })), outcome = Outcome {}
+  for at, Reading { point, is_monument, is_finish } in readings {
+    var segments = walk.push(point.x, point.y, is_monument) catch :repeated_position {
+      outcome.skipped.push(at)
+      List<Segment>()
+    }
+
+    if is_finish { segments.append(walk.finish()) }
+    outcome.came_at.grow_by(segments.size, at)
+    outcome.segments.append(segments)
+  }
+
+  outcome.segments.append(walk.finish())
+  outcome.came_at.grow_to(outcome.segments.size, readings.size)
+  outcome
+}
+
+// Returns the line for a route, none of which may be skipped.
 pub fn simplify(
   settings: Settings,
   route: [(Int, Int)],
@@ -69,14 +123,9 @@ pub fn simplify(
   landmarks: [(Int, Int)] = [],
   finishes: [Int] = [],
 ) -> List<Segment> {
-  var walk = Walk.new(settings, landmarks.map(((x, y)) => Landmark { x, y }))
-  var segments = List<Segment>()
-  for number, (x, y) in route {
-    segments.append(walk.push(x, y, monuments.has(number)))
-    if finishes.has(number) { segments.append(walk.finish()) }
-  }
-
-  segments + walk.finish()
+  outcome = push_all(settings, readings_along(route, monuments, finishes), landmarks)
+  expect outcome.skipped.is_empty()
+  outcome.segments
 }
 
 pub fn vertices(segments: [Segment]) -> List<(Int, Int)> {

@@ -3,15 +3,12 @@
 
 import math { tau }
 import random
-import /boundary { Landmark, Settings, Walk }
+import /boundary { Settings }
 import /src/grid { Point }
 import /src/segment { HeldBurst, Report, Segment }
 import /src/trail { Reason, Vertex }
 import ./model { is_same_side }
-import ./walks { reports, simplify, wander, with_tolerance }
-
-// One push, and whether the walk is finished right after it.
-data Reading { point: Point, is_monument: Bool, is_finish: Bool }
+import ./walks { Reading, push_all, reports, simplify, wander, with_tolerance }
 
 fn squared_distance(a: Point, b: Point) -> Int { (a.x - b.x).pow(2) + (a.y - b.y).pow(2) }
 
@@ -54,19 +51,6 @@ fn find_bursts(
   (wild, held)
 }
 
-// Returns each segment, after the number of the position that had last been pushed when it came.
-fn push_all(settings: Settings, readings: [Reading], landmarks: [Point]) -> List<(Int, Segment)> {
-  var walk = Walk.new(settings, landmarks.map(it => Landmark { x: it.x, y: it.y }))
-  var settled = List<(Int, Segment)>()
-  for number, Reading { point, is_monument, is_finish } in readings {
-    var segments = walk.push(point.x, point.y, is_monument)
-    if is_finish or number == readings.size - 1 { segments.append(walk.finish()) }
-    for segment in segments { settled.push((number, segment)) }
-  }
-
-  settled
-}
-
 // What a segment of the walk without its wild positions becomes when they're put back.
 fn renumbered(plain: Segment, numbers: [Size], held: [HeldBurst]) -> Segment {
   (from, to) = (numbers[plain.from.number], numbers[plain.to.number])
@@ -92,23 +76,27 @@ fn renumbered(plain: Segment, numbers: [Size], held: [HeldBurst]) -> Segment {
   }
 }
 
-fn expect_rules(settings: Settings, readings: [Reading], landmarks: [Point]) {
+fn expect_rules(settings: Settings, route: [Reading], landmarks: [Point]) {
+  var readings = copy route
+  readings[readings.size - 1].is_finish = true
   (wild, held) = find_bursts(settings, readings, landmarks)
   numbers = List.filled_by(readings.size, i => Size(i)).filter(number => not wild.has(number))
   off = Settings { ..settings, burst_length: 0 }
-  plain = push_all(off, numbers.map(number => readings[number]), landmarks)
-  actual = push_all(settings, readings, landmarks)
-  expect actual.map(it => it.1) == plain.map(it => renumbered(it.1, numbers, held))
+  places = landmarks.map(it => (Int(it.x), Int(it.y)))
+  plain = push_all(off, numbers.map(number => readings[number]), places)
+  actual = push_all(settings, readings, places)
+  expect plain.skipped.is_empty() and actual.skipped.is_empty()
+  expect actual.segments == plain.segments.map(it => renumbered(it, numbers, held))
 
   // No segment is more than a burst length late, or waits past a monument or a finish.
-  for index, (pushed, _) in actual {
-    due = numbers[plain[index].0]
+  for index, pushed in actual.came_at {
+    due = numbers[plain.came_at[index]]
     expect due <= pushed <= due + settings.burst_length
     expect readings[due..pushed].all(it => not it.is_monument and not it.is_finish)
   }
 
   // These don't depend on the model, and go by every position that was pushed.
-  line = [actual[0].1.from] + actual.map(it => it.1.to)
+  line = [actual.segments[0].from] + actual.segments.map(it => it.to)
   for number, Reading { point, is_monument, .. } in readings {
     if is_monument { expect line.has(Vertex { number, point, is_monument }) }
   }
