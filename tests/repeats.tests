@@ -2,8 +2,8 @@ import random
 import /boundary { Landmark, Settings, Walk }
 import /src/segment { HeldBurst }
 import ./walks {
-  Outcome, defaults, east_with, paced, push_all, readings_along, reports, simplify, vertex_numbers,
-  vertices, wander,
+  Outcome, defaults, draw_settings, east_with, paced, push_all, readings_along, reports, simplify,
+  vertex_numbers, vertices, wander,
 }
 
 const settings = Settings { ..defaults, skip_repeats: true }
@@ -146,11 +146,7 @@ fn expect_as_if_never_pushed(chosen: Settings, calls: [Call], landmarks: [Landma
 test "a skipped position changes nothing, for a receiver that jumps and freezes" {
   var rng = random.new(u64(each(0..1000)))
   chosen = Settings {
-    tolerance: rng.below(8),
-    pause_radius: rng.below(7),
-    pause_positions: rng.between(2, 8),
-    retrace_length: rng.below(4) * 15,
-    retrace_width: rng.below(6),
+    ..draw_settings(edit rng),
     burst_length: if rng.chance(0.2) { 30 } else { rng.below(4) },
     jump_distance: rng.below(4) * 6,
   }

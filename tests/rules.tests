@@ -5,7 +5,10 @@ import /boundary { Settings }
 import /src/grid { Point }
 import /src/segment { Segment }
 import ./model { distance_to_segment, is_same_side, rounding_error }
-import ./walks { Outcome, push_all, readings_along, reports, simplify, wander }
+import ./walks {
+  Outcome, Tiny, draw_pause_settings, draw_settings, push_all, readings_along, reports, simplify,
+  tiny_settings, wander,
+}
 
 fn is_within(limit: Int, point: Point, a: Point, b: Point) -> Bool {
   distance_to_segment(point, a, b) <= F64(limit) + rounding_error
@@ -229,21 +232,12 @@ fn expect_rules(
   }
 }
 
-type Tiny = Int where 0 <= it <= 5
-
 test "the rules hold on a grid that's full of ties" (
   sizes: [Tiny; 5],
   positions: List<(Tiny, Tiny, Tiny)>,
   landmarks: List<(Tiny, Tiny)>,
 ) {
-  settings = Settings {
-    tolerance: sizes[0],
-    pause_radius: sizes[1],
-    pause_positions: sizes[2] + 2,
-    retrace_length: sizes[3],
-    retrace_width: sizes[4] / 2,
-  }
-
+  settings = tiny_settings(sizes)
   var route: List<(Int, Int)> = [(2, 2), (2, 3)], monuments = List<Int>()
   for (x, y, mark) in positions {
     if mark == 3 { monuments.push(route.size) }
@@ -255,14 +249,7 @@ test "the rules hold on a grid that's full of ties" (
 
 test "the rules hold for a wandering surveyor" {
   var rng = random.new(u64(each(0..1000)))
-  settings = Settings {
-    tolerance: rng.below(8),
-    pause_radius: rng.below(7),
-    pause_positions: rng.between(2, 8),
-    retrace_length: rng.below(4) * 15,
-    retrace_width: rng.below(6),
-  }
-
+  settings = draw_settings(edit rng)
   route = wander(edit rng)
   var monuments = List<Int>(), landmarks = List<(Int, Int)>()
   for number, (x, y) in route {
@@ -291,9 +278,7 @@ fn switchbacks(edit rng: random.Rng) -> List<(Int, Int)> {
 test "the rules hold on switchbacks" {
   var rng = random.new(u64(each(0..1000)))
   settings = Settings {
-    tolerance: rng.below(8),
-    pause_radius: rng.below(7),
-    pause_positions: rng.between(2, 8),
+    ..draw_pause_settings(edit rng),
     retrace_length: rng.between(40, 120),
     retrace_width: rng.below(10),
   }

@@ -27,6 +27,38 @@ pub fn with_tolerance(tolerance: Int) -> Settings {
   }
 }
 
+pub type Tiny = Int where 0 <= it <= 5
+
+// Settings for a grid of Tiny coordinates, from five generated sizes. They find no bursts.
+pub fn tiny_settings(sizes: [Tiny]) -> Settings {
+  Settings {
+    tolerance: sizes[0],
+    pause_radius: sizes[1],
+    pause_positions: sizes[2] + 2,
+    retrace_length: sizes[3],
+    retrace_width: sizes[4] / 2,
+  }
+}
+
+// Settings for strides of a few units. They find no retracings or bursts.
+pub fn draw_pause_settings(edit rng: random.Rng) -> Settings {
+  tolerance = rng.below(8)
+  Settings {
+    ..with_tolerance(tolerance),
+    pause_radius: rng.below(7),
+    pause_positions: rng.between(2, 8),
+  }
+}
+
+// Settings that suit `wander`. They find no bursts.
+pub fn draw_settings(edit rng: random.Rng) -> Settings {
+  Settings {
+    ..draw_pause_settings(edit rng),
+    retrace_length: rng.below(4) * 15,
+    retrace_width: rng.below(6),
+  }
+}
+
 pub fn ahead(from: (Int, Int), heading: F64, distance: Int) -> (Int, Int) {
   (dx, dy) = (F64(distance) * heading.cos(), F64(distance) * heading.sin())
   (from.0 + dx.to_int_clamped(-distance, distance), from.1 + dy.to_int_clamped(-distance, distance))

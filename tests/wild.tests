@@ -8,7 +8,9 @@ import /src/grid { Point }
 import /src/segment { HeldBurst, Report, Segment }
 import /src/trail { Reason, Vertex }
 import ./model { is_same_side }
-import ./walks { Reading, push_all, reports, simplify, wander, with_tolerance }
+import ./walks {
+  Reading, Tiny, draw_settings, push_all, reports, simplify, tiny_settings, wander, with_tolerance,
+}
 
 fn squared_distance(a: Point, b: Point) -> Int { (a.x - b.x).pow(2) + (a.y - b.y).pow(2) }
 
@@ -106,19 +108,13 @@ fn expect_rules(settings: Settings, route: [Reading], landmarks: [Point]) {
   }
 }
 
-type Tiny = Int where 0 <= it <= 5
-
 test "wild positions are dropped exactly, on a grid that's full of ties" (
   sizes: [Tiny; 7],
   positions: List<(Tiny, Tiny, Tiny, Tiny)>,
   landmarks: List<(Tiny, Tiny)>,
 ) {
   settings = Settings {
-    tolerance: sizes[0],
-    pause_radius: sizes[1],
-    pause_positions: sizes[2] + 2,
-    retrace_length: sizes[3],
-    retrace_width: sizes[4] / 2,
+    ..tiny_settings(sizes[..5]),
     burst_length: sizes[5],
     jump_distance: sizes[6] / 2,
   }
@@ -135,11 +131,7 @@ test "wild positions are dropped exactly, on a grid that's full of ties" (
 test "wild positions are dropped exactly, for a surveyor who wanders under trees" {
   var rng = random.new(u64(each(0..1000)))
   settings = Settings {
-    tolerance: rng.below(8),
-    pause_radius: rng.below(7),
-    pause_positions: rng.between(2, 8),
-    retrace_length: rng.below(4) * 15,
-    retrace_width: rng.below(6),
+    ..draw_settings(edit rng),
     burst_length: if rng.chance(0.2) { 30 } else { rng.between(1, 5) },
     jump_distance: rng.below(4) * 6,
   }
