@@ -1,13 +1,13 @@
-// Draws side trips whose right answer is known from their shape. They're at the scale of the C
-// caller's defaults, where a stride is about the retrace width and a pause is wider.
+// Side trips that are drawn at random, with a right answer that's known from their shape. They're
+// at the C caller's defaults, where a stride is about the retrace width and a pause is wider.
 
 import math { tau }
 import random
 import /boundary { Settings }
 import /src/grid { Point }
 import /src/segment { Segment }
-import ./model { distance_to_segment }
-import ./walks { ahead, defaults, paced, reports, simplify, vertices }
+import ../model { distance_to_segment }
+import ../walks { ahead, defaults, paced, reports, simplify, vertices }
 
 type Place = (Int, Int)
 

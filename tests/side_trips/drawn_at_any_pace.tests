@@ -1,11 +1,12 @@
-// Plants side trips along generated borders, to check that just the short ones are removed.
+// Side trips that are drawn at random, and walked with noise at strides from far below the retrace
+// width to far above the retrace length. Just the short ones have to be removed.
 
 import math { tau }
 import random
 import /boundary { Settings }
 import /src/grid { Point }
-import ./model { distance_to_segment }
-import ./walks { ahead, paced, reports, simplify }
+import ../model { distance_to_segment }
+import ../walks { ahead, paced, reports, simplify }
 
 const length = 100
 const width = 8

@@ -1,6 +1,10 @@
+// Side trips that are written out by hand, and walked at strides from far below the retrace width
+// to far above the retrace length. An example belongs here if its answer mustn't depend on the
+// pace.
+
 import random
 import /boundary { Settings, Walk }
-import ./walks { paced, reports, simplify, vertices, with_tolerance }
+import ../walks { paced, reports, simplify, vertices, with_tolerance }
 
 const settings = Settings { ..with_tolerance(10), retrace_length: 100, retrace_width: 8 }
 

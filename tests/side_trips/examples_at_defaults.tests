@@ -1,6 +1,7 @@
-// Side trips at the C caller's defaults, where a pause is wider than a retracing's two ways.
+// Side trips that are written out by hand, at the C caller's defaults, where a pause is wider than
+// a retracing's two ways. A walk from a ticket or from the field belongs here.
 
-import ./walks { defaults, paced, reports, simplify, vertex_numbers, vertices }
+import ../walks { defaults, paced, reports, simplify, vertex_numbers, vertices }
 
 // A border along the x axis, which the surveyor leaves at (0, 0) and comes back to there.
 fn off_border(trip: [(Int, Int)]) -> List<(Int, Int)> {
