@@ -7,11 +7,8 @@ import /boundary { Settings }
 import /src/grid { Point }
 import /src/segment { Segment }
 import ../model { distance_to_segment }
-import ../walks { ahead, defaults, paced, reports, simplify, vertices }
-
-type Place = (Int, Int)
-
-const foot: Place = (0, 0)
+import ../walks { ahead, defaults, reports, simplify, vertices }
+import ./surveys { Place, foot, survey, walk }
 
 fn point(place: Place) -> Point { Point { x: place.0, y: place.1 } }
 
@@ -24,23 +21,6 @@ fn is_along(place: Place, from: Place, to: Place) -> Bool {
 // An angle between two numbers of degrees, to the left or the right.
 fn turn(least: Int, most: Int, edit rng: random.Rng) -> F64 {
   F64(rng.between(least, most)).to_radians() * if rng.chance(0.5) { 1.0 } else { -1.0 }
-}
-
-// Walks each leg at a pace of its own. A few legs have no position but their ends.
-fn walk(corners: [Place], edit rng: random.Rng) -> List<Place> {
-  var route: List<Place> = [corners[0]]
-  for i in 1..corners.size {
-    stride = if rng.chance(0.2) { 1_000_000 } else { rng.between(900, 1400) }
-    route.extend(paced(corners[i - 1..i + 1], stride)[1..])
-  }
-
-  route
-}
-
-// A straight border through the foot, with a trip from there.
-fn survey(heading: F64, trip: [Place], edit rng: random.Rng) -> List<Place> {
-  (start, end) = (ahead(foot, heading + tau / 2.0, 50000), ahead(foot, heading, 50000))
-  walk([start, foot] + trip + [foot, end], edit rng)
 }
 
 // Returns the bend and the tip of a trip that leaves the border at a right angle.
@@ -70,7 +50,7 @@ test "stops near a bend don't change whether a side trip stays" {
   settings = Settings { ..defaults, pause_radius: rng.between(1500, 3000), pause_positions: 20 }
   (heading, is_long) = (rng.float() * tau, rng.chance(0.5))
   (bend, tip) = bent(heading, if is_long { 50000 } else { 6000 }, 8000, edit rng)
-  var route = survey(heading, [bend, tip, bend], edit rng)
+  var route = survey(:steady, heading, [bend, tip, bend], edit rng)
   for _ in 0..rng.between(1, 3) { stop_near(bend, settings, edit route, edit rng) }
 
   segments = simplify(settings, route)
@@ -109,7 +89,7 @@ test "a short side trip goes, however it forks" {
 
   // NOTES.md lets it stay if two branches are long in their own right.
   if ends.count(end => not are_near(defaults.retrace_length, end, fork)) >= 2 { return }
-  expect simplify(defaults, survey(heading, trip, edit rng)).size == 1
+  expect simplify(defaults, survey(:steady, heading, trip, edit rng)).size == 1
 }
 
 test "short side trips go, however many leave from one place" {
@@ -126,7 +106,7 @@ test "short side trips go, however many leave from one place" {
     previous = bend
   }
 
-  expect simplify(defaults, survey(heading, trips, edit rng)).size == 1
+  expect simplify(defaults, survey(:steady, heading, trips, edit rng)).size == 1
 }
 
 // `ahead` rounds toward its start by less than 2, so a depth just over the limit is left out.
@@ -139,7 +119,7 @@ test "a side trip goes just if it's within the retrace length of where it leaves
   var rng = random.new(u64(each(0..2000)))
   (heading, is_long) = (rng.float() * tau, rng.chance(0.5))
   tip = ahead(foot, heading + turn(45, 135, edit rng), near_limit(is_long, edit rng))
-  segments = simplify(defaults, survey(heading, [tip], edit rng))
+  segments = simplify(defaults, survey(:steady, heading, [tip], edit rng))
   if is_long { expect_end_kept(segments, tip) } else { expect segments.size == 1 }
 }
 
@@ -149,7 +129,7 @@ test "overshooting a corner goes just if it's within the retrace length of the c
   start = ahead(foot, heading + tau / 2.0, 50000)
   tip = ahead(foot, heading, near_limit(is_long, edit rng))
   end = ahead(foot, heading + turn(60, 120, edit rng), 50000)
-  segments = simplify(defaults, walk([start, tip, foot, end], edit rng))
+  segments = simplify(defaults, walk(:steady, [start, tip, foot, end], edit rng))
   if is_long {
     expect_end_kept(segments, tip)
   } else {
@@ -165,7 +145,7 @@ test "a side trip that's only just short doesn't keep the next one on the map" {
   first = ahead(foot, side, near_limit(false, edit rng))
   second = ahead(next, side + tau / 2.0, rng.between(4000, defaults.retrace_length))
   (start, end) = (ahead(foot, heading + tau / 2.0, 50000), ahead(foot, heading, 50000))
-  route = walk([start, foot, first, foot, next, second, next, end], edit rng)
+  route = walk(:steady, [start, foot, first, foot, next, second, next, end], edit rng)
   expect simplify(defaults, route).size == 1
 }
 
@@ -179,7 +159,7 @@ test "finishes on the way out don't cost a long side trip its end" {
   var rng = random.new(u64(each(0..2000)))
   heading = rng.float() * tau
   (bend, tip) = bent(heading, rng.between(20000, 50000), rng.between(5000, 20000), edit rng)
-  var route = survey(heading, [bend, tip, bend], edit rng)
+  var route = survey(:steady, heading, [bend, tip, bend], edit rng)
   if rng.chance(0.3) { stop_near(bend, defaults, edit route, edit rng) }
   expect_end_kept(simplify(defaults, route, finishes: finishes_before(tip, route, edit rng)), tip)
 }
@@ -188,7 +168,7 @@ test "finishes on the border don't keep the next short side trip on the map" {
   var rng = random.new(u64(each(0..2000)))
   heading = rng.float() * tau
   tip = ahead(foot, heading + turn(55, 125, edit rng), rng.between(4000, defaults.retrace_length))
-  route = survey(heading, [tip], edit rng)
+  route = survey(:steady, heading, [tip], edit rng)
   segments = simplify(defaults, route, finishes: finishes_before(foot, route, edit rng))
   expect vertices(segments).all(vertex => is_along(vertex, route[0], route[route.size - 1]))
 }
