@@ -13,14 +13,19 @@
 
 enum { position_count = 1000000, max_landmarks = 100000, time_limit_seconds = 120 };
 
-static boundary_Settings settings = {
-    .tolerance = 500, .pause_radius = 1500, .pause_positions = 8, .retrace_length = 15000, .retrace_width = 1000};
+// How a route is pushed. Each group of tests begins from the defaults.
+typedef struct {
+  boundary_Settings settings;
+  int repeats_of_each_position, positions_to_a_finish;
+} Setup;
+
+static const Setup defaults = {.settings = {
+    .tolerance = 500, .pause_radius = 1500, .pause_positions = 8, .retrace_length = 15000, .retrace_width = 1000}};
 
 static boundary_Vertex route[position_count];
 static boundary_Landmark landmarks[max_landmarks];
 static size_t landmark_count;
 static int64_t wild_count, held_count;
-static int repeats_of_each_position, positions_to_a_finish;
 
 static int64_t noise(int64_t size) {
   static uint64_t state = 1;
@@ -85,8 +90,8 @@ static boundary_Vertex standing_then_away(int64_t i) {
 
 static boundary_Vertex standing_to_the_end(int64_t i) { return near(0, i % 2, 300); }
 
-// The wild reading is behind the surveyor who leaves, and within the radius of just some positions.
-static boundary_Vertex wild_reading_then_away(int64_t i) {
+// The stray reading is behind the surveyor who leaves, and within the radius of just some positions.
+static boundary_Vertex stray_reading_then_away(int64_t i) {
   return i == 0 ? near(0, 0, 0) : i == position_count / 2 ? near(-1490, 0, 0) : standing_then_away(i);
 }
 
@@ -155,7 +160,7 @@ static void check_vertex(boundary_Vertex vertex) {
   assert(vertex.is_monument == pushed.is_monument);
 }
 
-static void check_segment(const boundary_Segment *segment) {
+static void check_segment(const boundary_Segment *segment, int64_t tolerance) {
   check_vertex(segment->from);
   check_vertex(segment->to);
   int64_t previous = segment->from.number;
@@ -178,24 +183,25 @@ static void check_segment(const boundary_Segment *segment) {
     if (report < segment->reports.size && i >= segment->reports.data[report].first) {
       if (i == segment->reports.data[report].last) report++;
     } else {
-      assert(distance_to_segment(route[i].point, segment->from.point, segment->to.point) < settings.tolerance + 1e-6);
+      assert(distance_to_segment(route[i].point, segment->from.point, segment->to.point) < tolerance + 1e-6);
     }
   }
 }
 
 // Returns how many segments there were, and moves `reached` to the end of the last.
-static size_t check_and_free(boundary_SegmentList segments, int64_t *reached) {
+static size_t check_and_free(boundary_SegmentList segments, int64_t tolerance, int64_t *reached) {
   size_t count = segments.size;
   for (size_t i = 0; i < count; i++) {
     assert(segments.data[i].from.number == *reached);
-    check_segment(&segments.data[i]);
+    check_segment(&segments.data[i], tolerance);
     *reached = segments.data[i].to.number;
   }
   boundary_drop_SegmentList(&segments);
   return count;
 }
 
-static void test(const char *name, boundary_Vertex position(int64_t), size_t max_segments) {
+static void test(Setup setup, const char *name, boundary_Vertex position(int64_t), size_t max_segments) {
+  boundary_Settings settings = setup.settings;
   landmark_count = wild_count = held_count = 0;
   for (int64_t i = 0; i < position_count; i++) route[i] = position(i);
 
@@ -208,17 +214,17 @@ static void test(const char *name, boundary_Vertex position(int64_t), size_t max
   for (const boundary_Vertex *at = route; at < route + position_count; at++) {
     boundary_SegmentListOrProblem pushed = boundary_Walk_push(&walk.ok, at->point.x, at->point.y, at->is_monument);
     assert(pushed.kind == boundary_SegmentListOrProblem_ok);
-    count += check_and_free(pushed.ok, &reached);
-    for (int i = 0; i < repeats_of_each_position; i++) {
+    count += check_and_free(pushed.ok, settings.tolerance, &reached);
+    for (int i = 0; i < setup.repeats_of_each_position; i++) {
       pushed = boundary_Walk_push(&walk.ok, at->point.x, at->point.y, false);
       assert(pushed.kind == boundary_SegmentListOrProblem_failed);
       assert(pushed.failed.kind == boundary_Problem_repeated_position);
     }
-    if (positions_to_a_finish && at > route && (at - route) % positions_to_a_finish == 0) {
-      count += check_and_free(boundary_Walk_finish(&walk.ok), &reached);
+    if (setup.positions_to_a_finish && at > route && (at - route) % setup.positions_to_a_finish == 0) {
+      count += check_and_free(boundary_Walk_finish(&walk.ok), settings.tolerance, &reached);
     }
   }
-  count += check_and_free(boundary_Walk_finish(&walk.ok), &reached);
+  count += check_and_free(boundary_Walk_finish(&walk.ok), settings.tolerance, &reached);
   boundary_drop_Walk(&walk.ok);
 
   fprintf(stderr, "%-24s %7zu segments in %.2f s\n", name, count, (double)(clock() - start) / CLOCKS_PER_SEC);
@@ -227,70 +233,76 @@ static void test(const char *name, boundary_Vertex position(int64_t), size_t max
 
 static void test_routes(int64_t pause_positions) {
   fprintf(stderr, "A pause is %" PRId64 " positions:\n", pause_positions);
-  settings.pause_positions = pause_positions;
+  Setup setup = defaults;
+  setup.settings.pause_positions = pause_positions;
 
   // A stop that's too brief for a pause is ordinary walking, which can need any number of segments.
   bool is_pause = pause_positions == 8;
-  test("winding border", winding_border, position_count / 20);
-  test("straight between houses", straight_between_houses, 1);
-  test("straight, one side trip", straight_with_a_side_trip, 1);
-  test("fence going east", fence_going_east, 1);
-  test("fence going south", fence_going_south, 1);
-  test("fence on the line", fence_on_the_line, 1);
-  test("straight then zigzag", straight_then_zigzag, 470000);
-  test("standing over a well", standing_over_a_well, is_pause ? position_count / 100 : position_count);
-  test("too shaky for a pause", too_shaky_for_a_pause, position_count);
-  test("shaky, then away", shaky_then_away, position_count);
-  test("pacing", pacing, position_count / 100);
-  test("circling a house", circling_a_house, position_count / 3);
-  test("standing, then away", standing_then_away, 100);
-  test("standing to the end", standing_to_the_end, 100);
-  test("wild reading, then away", wild_reading_then_away, 100);
-  test("drifting", drifting, is_pause ? 100 : position_count);
+  test(setup, "winding border", winding_border, position_count / 20);
+  test(setup, "straight between houses", straight_between_houses, 1);
+  test(setup, "straight, one side trip", straight_with_a_side_trip, 1);
+  test(setup, "fence going east", fence_going_east, 1);
+  test(setup, "fence going south", fence_going_south, 1);
+  test(setup, "fence on the line", fence_on_the_line, 1);
+  test(setup, "straight then zigzag", straight_then_zigzag, 470000);
+  test(setup, "standing over a well", standing_over_a_well, is_pause ? position_count / 100 : position_count);
+  test(setup, "too shaky for a pause", too_shaky_for_a_pause, position_count);
+  test(setup, "shaky, then away", shaky_then_away, position_count);
+  test(setup, "pacing", pacing, position_count / 100);
+  test(setup, "circling a house", circling_a_house, position_count / 3);
+  test(setup, "standing, then away", standing_then_away, 100);
+  test(setup, "standing to the end", standing_to_the_end, 100);
+  test(setup, "stray reading, then away", stray_reading_then_away, 100);
+  test(setup, "drifting", drifting, is_pause ? 100 : position_count);
 }
 
 static void test_side_trips(void) {
   fputs("Side trips, over and over:\n", stderr);
-  settings.pause_positions = 8;
-  test("standing, then pacing", standing_then_pacing, 100);
-  test("pacing a hook", pacing_a_hook, 100);
-  test("long trip, then pacing", long_trip_then_pacing, 100);
-  test("trips at the limit", trips_at_the_limit, 2);
+  test(defaults, "standing, then pacing", standing_then_pacing, 100);
+  test(defaults, "pacing a hook", pacing_a_hook, 100);
+  test(defaults, "long trip, then pacing", long_trip_then_pacing, 100);
+  test(defaults, "trips at the limit", trips_at_the_limit, 2);
 }
 
 static void test_finishes(int positions) {
   fprintf(stderr, "A finish comes after every %d:\n", positions);
-  positions_to_a_finish = positions;
-  test("winding border", winding_border, position_count / positions + position_count / 20);
-  test("standing to the end", standing_to_the_end, position_count / positions + 100);
-  test("creeping", creeping, position_count / positions + 100);
-  test("too shaky for a pause", too_shaky_for_a_pause, position_count);
-  test("pacing", pacing, position_count / positions + position_count / 100);
-  positions_to_a_finish = 0;
+  Setup setup = defaults;
+  setup.positions_to_a_finish = positions;
+  test(setup, "winding border", winding_border, position_count / positions + position_count / 20);
+  test(setup, "standing to the end", standing_to_the_end, position_count / positions + 100);
+  test(setup, "creeping", creeping, position_count / positions + 100);
+  test(setup, "too shaky for a pause", too_shaky_for_a_pause, position_count);
+  test(setup, "pacing", pacing, position_count / positions + position_count / 100);
+}
+
+static Setup with_bursts(void) {
+  Setup setup = defaults;
+  setup.settings.burst_length = boundary_max_burst_length;
+  setup.settings.jump_distance = 3000;
+  return setup;
 }
 
 static void test_bursts(void) {
   fputs("A burst is up to 30 positions:\n", stderr);
-  settings.pause_positions = 8;
-  settings.burst_length = boundary_max_burst_length;
-  settings.jump_distance = 3000;
+  Setup setup = with_bursts();
 
-  test("winding border", winding_border, position_count / 20);
+  test(setup, "winding border", winding_border, position_count / 20);
   assert(wild_count == 0 && held_count == 0);
-  test("longest bursts", longest_bursts, 1);
+  test(setup, "longest bursts", longest_bursts, 1);
   assert(wild_count == position_count / 100 * 30 && held_count == 0);
-  test("runs just too long", runs_just_too_long, position_count / 10);
+  test(setup, "runs just too long", runs_just_too_long, position_count / 10);
   assert(wild_count == 0 && held_count == 0);
-  test("bursts among wells", bursts_among_wells, position_count);
+  test(setup, "bursts among wells", bursts_among_wells, position_count);
   assert(wild_count == position_count / 10 * 4 - 1 && held_count == position_count / 10);
 }
 
 static void test_repeats(void) {
   fputs("Each position is repeated 9 times, and those are skipped:\n", stderr);
-  settings.skip_repeats = true;
-  repeats_of_each_position = 9;
+  Setup setup = with_bursts();
+  setup.settings.skip_repeats = true;
+  setup.repeats_of_each_position = 9;
 
-  test("longest bursts", longest_bursts, 1);
+  test(setup, "longest bursts", longest_bursts, 1);
   assert(wild_count == position_count / 100 * 30 && held_count == 0);
 }
 
