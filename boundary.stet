@@ -287,7 +287,7 @@ type Stages { bursts: Bursts, pauses: Pauses, retracings: Retracings, line: Line
 // Each stage has been given all that the one before it has kept.
 spec fn Stages.fit(self, trail: Trail, rules: Rules) -> Bool {
   rules.are_for(trail, @bursts.readings)
-    and @bursts.reached == trail.pushed_as(@line.reached)
+    and @bursts.reached == trail.number_at(@line.reached)
     and @pauses.fit(trail)
     and @retracings.fit(trail)
     and @retracings.are_true_to(trail.history)
@@ -298,7 +298,7 @@ spec fn Stages.fit(self, trail: Trail, rules: Rules) -> Bool {
 
 // Whether the trail has all that has been passed on, and no monument in it is still to be settled.
 spec fn Stages.are_at_rest(self, trail: Trail) -> Bool {
-  trail.last_pushed() == @bursts.decided() - 1
+  trail.last_number() == @bursts.decided() - 1
     and trail.has_no_monument_between(@line.reached, trail.end())
 }
 
@@ -331,11 +331,11 @@ fn Stages.advance(edit self, edit trail: Trail, rules: Rules) -> List<Segment> {
 }
 
 fn Stages.follow(edit self, position: Vertex, edit trail: Trail, rules: Rules) -> List<Segment> {
-  proved require @fit(trail, rules) and @bursts.has_passed(position, trail.last_pushed())
+  proved require @fit(trail, rules) and @bursts.has_passed(position, trail.last_number())
   proved require trail.has_no_monument_between(@line.reached, trail.end())
   claim @fit(trail, rules) and @are_at_rest(trail) and @bursts.is_as_far_as(old @bursts)
   claim grows_into(old trail.history, trail.history)
-  claim (old trail.history).pushed_numbers.is_prefix_of(trail.history.pushed_numbers)
+  claim (old trail.history).numbers.is_prefix_of(trail.history.numbers)
   claim is_unbroken(result, old @bursts.reached, @bursts.reached)
   claim are_faithful_to(result, @bursts.readings, trail.history)
 
@@ -347,7 +347,7 @@ fn Stages.follow(edit self, position: Vertex, edit trail: Trail, rules: Rules) -
 fn Stages.settle(edit self, edit trail: Trail, rules: Rules, is_closing: Bool) -> List<Segment> {
   proved require trail.has_no_monument_between(@line.reached, trail.end() - 1)
   proved require trail.end() > 0 and @fit(trail, rules)
-  proved require trail.last_pushed() == @bursts.decided() - 1
+  proved require trail.last_number() == @bursts.decided() - 1
   claim @fit(trail, rules) and identical(trail.history, old trail.history)
   claim @bursts.is_as_far_as(old @bursts)
   claim is_unbroken(result, old @bursts.reached, @bursts.reached)
@@ -361,7 +361,7 @@ fn Stages.settle(edit self, edit trail: Trail, rules: Rules, is_closing: Bool) -
   @bursts.give_held(
     edit segments,
     proof_only(trail.history),
-    proof_only(trail.pushed_as(@line.reached)),
+    proof_only(trail.number_at(@line.reached)),
   )
   if not segments.is_empty() {
     trail.forget_before(min(@retracings.oldest(), min(@line.reached, @pauses.start)))

@@ -120,7 +120,7 @@ fn Retracings.stays_near(self, trail: Trail, index: Size) -> Bool {
   center = @steps[index].point
   @steps[@zip.first + 1..@zip.last + 1].all(
     step => step.point.is_near(center, @length)
-      and step.approach.all(number => trail.point(number).is_near(center, @length))
+      and step.approach.all(rank => trail.point(rank).is_near(center, @length))
   )
 }
 

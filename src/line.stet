@@ -5,27 +5,27 @@
 
 import ./meaning { Readings, is_faithful, is_unbroken }
 import ./segment { Rules, Segment, permitted_is_faithful }
-import ./trail { Trail, leads }
+import ./trail { Rank, Trail, leads }
 
 const first_reach = 2
 
 pub type Line {
-  // The number of the last vertex.
-  pub readonly reached: Size = 0,
+  // The last vertex.
+  pub readonly reached: Rank = 0,
   // The positions after the last vertex that may become vertices, in order.
-  candidates: Deque<Size> = Deque(),
+  candidates: Deque<Rank> = Deque(),
   // How many of them the next shortcut to be tried will cover.
   reach: Int = first_reach,
 } where reach >= first_reach
 
 pub fn Line.new() -> Line { Line {} }
 
-pub spec fn Line.waiting(self) -> [Size] { @candidates.items() }
+pub spec fn Line.waiting(self) -> [Rank] { @candidates.items() }
 
-pub fn Line.offer(edit self, numbers: [Size]) {
-  claim @waiting() == old @waiting() + numbers
+pub fn Line.offer(edit self, ranks: [Rank]) {
+  claim @waiting() == old @waiting() + ranks
 
-  for number in numbers { @candidates.push_back(number) }
+  for rank in ranks { @candidates.push_back(rank) }
 }
 
 // Returns the segments that can be settled, starting from the last vertex. If `is_closing`, they go
@@ -43,7 +43,7 @@ pub fn Line.settle(
   proved require leads(@waiting(), @reached, offered) and trail.has(@reached) and trail.has(offered)
   proved require if is_closing { offered == trail.end() - 1 }
 
-  claim is_unbroken(result, trail.pushed_as(old @reached), trail.pushed_as(@reached))
+  claim is_unbroken(result, trail.number_at(old @reached), trail.number_at(@reached))
   claim @reached >= old @reached
   claim leads(@waiting(), @reached, offered)
   claim if is_closing { @reached >= trail.end() - 1 }
@@ -55,7 +55,7 @@ pub fn Line.settle(
 
     // The segments so far end at `from`, and the candidates go on from there.
     invariant leads(@waiting(), from, offered)
-    invariant is_unbroken(segments, trail.pushed_as(@reached), trail.pushed_as(from))
+    invariant is_unbroken(segments, trail.number_at(@reached), trail.number_at(from))
 
     count = min(@reach, @candidates.size)
     var to = @candidates[count - 1]
@@ -69,7 +69,7 @@ pub fn Line.settle(
     segment = Segment.between(trail, from, to)
     proof permitted_is_faithful(rules, trail, readings, segment, from, to)
     segments.push(segment)
-    while @candidates.first() is some(number) and number <= to {
+    while @candidates.first() is some(rank) and rank <= to {
       invariant leads(@waiting(), from, offered) or (@candidates.is_empty() and to == offered)
 
       @candidates.pop_front()
@@ -84,9 +84,9 @@ pub fn Line.settle(
 }
 
 // Returns where a segment can end, given that a shortcut over `too_many` candidates was refused.
-fn Line.bisect(self, trail: Trail, rules: Rules, from: Size, too_many: Size) -> Size {
+fn Line.bisect(self, trail: Trail, rules: Rules, from: Rank, too_many: Size) -> Rank {
   proved require trail.has(from) and 0 < too_many <= @candidates.size
-  proved require every number in @waiting() { from < number < trail.end() }
+  proved require every rank in @waiting() { from < rank < trail.end() }
   claim result == from + 1 or @waiting().has(result)
   claim result == from + 1 or rules.permit(trail, from, result)
 

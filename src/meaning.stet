@@ -29,12 +29,12 @@ pub spec fn Readings.finished(self) -> Readings {
   Readings { ..self, is_finish: @is_finish.with_item_at(@is_finish.size - 1, true) }
 }
 
-// The walk without its wild positions, numbered afresh. Pauses and retracings are judged by this.
+// The walk without its wild positions, by rank. Pauses and retracings are judged by this.
 pub spec data History {
   limits: Limits,
   points: List<Point>,
   is_monument: List<Bool>,
-  pushed_numbers: List<Int>,
+  numbers: List<Int>,
 }
 
 // These are the limits that README.md promises, so they don't follow the code's constants.
@@ -106,8 +106,8 @@ pub spec fn is_rightly_reported(
   if is_wild(number, readings) { return reason == :wild }
   0 <= number < readings.points.size
     and is_within(farthest(reason, readings.limits), readings.points[number], a, b)
-    and any at, pushed in history.pushed_numbers {
-      pushed == number and is_justified(reason, at, history)
+    and any rank, other in history.numbers {
+      other == number and is_justified(reason, rank, history)
     }
 }
 
@@ -123,17 +123,19 @@ pub spec fn is_walked(vertex: Vertex, readings: Readings) -> Bool {
 // Whether the history has just the positions that aren't wild, in order, as far as it goes.
 pub spec fn is_without_wild(history: History, readings: Readings) -> Bool {
   opaque
-  numbers = history.pushed_numbers
+  numbers = history.numbers
   history.limits == readings.limits
     and history.points.size == numbers.size
     and history.is_monument.size == numbers.size
     and (numbers.size == 0 or numbers[0] == 0)
-    and every at, number in numbers {
-      readings.points.get(number) == history.points[at]
-        and readings.is_monument.get(number) == history.is_monument[at]
+    and every rank, number in numbers {
+      readings.points.get(number) == history.points[rank]
+        and readings.is_monument.get(number) == history.is_monument[rank]
         and not is_wild(number, readings)
     }
-    and every at in 1..numbers.size { skips_only_wild(numbers[at - 1], numbers[at], readings) }
+    and every rank in 1..numbers.size {
+      skips_only_wild(numbers[rank - 1], numbers[rank], readings)
+    }
 }
 
 // Whether a step forward leaves out only wild positions, and no monument, and moves no landmark.
@@ -271,44 +273,44 @@ pub spec fn is_reported(number: Int, reports: [Report]) -> Bool {
 }
 
 // Whether a position of the history really is what it's reported to be.
-pub spec fn is_justified(reason: Reason, number: Int, history: History) -> Bool {
+pub spec fn is_justified(reason: Reason, rank: Int, history: History) -> Bool {
   match reason {
-    :pause => is_in_pause(number, history)
-    :retracing => is_retraced(number, history)
+    :pause => is_in_pause(rank, history)
+    :retracing => is_retraced(rank, history)
     :wild => false
   }
 }
 
-pub spec fn is_in_pause(number: Int, history: History) -> Bool {
-  any run: Run { run.has(number) and is_pause(run, history) }
+pub spec fn is_in_pause(rank: Int, history: History) -> Bool {
+  any run: Run { run.has(rank) and is_pause(run, history) }
 }
 
 pub spec data Run { first: Int, last: Int }
 
-pub spec fn Run.has(self, number: Int) -> Bool { @first <= number <= @last }
+pub spec fn Run.has(self, rank: Int) -> Bool { @first <= rank <= @last }
 
 // Whether enough positions in a row stay near the first of them.
 pub spec fn is_pause(run: Run, history: History) -> Bool {
   History { limits, points, .. } = history
   0 <= run.first <= run.last < points.size
     and run.last - run.first + 1 >= limits.pause_positions
-    and every number in run.first..run.last + 1 {
-      are_near(limits.pause_radius, points[number], points[run.first])
+    and every rank in run.first..run.last + 1 {
+      are_near(limits.pause_radius, points[rank], points[run.first])
     }
 }
 
 // Whether a position is the tip of a retracing, or was passed on both of its ways.
-pub spec fn is_retraced(number: Int, history: History) -> Bool {
-  any trip: Trip { is_retraced_by(trip, number, history) }
+pub spec fn is_retraced(rank: Int, history: History) -> Bool {
+  any trip: Trip { is_retraced_by(trip, rank, history) }
 }
 
 // A run of positions that turns back at `tip`, and leaves the line at `foot`.
 pub spec data Trip { run: Run, tip: Int, foot: Int }
 
-pub spec fn is_retraced_by(trip: Trip, number: Int, history: History) -> Bool {
+pub spec fn is_retraced_by(trip: Trip, rank: Int, history: History) -> Bool {
   is_retracing(trip, history)
-    and trip.run.has(number)
-    and (number == trip.tip or is_passed_twice(number, trip.run, trip.tip, history))
+    and trip.run.has(rank)
+    and (rank == trip.tip or is_passed_twice(rank, trip.run, trip.tip, history))
 }
 
 // Whether a trip goes farther than the width and comes back, and is short apart from its pauses.
@@ -322,30 +324,30 @@ pub spec fn is_retracing(trip: Trip, history: History) -> Bool {
 
 pub spec fn is_short(run: Run, foot: Int, history: History) -> Bool {
   History { limits, points, .. } = history
-  0 <= run.first <= foot <= run.last < points.size and every number in run.first..run.last + 1 {
-    is_in_pause(number, history) or are_near(limits.retrace_length, points[number], points[foot])
+  0 <= run.first <= foot <= run.last < points.size and every rank in run.first..run.last + 1 {
+    is_in_pause(rank, history) or are_near(limits.retrace_length, points[rank], points[foot])
   }
 }
 
 // Whether a position on the way out is beside a leg of the way back, or the other way around.
-pub spec fn is_passed_twice(number: Int, run: Run, tip: Int, history: History) -> Bool {
+pub spec fn is_passed_twice(rank: Int, run: Run, tip: Int, history: History) -> Bool {
   any leg: Run {
-    is_beside(number, leg, history)
-      and if number < tip { tip <= leg.first <= run.last } else { run.first <= leg.last <= tip }
+    is_beside(rank, leg, history)
+      and if rank < tip { tip <= leg.first <= run.last } else { run.first <= leg.last <= tip }
   }
 }
 
-pub spec fn is_beside(number: Int, leg: Run, history: History) -> Bool {
+pub spec fn is_beside(rank: Int, leg: Run, history: History) -> Bool {
   History { limits, points, .. } = history
-  0 <= number < points.size
+  0 <= rank < points.size
     and is_leg(leg, history)
-    and is_within(limits.retrace_width, points[number], points[leg.first], points[leg.last])
+    and is_within(limits.retrace_width, points[rank], points[leg.first], points[leg.last])
 }
 
 // Whether the walk goes straight from a run's first position to its last, apart from any pause.
 pub spec fn is_leg(run: Run, history: History) -> Bool {
   0 <= run.first < run.last < history.points.size
-    and every number in run.first + 1..run.last { is_in_pause(number, history) }
+    and every rank in run.first + 1..run.last { is_in_pause(rank, history) }
 }
 
 pub spec fn are_near(limit: Int, a: Point, b: Point) -> Bool {

@@ -8,21 +8,21 @@ import ./grid { Distance, Point }
 import ./landmarks { Landmarks }
 import ./limits { PauseSize }
 import ./meaning { History, Run, are_near, is_in_pause, is_pause }
-import ./trail { Trail, leads }
+import ./trail { Rank, Trail, leads }
 
 pub type Pauses {
   radius: Distance,
   min_positions: PauseSize,
   // The latest position that was kept. The walk's first always is.
-  pub readonly last_kept: Size = 0,
+  pub readonly last_kept: Rank = 0,
   // The latest position that was kept or left out.
-  decided: Size = 0,
+  decided: Rank = 0,
   // The positions in start..end may yet become a pause. The first few may be decided already, if
   // they're the end of the last pause, lead up to a monument, or begin the walk.
-  pub readonly start: Size = 0,
-  end: Size = 0,
+  pub readonly start: Rank = 0,
+  end: Rank = 0,
   // Positions that have lately kept a run from being a pause.
-  strays: List<Size> = [],
+  strays: List<Rank> = [],
 }
 
 pub spec fn Pauses.fit(self, trail: Trail) -> Bool {
@@ -41,33 +41,33 @@ spec fn Pauses.is_true_to(self, trail: Trail) -> Bool {
     and @min_positions == limits.pause_positions
     and @start <= @decided + 1 < @start + @min_positions
     and @end <= points.size
-    and every number in @start..@end { are_near(@radius, points[number], points[@start]) }
-    and every number in @last_kept + 1..@decided + 1 { is_in_pause(number, trail.history) }
+    and every rank in @start..@end { are_near(@radius, points[rank], points[@start]) }
+    and every rank in @last_kept + 1..@decided + 1 { is_in_pause(rank, trail.history) }
 }
 
 pub fn Pauses.new(radius: Distance, min_positions: PauseSize) -> Pauses {
   Pauses { radius, min_positions }
 }
 
-// Decides as many of the trail's positions as it can, and returns the numbers of those that it
+// Decides as many of the trail's positions as it can, and returns the ranks of those that it
 // keeps. If `is_closing`, it decides them all, and keeps the last.
 pub fn Pauses.sift(
   edit self,
   edit trail: Trail,
   landmarks: Landmarks,
   is_closing: Bool,
-) -> List<Size> {
+) -> List<Rank> {
   proved require trail.end() > 0 and @fit(trail)
   claim trail.history == old trail.history and trail.first == old trail.first
   claim @fit(trail) and leads(result, old @last_kept, @last_kept)
-  claim every number in old @last_kept + 1..@last_kept {
-    result.has(number) or is_in_pause(number, trail.history)
+  claim every rank in old @last_kept + 1..@last_kept {
+    result.has(rank) or is_in_pause(rank, trail.history)
   }
 
   claim if is_closing { @last_kept == trail.end() - 1 }
 
   started = @start
-  var kept = List<Size>()
+  var kept = List<Rank>()
   while not is_closing or @decided < trail.end() - 1 {
     decreases trail.end() - @start
     invariant trail.history == old trail.history and trail.first == old trail.first
@@ -76,8 +76,8 @@ pub fn Pauses.sift(
     invariant @decided == @last_kept or @decided < trail.end() - 1
     invariant is_closing or @start < trail.end()
     invariant leads(kept, old @last_kept, @last_kept) and @is_true_to(trail)
-    invariant every number in old @last_kept + 1..@decided + 1 {
-      kept.has(number) or is_in_pause(number, trail.history)
+    invariant every rank in old @last_kept + 1..@decided + 1 {
+      kept.has(rank) or is_in_pause(rank, trail.history)
     }
 
     @extend_run(trail, is_closing)
@@ -85,11 +85,11 @@ pub fn Pauses.sift(
 
     if @end - @start >= @min_positions {
       prove is_pause(Run { first: @start, last: @end - 1 }, trail.history)
-      prove every number in @start..@end { is_in_pause(number, trail.history) }
-      for number in @decided + 1..@end { trail.set_role(number, :scribble) }
-      for number in @collapse(trail, landmarks) {
-        trail.set_role(number, :standing)
-        kept.push(number)
+      prove every rank in @start..@end { is_in_pause(rank, trail.history) }
+      for rank in @decided + 1..@end { trail.set_role(rank, :scribble) }
+      for rank in @collapse(trail, landmarks) {
+        trail.set_role(rank, :standing)
+        kept.push(rank)
       }
 
       @decided = @end - 1
@@ -101,7 +101,7 @@ pub fn Pauses.sift(
 
     @start += 1
     @end = @start
-    if kept.last() is some(number) { @last_kept = number }
+    if kept.last() is some(rank) { @last_kept = rank }
   }
 
   // A pause can go on after a monument, so the runs that may have reached it get another turn.
@@ -131,11 +131,11 @@ fn Pauses.extend_run(edit self, trail: Trail, is_closing: Bool) {
     return
   }
 
-  for number in reverse @end..needed {
-    if not trail.point(number).is_near(anchor, @radius) {
+  for rank in reverse @end..needed {
+    if not trail.point(rank).is_near(anchor, @radius) {
       start = @start
       @strays.retain(stray => stray > start)
-      @strays.push(number)
+      @strays.push(rank)
       return
     }
   }
@@ -149,10 +149,10 @@ fn Pauses.extend_run(edit self, trail: Trail, is_closing: Bool) {
 }
 
 // Returns the positions that are left of the pause. Only a landmark can make that more than one.
-fn Pauses.collapse(self, trail: Trail, landmarks: Landmarks) -> List<Size> {
+fn Pauses.collapse(self, trail: Trail, landmarks: Landmarks) -> List<Rank> {
   proved require @fit(trail) and @end - @start >= @min_positions
   claim leads(result, @last_kept, result.last() else @last_kept)
-  claim every number in result { @decided < number < @end }
+  claim every rank in result { @decided < rank < @end }
   claim if @end == trail.end() { result.last() == @end - 1 }
 
   // If the pause ends at a monument, or at the end of the walk, that position stands for it.
@@ -189,13 +189,13 @@ fn find_middle(points: [Point]) -> Size {
 
 // Think of a string that runs from `from`, through start..to, and on to `to`. This pulls it tight,
 // and returns the positions in between that are still needed to take it around the landmarks.
-fn pull_tight(trail: Trail, landmarks: Landmarks, from: Size, start: Size, to: Size) -> List<Size> {
+fn pull_tight(trail: Trail, landmarks: Landmarks, from: Rank, start: Rank, to: Rank) -> List<Rank> {
   proved require trail.first <= from < start <= to < trail.end()
-  claim every i, number in result {
-    start <= number < to and every j in 0..i { result[j] < number }
+  claim every i, rank in result {
+    start <= rank < to and every j in 0..i { result[j] < rank }
   }
 
-  var string: List<Size> = [from]
+  var string: List<Rank> = [from]
   for next in start..to + 1 {
     invariant string.first() == from and (next == start or string.size >= 2)
     invariant every i in 1..string.size {

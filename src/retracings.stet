@@ -11,23 +11,23 @@ import ./meaning {
   is_retraced, is_retraced_by, is_retracing, is_short, is_within, is_within_at,
 }
 import ./outline { keep_corners, surround }
-import ./trail { Trail, grows_into, leads, pauses_and_legs_stay }
+import ./trail { Rank, Trail, grows_into, leads, pauses_and_legs_stay }
 
 part junctions, proofs/retracings
 
 // A position that's been kept so far. If it's a foot, it stands for those from `first` to `last`.
 type Step {
-  number: Size,
+  rank: Rank,
   point: Point,
-  first: Size,
-  last: Size,
+  first: Rank,
+  last: Rank,
   // The outline of the others that it stands for, so that a long or a wide stretch can't be eaten
   // away a little at a time.
   covers: List<Point> = [],
   // The position where the walk really went through: the step's own, or a foot's junction.
-  junction: Size,
+  junction: Rank,
   // If a pause comes just before it, the way that was really walked from the step before.
-  approach: List<Size>,
+  approach: List<Rank>,
 }
 
 fn Step.is_foot(self) -> Bool { @first < @last }
@@ -42,7 +42,7 @@ fn Step.absorb(edit self, other: Step) {
 }
 
 // Ends a run of `absorb`s.
-fn Step.close(edit self, junction: Size) {
+fn Step.close(edit self, junction: Rank) {
   claim @holds(old self)
 
   @junction = junction
@@ -68,8 +68,8 @@ fn Zip.at(tip: Size) -> Zip { Zip { first: tip, tip, bend: tip, foot: tip, last:
 // Indexes of steps. Those strictly between `before` and `after` are to go, apart from the foot.
 type Cut { before: Size, foot: Size, after: Size }
 
-// The position numbers of a zip's tip and its last step.
-type Stall { tip: Size, last: Size }
+// The ranks of a zip's tip and its last step.
+type Stall { tip: Rank, last: Rank }
 
 pub type Retracings {
   length: Distance,
@@ -80,14 +80,14 @@ pub type Retracings {
   settled: Size = 0,
   zip: Zip = Zip.at(1),
   // Up to this position, a jammed zip has had its one retry. More could take quadratic time.
-  retried_to: Size = 0,
+  retried_to: Rank = 0,
   // The latest zip that turned back and wasn't removed. It may have stopped at a second branch.
   stalled: Stall? = none,
 }
 
 // The latest position that's sure to be kept, and the latest that has come in.
-pub spec fn Retracings.last_kept(self) -> Int { @steps.get(@settled)?.number else 0 }
-pub spec fn Retracings.last_given(self) -> Int { @steps.last()?.number else 0 }
+pub spec fn Retracings.last_kept(self) -> Int { @steps.get(@settled)?.rank else 0 }
+pub spec fn Retracings.last_given(self) -> Int { @steps.last()?.rank else 0 }
 
 // Whether the steps are in order on the trail, and the zip is among them.
 pub spec fn Retracings.fit(self, trail: Trail) -> Bool { @steps_fit(trail) and @zip_fits() }
@@ -106,22 +106,22 @@ pub fn Retracings.new(length: Distance, width: Distance) -> Retracings {
 }
 
 // The earliest position that it may still look at.
-pub fn Retracings.oldest(self) -> Size { @steps.first()?.first else 0 }
+pub fn Retracings.oldest(self) -> Rank { @steps.first()?.first else 0 }
 
-// Takes the numbers of more positions, and returns those that are now sure to be kept. If
+// Takes the ranks of more positions, and returns those that are now sure to be kept. If
 // `is_closing`, it decides them all, and keeps the last.
 pub fn Retracings.sift(
   edit self,
-  numbers: [Size],
+  ranks: [Rank],
   edit trail: Trail,
   landmarks: Landmarks,
   is_closing: Bool,
-) -> List<Size> {
-  spec given = numbers.last() else old @last_given()
+) -> List<Rank> {
+  spec given = ranks.last() else old @last_given()
   proved require @fit(trail) and trail.first <= @last_kept()
-  proved require leads(numbers, @last_given(), given) and trail.has(given)
-  proved require every number in @last_given() + 1..given {
-    numbers.has(number) or is_in_pause(number, trail.history)
+  proved require leads(ranks, @last_given(), given) and trail.has(given)
+  proved require every rank in @last_given() + 1..given {
+    ranks.has(rank) or is_in_pause(rank, trail.history)
   }
 
   proved require @are_true_to(trail.history)
@@ -132,11 +132,11 @@ pub fn Retracings.sift(
   claim trail.first <= @oldest()
 
   if @steps.is_empty() { @add(trail, trail.first) }
-  for at, number in numbers {
+  for at, rank in ranks {
     invariant @fit(trail) and @steps.size > 0 and @last_kept() == old @last_kept()
-    invariant @last_given() == if at == 0 { old @last_given() } else { numbers[at - 1] }
+    invariant @last_given() == if at == 0 { old @last_given() } else { ranks[at - 1] }
 
-    @add(trail, number)
+    @add(trail, rank)
   }
 
   while @zip.tip < @steps.size - 1 and (@zip.last < @steps.size - 1 or is_closing) {
@@ -153,32 +153,32 @@ pub fn Retracings.sift(
   @release(trail, is_closing)
 }
 
-fn Retracings.add(edit self, trail: Trail, number: Size) {
-  proved require @fit(trail) and trail.has(number) and (@steps.is_empty() or number > @last_given())
+fn Retracings.add(edit self, trail: Trail, rank: Rank) {
+  proved require @fit(trail) and trail.has(rank) and (@steps.is_empty() or rank > @last_given())
   proved require @steps.is_empty()
-    or is_leg(Run { first: @last_given(), last: number }, trail.history)
+    or is_leg(Run { first: @last_given(), last: rank }, trail.history)
   proved require @are_true_to(trail.history)
   claim @fit(trail) and @are_true_to(trail.history)
 
-  point = trail.point(number)
-  approach = way_through_pause(trail, @steps.last()?.last else number, number)
-  @steps.push(Step { number, point, first: number, last: number, junction: number, approach })
+  point = trail.point(rank)
+  approach = way_through_pause(trail, @steps.last()?.last else rank, rank)
+  @steps.push(Step { rank, point, first: rank, last: rank, junction: rank, approach })
 }
 
 // A pause takes in the walking on either side of the stop, which may turn a corner. This returns
 // the ends of a leg and the positions that got farther from its start than any before, or nothing
 // if there's no pause between them. That leaves out nearly all of a long stop.
-fn way_through_pause(trail: Trail, from: Size, to: Size) -> List<Size> {
+fn way_through_pause(trail: Trail, from: Rank, to: Rank) -> List<Rank> {
   proved require trail.has(from) and trail.has(to)
   claim goes_along(result, Run { first: from, last: to })
 
   if to <= from + 1 { return [] }
 
-  var way: List<Size> = [from], farthest = i128(0)
-  for number in from + 1..to {
-    reach = trail.point(number).squared_distance(trail.point(from))
+  var way: List<Rank> = [from], farthest = i128(0)
+  for rank in from + 1..to {
+    reach = trail.point(rank).squared_distance(trail.point(from))
     if reach > farthest {
-      way.push(number)
+      way.push(rank)
       farthest = reach
     }
   }
@@ -265,7 +265,7 @@ fn Retracings.is_match(self, trail: Trail, index: Size, to: Size) -> Bool {
 }
 
 // Whether a step is beside a line through some positions of the leg that leads to step `to`.
-fn Retracings.is_beside_leg(self, trail: Trail, index: Size, to: Size, way: [Size]) -> Bool {
+fn Retracings.is_beside_leg(self, trail: Trail, index: Size, to: Size, way: [Rank]) -> Bool {
   proved require @can_zip(trail) and @are_true_to(trail.history) and @is_across(index, to)
   proved require goes_along(way, @steps[to - 1].leg_to(@steps[to]))
   claim if result { @is_matched(index, trail.history) }
@@ -286,7 +286,7 @@ fn Retracings.is_at_junction(self, trail: Trail, index: Size, to: Size) -> Bool 
   proved require @can_zip(trail) and @are_true_to(trail.history) and @is_across(index, to)
   claim if result { @is_matched(index, trail.history) }
 
-  (is_way_out, tip) = (index < @zip.tip, @steps[@zip.tip].number)
+  (is_way_out, tip) = (index < @zip.tip, @steps[@zip.tip].rank)
   foot = @steps[if is_way_out { to - 1 } else { to }]
   is_across = if is_way_out { tip <= foot.junction } else { foot.junction <= tip }
   if foot.is_foot()
@@ -328,7 +328,7 @@ fn Retracings.extend_zip(edit self, index: Size, trail: ProofOnly<Trail>) {
   if @depth(index) > @depth(@zip.foot) { @zip.foot = index }
   @zip.first = min(@zip.first, index)
   @zip.last = max(@zip.last, index)
-  proof matches_stay((old self).zipped(), @zipped(), @steps[@zip.tip].number, trail.history)
+  proof matches_stay((old self).zipped(), @zipped(), @steps[@zip.tip].rank, trail.history)
 }
 
 // A tip inside the zip would mostly repeat its matches, and trying each would take quadratic time.
@@ -345,8 +345,8 @@ fn Retracings.try_next_tip(edit self) {
   @note_stall()
   Zip { tip, foot, last, .. } = @zip
   is_jammed = last < @steps.size - 1
-  if is_jammed and foot > tip and @steps[tip].number >= @retried_to {
-    @retried_to = @steps[last].number
+  if is_jammed and foot > tip and @steps[tip].rank >= @retried_to {
+    @retried_to = @steps[last].rank
     @zip = Zip.at(foot)
   } else {
     @skip_zip()
@@ -360,7 +360,7 @@ fn Retracings.note_stall(edit self) {
   Zip { tip, foot, last, .. } = @zip
   if @is_near(foot, tip, @width) { return }
 
-  stall = Stall { tip: @steps[tip].number, last: @steps[last].number }
+  stall = Stall { tip: @steps[tip].rank, last: @steps[last].rank }
   is_inside = @stalled is some(earlier) and earlier.tip < stall.tip <= earlier.last
   if not is_inside or @is_deep(foot) { @stalled = stall }
 }
@@ -493,29 +493,29 @@ fn Retracings.next_tip(self, before: Size) -> Size {
   claim @settled < result <= before + 1
 
   stalled = @stalled else return before + 1
-  tip = @steps.partition_point(step => step.number < stalled.tip)
-  if @settled < tip <= before and @steps[before].number <= stalled.last { tip } else { before + 1 }
+  tip = @steps.partition_point(step => step.rank < stalled.tip)
+  if @settled < tip <= before and @steps[before].rank <= stalled.last { tip } else { before + 1 }
 }
 
 fn Retracings.remove_between(edit self, from: Size, to: Size, edit trail: Trail) {
-  proved require from < to < @steps.size and every step in @steps { trail.has(step.number) }
-  proved require every i in from + 1..to { is_retraced(@steps[i].number, trail.history) }
+  proved require from < to < @steps.size and every step in @steps { trail.has(step.rank) }
+  proved require every i in from + 1..to { is_retraced(@steps[i].rank, trail.history) }
   claim trail.history == old trail.history and trail.first == old trail.first
   claim @steps == (old @steps)[..from + 1] + (old @steps)[to..]
 
   for step in @steps[from + 1..to] {
     // A pause on the way is still reported as a pause.
     trail.set_role(
-      step.number,
-      if trail.role(step.number) is :standing { :scribble } else { :retraced },
+      step.rank,
+      if trail.role(step.rank) is :standing { :scribble } else { :retraced },
     )
   }
 
   @steps.remove_range(from + 1, to)
 }
 
-// Decides the steps that have been left behind, or all if `is_closing`, and returns their numbers.
-fn Retracings.release(edit self, trail: Trail, is_closing: Bool) -> List<Size> {
+// Decides the steps that have been left behind, or all if `is_closing`, and returns their ranks.
+fn Retracings.release(edit self, trail: Trail, is_closing: Bool) -> List<Rank> {
   proved require @fit(trail) and @are_true_to(trail.history) and @steps.size > 0
   claim @fit(trail) and @are_true_to(trail.history)
   claim @last_given() == old @last_given() and leads(result, old @last_kept(), @last_kept())
@@ -534,11 +534,11 @@ fn Retracings.release(edit self, trail: Trail, is_closing: Bool) -> List<Size> {
     @settled += 1
   }
 
-  released = @steps[was_settled + 1..@settled + 1].map(step => step.number)
+  released = @steps[was_settled + 1..@settled + 1].map(step => step.rank)
 
   // A monument ends a retracing, but a finish doesn't. Settled steps are forgotten half at a time,
   // or finishing at every position would shift them all each time.
-  is_at_monument = is_closing and trail.vertex(@steps[@settled].number).is_monument
+  is_at_monument = is_closing and trail.vertex(@steps[@settled].rank).is_monument
   if is_at_monument or (not is_closing and @settled > was_settled) {
     @forget(@settled, proof_only(trail))
   } else if @settled > 1 and @is_left_behind(@settled / 2) {

@@ -9,7 +9,7 @@ import ./meaning {
   skips_only_wild,
 }
 import ./sides { are_on_one_side, shortcut_keeps_side }
-import ./trail { Reason, Role, Trail, Vertex, grows_into, stays_justified }
+import ./trail { Rank, Reason, Role, Trail, Vertex, grows_into, stays_justified }
 
 part proofs/segment
 
@@ -31,7 +31,7 @@ pub data Segment {
 }
 
 // Whether its ends are these two of the trail's, and it reports what's between them.
-pub spec fn Segment.agrees_with(self, trail: Trail, from: Size, to: Size) -> Bool {
+pub spec fn Segment.agrees_with(self, trail: Trail, from: Rank, to: Rank) -> Bool {
   opaque
   trail.has(from)
     and trail.has(to)
@@ -44,52 +44,51 @@ pub spec fn Segment.agrees_with(self, trail: Trail, from: Size, to: Size) -> Boo
 
 // Whether the positions between two of the trail's are reported just as their roles say.
 spec fn gives_roles(reports: [Report], trail: Trail, from: Int, to: Int) -> Bool {
-  every number in from + 1..to {
-    trail.has(number) and gives(reports, trail.pushed_as(number), trail.role(number).reason)
+  every rank in from + 1..to {
+    trail.has(rank) and gives(reports, trail.number_at(rank), trail.role(rank).reason)
   }
 }
 
 // Whether the positions that are missing there are reported as wild.
 spec fn gives_gaps(reports: [Report], trail: Trail, from: Int, to: Int) -> Bool {
-  every number in from + 1..to + 1 {
-    every pushed in trail.pushed_as(number - 1) + 1..trail.pushed_as(number) {
-      gives(reports, pushed, some(:wild))
+  every rank in from + 1..to + 1 {
+    every number in trail.number_at(rank - 1) + 1..trail.number_at(rank) {
+      gives(reports, number, some(:wild))
     }
   }
 }
 
-spec fn gives(reports: [Report], pushed: Int, reason: Reason?) -> Bool {
-  (reason is none or is_reported(pushed, reports)) and every report in reports {
-    if report.first <= pushed <= report.last { reason == report.reason }
+spec fn gives(reports: [Report], number: Int, reason: Reason?) -> Bool {
+  (reason is none or is_reported(number, reports)) and every report in reports {
+    if report.first <= number <= report.last { reason == report.reason }
   }
 }
 
-pub fn Segment.between(trail: Trail, from: Size, to: Size) -> Segment {
+pub fn Segment.between(trail: Trail, from: Rank, to: Rank) -> Segment {
   proved require trail.has(from) and trail.has(to) and from <= to
-  claim result.from.number == trail.pushed_as(from) and result.to.number == trail.pushed_as(to)
+  claim result.from.number == trail.number_at(from) and result.to.number == trail.number_at(to)
   claim result.agrees_with(trail, from, to) and result.held.size == 0
 
   var reports = List<Report>()
-  for number in from + 1..to + 1 {
-    invariant are_in_order(reports, trail.pushed_as(from), trail.pushed_as(number - 1) + 1)
-    invariant gives_roles(reports, trail, from, number)
-      and gives_gaps(reports, trail, from, number - 1)
-    invariant number <= to or from == to
+  for rank in from + 1..to + 1 {
+    invariant are_in_order(reports, trail.number_at(from), trail.number_at(rank - 1) + 1)
+    invariant gives_roles(reports, trail, from, rank) and gives_gaps(reports, trail, from, rank - 1)
+    invariant rank <= to or from == to
 
     // Only wild positions are missing from the trail.
-    (previous, pushed) = (trail.pushed_number(number - 1), trail.pushed_number(number))
-    if previous + 1 < pushed {
-      reports.push(Report { reason: :wild, first: previous + 1, last: pushed - 1 })
+    (previous, number) = (trail.number(rank - 1), trail.number(rank))
+    if previous + 1 < number {
+      reports.push(Report { reason: :wild, first: previous + 1, last: number - 1 })
     }
 
-    if number == to { break }
-    reason = trail.role(number).reason else continue
+    if rank == to { break }
+    reason = trail.role(rank).reason else continue
     if edit reports.last() is some(report)
         and report.reason == reason
-        and report.last == pushed - 1 {
-      report.last = pushed
+        and report.last == number - 1 {
+      report.last = number
     } else {
-      reports.push(Report { reason, first: pushed, last: pushed })
+      reports.push(Report { reason, first: number, last: number })
     }
   }
 
@@ -117,22 +116,22 @@ fn Rules.leeway(self, role: Role) -> Leeway {
 }
 
 // Whether one segment may stand for the positions between two of the trail's.
-pub spec fn Rules.permit(self, trail: Trail, from: Size, to: Size) -> Bool {
+pub spec fn Rules.permit(self, trail: Trail, from: Rank, to: Rank) -> Bool {
   walked = trail.history.points
   trail.first <= from < to < trail.end()
-    and every number in from + 1..to {
-      is_within(@leeway(trail.role(number)), walked[number], walked[from], walked[to])
+    and every rank in from + 1..to {
+      is_within(@leeway(trail.role(rank)), walked[rank], walked[from], walked[to])
     }
     and every landmark in @landmarks.all() { is_unmoved(landmark, walked[from..to + 1]) }
 }
 
-pub fn Rules.allow(self, trail: Trail, from: Size, to: Size) -> Bool {
+pub fn Rules.allow(self, trail: Trail, from: Rank, to: Rank) -> Bool {
   proved require trail.first <= from < to < trail.end()
   claim if result { @permit(trail, from, to) }
 
   (a, b) = (trail.point(from), trail.point(to))
-  for number in from + 1..to {
-    if not trail.point(number).is_near_segment(a, b, @leeway(trail.role(number))) { return false }
+  for rank in from + 1..to {
+    if not trail.point(rank).is_near_segment(a, b, @leeway(trail.role(rank))) { return false }
   }
 
   @landmarks.allow_shortcut(trail.path(from, to))

@@ -90,7 +90,7 @@ proof fn next_stays(a: Int, before: Readings, after: Readings) {
 }
 
 pub proof fn stays_without_wild(history: History, count: Int, before: Readings, after: Readings) {
-  spec numbers = history.pushed_numbers
+  spec numbers = history.numbers
 
   require is_without_wild(history, before), agree_before(count, before, after)
   require every number in numbers { number < count }

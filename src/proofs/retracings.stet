@@ -4,7 +4,7 @@ part of retracings
 
 spec fn Retracings.steps_fit(self, trail: Trail) -> Bool {
   every i, step in @steps {
-    trail.first <= step.first <= step.number <= step.last < trail.end()
+    trail.first <= step.first <= step.rank <= step.last < trail.end()
       and step.first <= step.junction <= step.last <= @last_given()
       and every j in 0..i { @steps[j].last < step.first }
   }
@@ -14,8 +14,8 @@ spec fn Retracings.steps_fit(self, trail: Trail) -> Bool {
 }
 
 // Whether the positions are all in the run, in order.
-spec fn goes_along(way: [Size], run: Run) -> Bool {
-  every number in way { run.has(number) } and every at in 1..way.size { way[at - 1] < way[at] }
+spec fn goes_along(way: [Rank], run: Run) -> Bool {
+  every rank in way { run.has(rank) } and every at in 1..way.size { way[at - 1] < way[at] }
 }
 
 spec fn Retracings.zip_fits(self) -> Bool {
@@ -42,10 +42,10 @@ spec fn Retracings.work_left(self) -> (Int, Int, Int, Int) {
 spec fn Step.run(self) -> Run { Run { first: @first, last: @last } }
 
 spec fn Step.is_true_to(self, history: History) -> Bool {
-  is_short(@run(), @number, history)
-    and @point == history.points[@number]
-    and every number in @first..@last + 1 {
-      is_in_pause(number, history) or @surrounds(history.points[number])
+  is_short(@run(), @rank, history)
+    and @point == history.points[@rank]
+    and every rank in @first..@last + 1 {
+      is_in_pause(rank, history) or @surrounds(history.points[rank])
     }
 }
 
@@ -87,7 +87,7 @@ spec fn Retracings.is_next_to_zip(self, index: Int) -> Bool {
 // way out, which removes nothing.
 spec fn Retracings.is_matched(self, index: Int, history: History) -> Bool {
   @zip.scope is :whole
-    or is_passed_twice(@steps[index].number, @zipped(), @steps[@zip.tip].number, history)
+    or is_passed_twice(@steps[index].rank, @zipped(), @steps[@zip.tip].rank, history)
 }
 
 spec fn Retracings.zip_is_matched(self, history: History) -> Bool {
@@ -128,7 +128,7 @@ spec fn Cut.end(self) -> Int { max(@after - 1, @foot) + 1 }
 
 // Whether a step is the cut's foot, and stands for all that it cuts.
 spec fn Step.is_merger_of(self, steps: [Step], cut: Cut) -> Bool {
-  @number == steps[cut.foot].number
+  @rank == steps[cut.foot].rank
     and @point == steps[cut.foot].point
     and @first == steps[cut.start()].first
     and @approach == steps[cut.start()].approach
@@ -141,7 +141,7 @@ spec fn Step.is_merger_of(self, steps: [Step], cut: Cut) -> Bool {
 spec fn Retracings.trip(self, index: Int) -> Trip {
   foot = @steps[index]
   run = Run { first: min(@zipped().first, foot.first), last: max(@zipped().last, foot.last) }
-  Trip { run, tip: @steps[@zip.tip].number, foot: foot.number }
+  Trip { run, tip: @steps[@zip.tip].rank, foot: foot.rank }
 }
 
 // A step that's beside part of a leg across the tip has been passed twice.
@@ -163,34 +163,34 @@ proof fn beside_is_matched(retracings: Retracings, trail: Trail, index: Int, to:
 
 // So has one that's near a position across the tip, since some leg ends there.
 proof fn near_is_matched(retracings: Retracings, trail: Trail, index: Int, other: Int) {
-  spec number = retracings.steps[index].number
-  spec tip = retracings.steps[retracings.zip.tip].number
+  spec rank = retracings.steps[index].rank
+  spec tip = retracings.steps[retracings.zip.tip].rank
   spec points = trail.history.points
 
   require retracings.can_zip(trail), retracings.are_true_to(trail.history)
   require 0 <= index < retracings.steps.size
   require retracings.zip.scope is :whole or retracings.zipped().has(other)
-  require number < tip <= other or other <= tip < number
-  require are_near(retracings.width, points[number], points[other])
+  require rank < tip <= other or other <= tip < rank
+  require are_near(retracings.width, points[rank], points[other])
 
   claim retracings.is_matched(index, trail.history)
 
-  leg = if number < tip {
+  leg = if rank < tip {
     Run { first: other, last: other + 1 }
   } else {
     Run { first: other - 1, last: other }
   }
 
   if retracings.zip.scope is not :whole {
-    ends_are_within(retracings.width, points[number], points[leg.first], points[leg.last])
-    prove is_beside(number, leg, trail.history)
+    ends_are_within(retracings.width, points[rank], points[leg.first], points[leg.last])
+    prove is_beside(rank, leg, trail.history)
   }
 }
 
 proof fn matches_stay(was: Run, now: Run, tip: Int, history: History) {
   require now.first <= was.first, was.last <= now.last
-  claim every number: Int {
-    if is_passed_twice(number, was, tip, history) { is_passed_twice(number, now, tip, history) }
+  claim every rank: Int {
+    if is_passed_twice(rank, was, tip, history) { is_passed_twice(rank, now, tip, history) }
   }
 }
 
@@ -210,7 +210,7 @@ proof fn cut_is_retraced(retracings: Retracings, trail: Trail, cut: Cut) {
 
   claim is_retracing(retracings.trip(cut.foot), trail.history)
   claim every i in cut.before + 1..cut.after {
-    is_retraced(retracings.steps[i].number, trail.history)
+    is_retraced(retracings.steps[i].rank, trail.history)
   }
 
   trip_is_short(retracings, trail, cut.foot)
@@ -223,12 +223,12 @@ proof fn trip_is_short(retracings: Retracings, trail: Trail, index: Int) {
 
   Retracings { steps, length, .. } = retracings
   (run, foot, points) = (retracings.trip(index).run, steps[index].point, trail.history.points)
-  prove every number in run.first..run.last + 1 {
-    is_in_pause(number, trail.history) or are_near(length, points[number], foot)
+  prove every rank in run.first..run.last + 1 {
+    is_in_pause(rank, trail.history) or are_near(length, points[rank], foot)
   } by {
-    stood_for(retracings, trail, number, steps.size - 1)
-    if steps.find_where(step => step.first <= number <= step.last) is some(i) {
-      inside_is_near(steps[i], points[number], foot, length)
+    stood_for(retracings, trail, rank, steps.size - 1)
+    if steps.find_where(step => step.first <= rank <= step.last) is some(i) {
+      inside_is_near(steps[i], points[rank], foot, length)
     }
   }
 }
@@ -248,10 +248,10 @@ proof fn foot_is_true(retracings: Retracings, trail: Trail, cut: Cut, foot: Step
   claim foot.is_true_to(trail.history)
 
   trip_is_short(retracings, trail, cut.foot)
-  prove every number in foot.first..foot.last + 1 {
-    is_in_pause(number, trail.history) or foot.surrounds(trail.history.points[number])
+  prove every rank in foot.first..foot.last + 1 {
+    is_in_pause(rank, trail.history) or foot.surrounds(trail.history.points[rank])
   } by {
-    stood_for(retracings, trail, number, steps.size - 1)
+    stood_for(retracings, trail, rank, steps.size - 1)
   }
 }
 
@@ -268,17 +268,16 @@ proof fn foot_fills_gap(was: Retracings, now: Retracings, trail: Trail, cut: Cut
 }
 
 // Only pauses lie between the unsettled steps, so some step stands for any other position.
-proof fn stood_for(retracings: Retracings, trail: Trail, number: Int, upto: Int) {
+proof fn stood_for(retracings: Retracings, trail: Trail, rank: Int, upto: Int) {
   spec steps = retracings.steps
 
   require retracings.are_true_to(trail.history), retracings.settled <= upto < steps.size
-  require steps[retracings.settled].first <= number <= steps[upto].last
+  require steps[retracings.settled].first <= rank <= steps[upto].last
 
-  claim is_in_pause(number, trail.history)
-    or any step in steps { step.first <= number <= step.last }
+  claim is_in_pause(rank, trail.history) or any step in steps { step.first <= rank <= step.last }
 
-  if upto > retracings.settled and number <= steps[upto - 1].last {
-    stood_for(retracings, trail, number, upto - 1)
+  if upto > retracings.settled and rank <= steps[upto - 1].last {
+    stood_for(retracings, trail, rank, upto - 1)
   }
 }
 

@@ -7,8 +7,8 @@ pub proof fn permitted_is_faithful(
   trail: Trail,
   readings: Readings,
   segment: Segment,
-  from: Size,
-  to: Size,
+  from: Rank,
+  to: Rank,
 ) {
   require rules.are_for(trail, readings)
   require segment.agrees_with(trail, from, to), trail.has_no_monument_between(from, to)
@@ -16,10 +16,10 @@ pub proof fn permitted_is_faithful(
 
   claim is_faithful(segment, readings, trail.history)
 
-  prove every pushed in segment.from.number + 1..segment.to.number {
-    is_accounted_for(pushed, segment, readings, trail.history)
+  prove every number in segment.from.number + 1..segment.to.number {
+    is_accounted_for(number, segment, readings, trail.history)
   } by {
-    accounted_for(rules, trail, readings, segment, from, to, pushed, to)
+    accounted_for(rules, trail, readings, segment, from, to, number, to)
   }
 
   prove every landmark in readings.landmarks {
@@ -31,47 +31,47 @@ pub proof fn permitted_is_faithful(
 
 // All that `is_faithful` asks of one position.
 spec fn is_accounted_for(
-  pushed: Int,
+  number: Int,
   segment: Segment,
   readings: Readings,
   history: History,
 ) -> Bool {
   Segment { from, to, reports, .. } = segment
-  readings.is_monument.get(pushed) == false
-    and 0 <= pushed < readings.points.size
-    and (is_reported(pushed, reports)
-      or (is_within(readings.limits.tolerance, readings.points[pushed], from.point, to.point)
-        and not is_wild(pushed, readings)))
+  readings.is_monument.get(number) == false
+    and 0 <= number < readings.points.size
+    and (is_reported(number, reports)
+      or (is_within(readings.limits.tolerance, readings.points[number], from.point, to.point)
+        and not is_wild(number, readings)))
     and every report in reports {
-      if report.first <= pushed <= report.last {
-        is_rightly_reported(report.reason, pushed, from.point, to.point, readings, history)
+      if report.first <= number <= report.last {
+        is_rightly_reported(report.reason, number, from.point, to.point, readings, history)
       }
     }
 }
 
-// This goes back along the trail from `number`, until it reaches the position or passes it. If it
+// This goes back along the trail from `rank`, until it reaches the position or passes it. If it
 // passes it, the position is wild.
 proof fn accounted_for(
   rules: Rules,
   trail: Trail,
   readings: Readings,
   segment: Segment,
-  from: Size,
-  to: Size,
-  pushed: Int,
-  number: Size,
+  from: Rank,
+  to: Rank,
+  number: Int,
+  rank: Rank,
 ) {
   require rules.are_for(trail, readings)
   require segment.agrees_with(trail, from, to), trail.has_no_monument_between(from, to)
   require to == from + 1 or rules.permit(trail, from, to)
-  require from < number <= to, trail.pushed_as(from) < pushed < trail.pushed_as(number)
+  require from < rank <= to, trail.number_at(from) < number < trail.number_at(rank)
 
-  claim is_accounted_for(pushed, segment, readings, trail.history)
+  claim is_accounted_for(number, segment, readings, trail.history)
 
-  before = number - 1
-  if pushed == trail.pushed_as(before) {
+  before = rank - 1
+  if number == trail.number_at(before) {
     (point, role) = (trail.history.points[before], trail.role(before))
-    prove gives(segment.reports, pushed, role.reason) and role.is_true_of(before, trail.history)
+    prove gives(segment.reports, number, role.reason) and role.is_true_of(before, trail.history)
 
     // What's kept of a pause is reported too, though it's held to the tolerance.
     if role is :standing {
@@ -83,8 +83,8 @@ proof fn accounted_for(
         segment.to.point,
       )
     }
-  } else if pushed < trail.pushed_as(before) {
-    accounted_for(rules, trail, readings, segment, from, to, pushed, before)
+  } else if number < trail.number_at(before) {
+    accounted_for(rules, trail, readings, segment, from, to, number, before)
   }
 }
 
@@ -96,7 +96,7 @@ proof fn wild_moves_nothing(
   from: Int,
   to: Int,
 ) {
-  spec numbers = history.pushed_numbers
+  spec numbers = history.numbers
 
   require is_without_wild(history, readings), readings.landmarks.has(landmark)
   require 0 <= from <= to < numbers.size
@@ -123,8 +123,7 @@ proof fn wild_moves_nothing(
 // Later positions don't make a segment unfaithful.
 pub proof fn stays_faithful(segment: Segment, readings: Readings, before: History, after: History) {
   require is_faithful(segment, readings, before), grows_into(before, after)
-  require before.pushed_numbers.size == before.points.size,
-    before.pushed_numbers.is_prefix_of(after.pushed_numbers)
+  require before.numbers.size == before.points.size, before.numbers.is_prefix_of(after.numbers)
   claim is_faithful(segment, readings, after)
 
   stays_justified(before, after)

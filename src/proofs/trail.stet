@@ -8,29 +8,29 @@ pub spec fn grows_into(before: History, after: History) -> Bool {
 
 pub proof fn stays_justified(before: History, after: History) {
   require grows_into(before, after)
-  claim every number in 0..before.points.size {
+  claim every rank in 0..before.points.size {
     every reason: Reason {
-      if is_justified(reason, number, before) { is_justified(reason, number, after) }
+      if is_justified(reason, rank, before) { is_justified(reason, rank, after) }
     }
   }
 
   pauses_and_legs_stay(before, after)
-  prove every number in 0..before.points.size {
+  prove every rank in 0..before.points.size {
     every trip: Trip {
-      if is_retraced_by(trip, number, before) { is_retraced_by(trip, number, after) }
+      if is_retraced_by(trip, rank, before) { is_retraced_by(trip, rank, after) }
     }
   }
 }
 
 pub proof fn pauses_and_legs_stay(before: History, after: History) {
   require grows_into(before, after)
-  claim every number in 0..before.points.size {
-    if is_in_pause(number, before) { is_in_pause(number, after) }
+  claim every rank in 0..before.points.size {
+    if is_in_pause(rank, before) { is_in_pause(rank, after) }
   }
 
-  claim every number in 0..before.points.size {
+  claim every rank in 0..before.points.size {
     every leg: Run {
-      if is_beside(number, leg, before) { is_beside(number, leg, after) }
+      if is_beside(rank, leg, before) { is_beside(rank, leg, after) }
     }
   }
 }
