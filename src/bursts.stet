@@ -9,8 +9,8 @@ import ./landmarks { Landmarks }
 import ./limits { BurstLength, Limits }
 import ./meaning {
   History, Readings, Run, are_faithful_to, are_the_held, begins_held_burst, has_jumped, hop_to,
-  is_burst, is_faithful, is_held, is_stop, is_unbroken, is_walked, is_wild, is_without_wild,
-  moves_no_landmark, next_tried, skips_only_wild, was_pushed,
+  is_burst, is_faithful, is_held, is_monument_or_finish, is_unbroken, is_walked, is_wild,
+  is_without_wild, moves_no_landmark, next_tried, skips_only_wild, was_pushed,
 }
 import ./segment { HeldBurst, Segment }
 import ./trail { Vertex }

@@ -157,13 +157,13 @@ pub spec fn is_burst(a: Int, b: Int, readings: Readings) -> Bool {
     and b < points.size
     and 1 <= b - a - 1 <= limits.burst_length
     and every number in a + 1..b {
-      not is_stop(number, readings)
+      not is_monument_or_finish(number, readings)
         and has_jumped(limits.jump_distance, points[number], points[a], points[b])
     }
 }
 
-// Whether the line had to settle at a position.
-pub spec fn is_stop(number: Int, readings: Readings) -> Bool {
+// The line has to settle at such a position.
+pub spec fn is_monument_or_finish(number: Int, readings: Readings) -> Bool {
   readings.is_monument.get(number) == true or readings.is_finish.get(number) == true
 }
 

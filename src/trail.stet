@@ -22,13 +22,13 @@ pub data Vertex { number: Size, point: Point, is_monument: Bool }
 // Why a position needn't be within the tolerance.
 pub type Reason = pause | retracing | wild
 
-// A position that's kept may become a vertex, and has to be within the tolerance if it doesn't.
-// `standing` is what's kept of a pause.
-pub table Role | is_kept: Bool | reason: Reason? {
-  walked       | true          | none
-  standing     | true          | some(:pause)
-  scribble     | false         | some(:pause)
-  retraced     | false         | some(:retracing)
+// A position that's `walked`, or is `standing` for its pause, may become a vertex, and has to be
+// within the tolerance if it doesn't. The others are left out.
+pub table Role | reason: Reason? {
+  walked       | none
+  standing     | some(:pause)
+  scribble     | some(:pause)
+  retraced     | some(:retracing)
 }
 
 pub spec fn Role.is_true_of(self, rank: Int, history: History) -> Bool {

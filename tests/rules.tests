@@ -85,11 +85,11 @@ fn is_retraced(settings: Settings, walked: [Point], paused: [Bool], number: Int)
 // The next run may overlap a pause or a monument by less than a pause, and counts only from there.
 fn find_pauses(settings: Settings, walked: [Point], monuments: [Int]) -> List<(Int, Int)> {
   var pauses = List<(Int, Int)>(), done = 0
-  for stop in monuments + [walked.size - 1] {
+  for end in monuments + [walked.size - 1] {
     var first = max(done + 2 - settings.pause_positions, 0)
-    while first < stop {
+    while first < end {
       var last = first
-      while last < stop and stays_near(settings.pause_radius, [walked[first], walked[last + 1]]) {
+      while last < end and stays_near(settings.pause_radius, [walked[first], walked[last + 1]]) {
         last += 1
       }
 
@@ -102,7 +102,7 @@ fn find_pauses(settings: Settings, walked: [Point], monuments: [Int]) -> List<(I
       }
     }
 
-    done = stop
+    done = end
   }
 
   pauses

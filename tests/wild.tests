@@ -119,10 +119,10 @@ test "wild positions are dropped exactly, on a grid that's full of ties" (
     jump_distance: sizes[6] / 2,
   }
 
-  readings = ([(2, 2, 0, 0), (2, 3, 0, 0)] + positions).map(((x, y, mark, stop)) => Reading {
+  readings = ([(2, 2, 0, 0), (2, 3, 0, 0)] + positions).map(((x, y, mark, finish)) => Reading {
     point: Point { x, y },
     is_monument: mark == 3,
-    is_finish: stop == 3,
+    is_finish: finish == 3,
   })
 
   expect_rules(settings, readings, landmarks.map(((x, y)) => Point { x, y }))

@@ -2,7 +2,8 @@
 
 part of bursts
 
-// Whether the waiting positions are the last of the readings, and only the very last can be a stop.
+// Whether the waiting positions are the last of the readings, and only the very last can be a
+// monument or a finish.
 spec fn Bursts.has_readings(self) -> Bool {
   Readings { limits, points, is_monument, is_finish, .. } = @readings
   @length == limits.burst_length
@@ -16,7 +17,7 @@ spec fn Bursts.has_readings(self) -> Bool {
       position.number == @decided() + i and was_pushed(position, @readings)
     }
     and every number in @decided()..@end {
-      is_stop(number, @readings) == (@is_closing and number == @end - 1)
+      is_monument_or_finish(number, @readings) == (@is_closing and number == @end - 1)
     }
 }
 
@@ -33,7 +34,7 @@ spec fn Bursts.is_on_track(self) -> Bool {
 // Whether no later position can be the B of a burst after this A.
 spec fn is_closed(a: Int, readings: Readings) -> Bool {
   a + readings.limits.burst_length + 1 < readings.points.size
-    or any number in a + 1..readings.points.size { is_stop(number, readings) }
+    or any number in a + 1..readings.points.size { is_monument_or_finish(number, readings) }
 }
 
 // Whether `after` only has more positions, or a finish at the last one.
@@ -43,8 +44,8 @@ spec fn carries_on(before: Readings, after: Readings) -> Bool {
     and before.points.is_prefix_of(after.points)
     and before.is_monument.is_prefix_of(after.is_monument)
     and every number in 0..before.points.size {
-      is_stop(number, before) == is_stop(number, after)
-        or (number == before.points.size - 1 and is_stop(number, after))
+      is_monument_or_finish(number, before) == is_monument_or_finish(number, after)
+        or (number == before.points.size - 1 and is_monument_or_finish(number, after))
     }
 }
 
