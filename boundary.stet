@@ -5,11 +5,12 @@ must not panic
 must terminate
 must be proved
 
-import ./src/bursts { Bursts, agree_before, stays_without_wild }
+import ./src/bursts { Bursts, agree_before, ends_closed, fit_after_finish, stays_without_wild }
 import ./src/grid { Distance, Point, max_coordinate, max_distance, point_at }
 import ./src/landmarks { Landmarks }
 import ./src/limits { BurstLength, Limits, PauseSize, max_burst_length }
 import ./src/line { Line }
+import ./src/logbook { Logbook, Position }
 import ./src/meaning {
   History, Readings, are_faithful_to, is_burst_length, is_distance, is_faithful, is_on_grid,
   is_repeat, is_unbroken, is_wild, is_without_wild,
@@ -17,7 +18,7 @@ import ./src/meaning {
 import ./src/pauses { Pauses }
 import ./src/retracings { Retracings, steps_stay_true }
 import ./src/segment { Rules, Segment, permitted_is_faithful, stays_faithful }
-import ./src/trail { Trail, Vertex, grows_into, leads }
+import ./src/trail { Trail, grows_into, leads }
 
 // What callers pass in has plain Ints, since a number outside a type's range would abort a C
 // program.
@@ -83,21 +84,27 @@ export fn Problem.message(self) -> Text {
 }
 
 // A walk in progress.
-pub type Walk { rules: Rules, trail: Trail, stages: Stages, has_finished: Bool = false }
+pub type Walk {
+  rules: Rules,
+  logbook: Logbook,
+  trail: Trail,
+  stages: Stages,
+  has_finished: Bool = false,
+}
   // No monument is left waiting to be settled.
-  claim @stages.are_at_rest(@trail) and @stages.bursts.is_idle()
+  claim @stages.are_at_rest(@trail, @readings())
   claim every method { identical(@rules, old @rules) }
   claim every method except [finish] { @has_finished == old @has_finished }
   claim if @has_finished { @readings().points.size > 0 }
-  claim @stages.fit(@trail, @rules)
+  claim @stages.fit(@trail, @rules, @readings())
 
   // Pauses and retracings are judged by the walk without its wild positions.
   claim is_without_wild(@trail.history, @readings())
 
-spec fn Walk.readings(self) -> Readings { @stages.bursts.readings }
+spec fn Walk.readings(self) -> Readings { @logbook.readings }
 
 // The number of the position where the settled line ends.
-spec fn Walk.reached(self) -> Int { @stages.bursts.reached }
+spec fn Walk.reached(self) -> Int { @stages.reached(@trail) }
 
 spec fn Walk.are_faithful(self, segments: [Segment]) -> Bool {
   are_faithful_to(segments, @readings(), @trail.history)
@@ -173,9 +180,10 @@ export fn Walk.new(settings: Settings, landmarks: [Landmark]) -> Walk fails Prob
 
   Walk {
     rules: Rules { limits, landmarks: Landmarks.new(points) },
+    logbook: Logbook.new(proof_only(limits), proof_only(points)),
     trail: Trail.new(proof_only(limits)),
     stages: Stages {
-      bursts: Bursts.new(limits, proof_only(points)),
+      bursts: Bursts.new(),
       pauses: Pauses.new(limits.pause_radius, limits.pause_positions),
       retracings: Retracings.new(limits.retrace_length, limits.retrace_width),
       line: Line.new(),
@@ -187,7 +195,7 @@ export fn Walk.new(settings: Settings, landmarks: [Landmark]) -> Walk fails Prob
 // position that's off the grid, or is skipped as a repeat, gets no number, and the walk can go on.
 export fn Walk.push(edit self, x: Int, y: Int, is_monument: Bool) -> List<Segment> fails Problem {
   // At a million positions a second, the numbers would last for 2,000 years.
-  require @stages.bursts.end < 1 << 56
+  require @logbook.count < 1 << 56
 
   claim succeeds == (is_on_grid(x, y) and not is_repeat(x, y, is_monument, old @readings()))
   claim if fails problem {
@@ -213,31 +221,12 @@ export fn Walk.push(edit self, x: Int, y: Int, is_monument: Bool) -> List<Segmen
   }
 
   point = point_at(x, y) else fail :position_off_grid
-  if @rules.limits.skip_repeats and not is_monument and @stages.bursts.latest() == point {
+  if @rules.limits.skip_repeats and not is_monument and @logbook.ends_at(point) {
     fail :repeated_position
   }
 
-  if @rules.limits.burst_length == 0 {
-    position = @stages.bursts.pass_through(point, is_monument)
-    proof stays_without_wild(
-      @trail.history,
-      old @stages.bursts.decided(),
-      old @readings(),
-      @readings(),
-    )
-    return @stages.follow(position, edit @trail, @rules)
-  }
-
-  @stages.bursts.add(point, is_monument)
-
-  // The new position can't change which of the earlier ones belong on the trail.
-  proof stays_without_wild(
-    @trail.history,
-    old @stages.bursts.decided(),
-    old @readings(),
-    @readings(),
-  )
-  @stages.advance(edit @trail, @rules)
+  position = @logbook.add(point, is_monument)
+  @stages.push(position, edit @trail, @rules, proof_only(old @readings()))
 }
 
 // Returns the rest of the line, up to the last position. If more are pushed, it goes on from there.
@@ -257,26 +246,17 @@ export fn Walk.finish(edit self) -> List<Segment> {
     is_wild(number, @readings()) == is_wild(number, old @readings())
   }
 
-  if @stages.bursts.end == 0 { return [] }
-  is_lone_position = @stages.bursts.end == 1 and not @has_finished
+  if @logbook.count == 0 { return [] }
+  is_lone_position = @logbook.count == 1 and not @has_finished
   @has_finished = true
 
-  @stages.bursts.finish()
-  proof stays_without_wild(
-    @trail.history,
-    old @stages.bursts.decided(),
-    old @readings(),
-    @readings(),
-  )
-  var segments = @stages.advance(edit @trail, @rules)
-  if is_lone_position {
-    lone = Segment.between(@trail, 0, 0)
-    proof permitted_is_faithful(@rules, @trail, @readings(), lone, 0, 0)
-    return [lone]
-  }
+  @logbook.finish()
+  segments = @stages.finish(edit @trail, @rules, proof_only(old @readings()))
+  if not is_lone_position { return segments }
 
-  segments.append(@stages.settle(edit @trail, @rules, is_closing: true))
-  segments
+  lone = Segment.between(@trail, 0, 0)
+  proof permitted_is_faithful(@rules, @trail, @readings(), lone, 0, 0)
+  [lone]
 }
 
 // Positions pass through these in turn. The first drops the wild ones. The next two only mark
@@ -284,10 +264,12 @@ export fn Walk.finish(edit self) -> List<Segment> {
 // claims about distances and sides don't depend on their guesses.
 type Stages { bursts: Bursts, pauses: Pauses, retracings: Retracings, line: Line }
 
+spec fn Stages.reached(self, trail: Trail) -> Int { trail.number_at(@line.reached) }
+
 // Each stage has been given all that the one before it has kept.
-spec fn Stages.fit(self, trail: Trail, rules: Rules) -> Bool {
-  rules.are_for(trail, @bursts.readings)
-    and @bursts.reached == trail.number_at(@line.reached)
+spec fn Stages.fit(self, trail: Trail, rules: Rules, readings: Readings) -> Bool {
+  rules.are_for(trail, readings)
+    and @bursts.fit(readings, @reached(trail))
     and @pauses.fit(trail)
     and @retracings.fit(trail)
     and @retracings.are_true_to(trail.history)
@@ -297,71 +279,168 @@ spec fn Stages.fit(self, trail: Trail, rules: Rules) -> Bool {
 }
 
 // Whether the trail has all that has been passed on, and no monument in it is still to be settled.
-spec fn Stages.are_at_rest(self, trail: Trail) -> Bool {
-  trail.last_number() == @bursts.decided() - 1
+spec fn Stages.have_kept_up(self, trail: Trail, readings: Readings) -> Bool {
+  trail.last_number() == @bursts.decided(readings) - 1
     and trail.has_no_monument_between(@line.reached, trail.end())
 }
 
-// Follows each position that's now sure not to be wild. The later stages get one at a time, so they
-// do just what they'd do if the wild ones had never been pushed.
-fn Stages.advance(edit self, edit trail: Trail, rules: Rules) -> List<Segment> {
-  proved require @fit(trail, rules) and @are_at_rest(trail)
-  claim @fit(trail, rules) and @are_at_rest(trail) and @bursts.is_idle()
-  claim @bursts.readings == old @bursts.readings
-  claim is_unbroken(result, old @bursts.reached, @bursts.reached)
-  claim are_faithful_to(result, @bursts.readings, trail.history)
+// Whether there's also nothing more to pass on.
+spec fn Stages.are_at_rest(self, trail: Trail, readings: Readings) -> Bool {
+  @have_kept_up(trail, readings) and @bursts.is_idle(readings)
+}
 
+// Takes the position that comes after the readings `before`.
+fn Stages.push(
+  edit self,
+  position: Position,
+  edit trail: Trail,
+  rules: Rules,
+  before: ProofOnly<Readings>,
+) -> List<Segment> {
+  spec readings = before.and_then(position.point, position.is_monument)
+  proved require @fit(trail, rules, before) and @are_at_rest(trail, before)
+  proved require position.number == before.points.size < 1 << 56
+  claim @fit(trail, rules, readings) and @are_at_rest(trail, readings)
+  claim is_unbroken(result, old @reached(trail), @reached(trail))
+  claim are_faithful_to(result, readings, trail.history)
+  claim agree_before(old @bursts.decided(before), before, readings)
+
+  passed = @bursts.add(position, rules, before, proof_only(@reached(trail)))
+
+  // The new position can't change which of the earlier ones belong on the trail.
+  proof stays_without_wild(trail.history, old @bursts.decided(before), before, readings)
+  var segments = match passed {
+    some(earliest) => @follow(earliest, edit trail, rules, proof_only(readings))
+    none => List<Segment>()
+  }
+
+  if position.is_monument {
+    @follow_waiting(
+      edit segments,
+      edit trail,
+      rules,
+      proof_only(readings),
+      proof_only(old @reached(trail)),
+    )
+  }
+
+  segments
+}
+
+// Settles all of the readings `before`, at whose end the walk is now finished.
+fn Stages.finish(
+  edit self,
+  edit trail: Trail,
+  rules: Rules,
+  before: ProofOnly<Readings>,
+) -> List<Segment> {
+  spec readings = before.finished()
+  proved require @fit(trail, rules, before) and @are_at_rest(trail, before)
+  proved require 0 < before.points.size <= 1 << 56
+  claim @fit(trail, rules, readings) and @are_at_rest(trail, readings)
+  claim is_unbroken(result, old @reached(trail), @reached(trail))
+  claim are_faithful_to(result, readings, trail.history)
+  claim agree_before(old @bursts.decided(before), before, readings)
+  claim @reached(trail) == readings.points.size - 1
+
+  proof fit_after_finish(@bursts, before, @reached(trail))
+  proof stays_without_wild(trail.history, @bursts.decided(before), before, readings)
   var segments = List<Segment>()
-  loop {
-    decreases @bursts.end - @bursts.decided()
-    invariant @fit(trail, rules) and @are_at_rest(trail)
-    invariant @bursts.readings == old @bursts.readings
-    invariant is_unbroken(segments, old @bursts.reached, @bursts.reached)
-    invariant are_faithful_to(segments, @bursts.readings, trail.history)
+  @follow_waiting(
+    edit segments,
+    edit trail,
+    rules,
+    proof_only(readings),
+    proof_only(@reached(trail)),
+  )
+  segments.append(@settle(edit trail, rules, proof_only(readings), is_closing: true))
+  segments
+}
 
-    position = @bursts.next(rules.landmarks) else return segments
+// Follows the positions that are still waiting at a monument or a finish, and adds to the segments,
+// which begin at the number `from`.
+fn Stages.follow_waiting(
+  edit self,
+  edit segments: List<Segment>,
+  edit trail: Trail,
+  rules: Rules,
+  readings: ProofOnly<Readings>,
+  from: ProofOnly<Int>,
+) {
+  proved require @fit(trail, rules, readings) and @have_kept_up(trail, readings)
+  proved require ends_closed(readings) and readings.points.size <= 1 << 56
+  proved require is_unbroken(segments, from, @reached(trail))
+  proved require are_faithful_to(segments, readings, trail.history)
+  claim @fit(trail, rules, readings) and @are_at_rest(trail, readings)
+  claim is_unbroken(segments, from, @reached(trail))
+  claim are_faithful_to(segments, readings, trail.history)
+
+  while @bursts.next(rules, readings, proof_only(@reached(trail))) is some(position) {
+    decreases @bursts.waiting_count()
+    invariant @fit(trail, rules, readings) and @have_kept_up(trail, readings)
+    invariant is_unbroken(segments, from, @reached(trail))
+    invariant are_faithful_to(segments, readings, trail.history)
+
     spec before = trail.history
-    settled = @follow(position, edit trail, rules)
-    prove every segment in segments { is_faithful(segment, @bursts.readings, trail.history) } by {
-      stays_faithful(segment, @bursts.readings, before, trail.history)
+    settled = @follow(position, edit trail, rules, readings)
+    prove every segment in segments { is_faithful(segment, readings, trail.history) } by {
+      stays_faithful(segment, readings, before, trail.history)
     }
 
     segments.append(settled)
   }
 }
 
-fn Stages.follow(edit self, position: Vertex, edit trail: Trail, rules: Rules) -> List<Segment> {
-  proved require @fit(trail, rules) and @bursts.has_passed(position, trail.last_number())
+// The later stages get one position at a time, so they do just what they'd do if the wild ones had
+// never been pushed.
+fn Stages.follow(
+  edit self,
+  position: Position,
+  edit trail: Trail,
+  rules: Rules,
+  readings: ProofOnly<Readings>,
+) -> List<Segment> {
+  proved require @fit(trail, rules, readings) and readings.points.size <= 1 << 56
+  proved require @bursts.has_passed(position, trail.last_number(), readings)
   proved require trail.has_no_monument_between(@line.reached, trail.end())
-  claim @fit(trail, rules) and @are_at_rest(trail) and @bursts.is_as_far_as(old @bursts)
+  claim @fit(trail, rules, readings) and @have_kept_up(trail, readings)
+  claim @bursts.decided(readings) == old @bursts.decided(readings)
   claim grows_into(old trail.history, trail.history)
   claim (old trail.history).numbers.is_prefix_of(trail.history.numbers)
-  claim is_unbroken(result, old @bursts.reached, @bursts.reached)
-  claim are_faithful_to(result, @bursts.readings, trail.history)
+  claim is_unbroken(result, old @reached(trail), @reached(trail))
+  claim are_faithful_to(result, readings, trail.history)
 
   trail.add(position)
   proof steps_stay_true(@retracings, old trail.history, trail.history)
-  @settle(edit trail, rules, is_closing: position.is_monument)
+  @settle(edit trail, rules, readings, is_closing: position.is_monument)
 }
 
-fn Stages.settle(edit self, edit trail: Trail, rules: Rules, is_closing: Bool) -> List<Segment> {
+fn Stages.settle(
+  edit self,
+  edit trail: Trail,
+  rules: Rules,
+  readings: ProofOnly<Readings>,
+  is_closing: Bool,
+) -> List<Segment> {
   proved require trail.has_no_monument_between(@line.reached, trail.end() - 1)
-  proved require trail.end() > 0 and @fit(trail, rules)
-  proved require trail.last_number() == @bursts.decided() - 1
-  claim @fit(trail, rules) and identical(trail.history, old trail.history)
-  claim @bursts.is_as_far_as(old @bursts)
-  claim is_unbroken(result, old @bursts.reached, @bursts.reached)
+  proved require trail.end() > 0 and @fit(trail, rules, readings)
+  proved require trail.last_number() == @bursts.decided(readings) - 1
+  claim @fit(trail, rules, readings) and identical(trail.history, old trail.history)
+  claim @bursts.decided(readings) == old @bursts.decided(readings)
+  claim is_unbroken(result, old @reached(trail), @reached(trail))
     and @line.reached >= old @line.reached
   claim if is_closing { @line.reached == trail.end() - 1 }
-  claim are_faithful_to(result, @bursts.readings, trail.history)
+  claim are_faithful_to(result, readings, trail.history)
 
   moving = @pauses.sift(edit trail, rules.landmarks, is_closing)
   @line.offer(@retracings.sift(moving, edit trail, rules.landmarks, is_closing))
-  var segments = @line.settle(trail, rules, @bursts.readings, is_closing)
+  var segments = @line.settle(trail, rules, readings, is_closing)
   @bursts.give_held(
     edit segments,
+    readings,
     proof_only(trail.history),
-    proof_only(trail.number_at(@line.reached)),
+    proof_only(old @reached(trail)),
+    proof_only(@reached(trail)),
   )
   if not segments.is_empty() {
     trail.forget_before(min(@retracings.oldest(), min(@line.reached, @pauses.start)))

@@ -6,6 +6,7 @@
 
 import ./grid { Point }
 import ./limits { Limits }
+import ./logbook { Position }
 import ./meaning {
   History, Run, Trip, is_beside, is_in_pause, is_justified, is_pause, is_retraced, is_retraced_by,
 }
@@ -56,6 +57,7 @@ pub type Trail {
   claim every i, number in @history.numbers {
     every j in 0..i { @history.numbers[j] < number }
   }
+  claim @first + @points.size <= (@history.numbers.last() else -1) + 1
   claim every index, role in @roles { role.is_true_of(@first + index, @history) }
 
 pub fn Trail.new(limits: ProofOnly<Limits>) -> Trail {
@@ -71,10 +73,10 @@ pub spec fn Trail.has(self, rank: Int) -> Bool { @first <= rank < @first + @poin
 pub spec fn Trail.number_at(self, rank: Int) -> Int { @history.numbers.get(rank) else 0 }
 pub spec fn Trail.last_number(self) -> Int { @history.numbers.last() else -1 }
 
-pub fn Trail.add(edit self, position: Vertex) {
+pub fn Trail.add(edit self, position: Position) {
   proved require @end() < 1 << 56 and position.number > @last_number()
 
-  Vertex { number, point, is_monument } = position
+  Position { number, point, is_monument } = position
   @points.push(point)
   @is_monument.push(is_monument)
   @numbers.push(number)

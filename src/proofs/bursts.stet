@@ -4,31 +4,27 @@ part of bursts
 
 // Whether the waiting positions are the last of the readings, and only the very last can be a
 // monument or a finish.
-spec fn Bursts.has_readings(self) -> Bool {
-  Readings { limits, points, is_monument, is_finish, .. } = @readings
-  @length == limits.burst_length
-    and @jump == limits.jump_distance
-    and points.size == @end
-    and is_monument.size == @end
-    and is_finish.size == @end
-    and @waiting.size <= min(@end, @length + 1)
-    and @last_passed == points.get(@decided() - 1)
+spec fn Bursts.has_readings(self, readings: Readings) -> Bool {
+  Readings { limits, points, is_monument, is_finish, .. } = readings
+  first = @decided(readings)
+  is_monument.size == points.size
+    and is_finish.size == points.size
+    and @waiting.size <= min(points.size, limits.burst_length + 1)
+    and @last_passed == points.get(first - 1)
     and every i, position in @waiting {
-      position.number == @decided() + i and was_pushed(position, @readings)
+      position.number == first + i and position.is_among(readings)
     }
-    and every number in @decided()..@end {
-      is_monument_or_finish(number, @readings) == (@is_closing and number == @end - 1)
-    }
+    and every number in first..points.size - 1 { not is_monument_or_finish(number, readings) }
 }
 
 // Whether it has tried the same positions as A that the definition does, and none too soon.
-spec fn Bursts.is_on_track(self) -> Bool {
-  last = @decided() - 1
-  hop = hop_to(last, @readings)
+spec fn Bursts.is_on_track(self, readings: Readings) -> Bool {
+  last = @decided(readings) - 1
+  hop = hop_to(last, readings)
   if last <= 0 { return @held_until == 0 }
   hop.last == max(@held_until, last)
-    and not is_wild(last, @readings)
-    and is_closed(hop.first, @readings)
+    and not is_wild(last, readings)
+    and is_closed(hop.first, readings)
 }
 
 // Whether no later position can be the B of a burst after this A.
@@ -57,15 +53,23 @@ pub spec fn agree_before(count: Int, before: Readings, after: Readings) -> Bool 
   }
 }
 
-proof fn decisions_stay(bursts: Bursts, after: Readings) {
-  spec before = bursts.readings
-  spec last = bursts.decided() - 1
+// A finish changes nothing that was decided, so there's nothing to do but let the rest go on.
+pub proof fn fit_after_finish(bursts: Bursts, readings: Readings, reached: Int) {
+  require bursts.fit(readings, reached)
+  claim bursts.fit(readings.finished(), reached)
+  claim agree_before(bursts.decided(readings), readings, readings.finished())
 
-  require carries_on(before, after)
+  decisions_stay(bursts, reached, readings, readings.finished())
+}
 
-  claim agree_before(bursts.decided(), before, after)
+proof fn decisions_stay(bursts: Bursts, reached: Int, before: Readings, after: Readings) {
+  spec last = bursts.decided(before) - 1
+
+  require bursts.fit(before, reached), carries_on(before, after)
+
+  claim agree_before(bursts.decided(before), before, after)
   claim last <= 0 or is_closed(hop_to(last, after).first, after)
-  claim are_the_held(bursts.held.items(), bursts.reached, last, after)
+  claim are_the_held(bursts.held.items(), reached, last, after)
 
   hops_stay(last, before, after)
   prove every burst in bursts.held.items() { is_held(burst, after) }
