@@ -59,7 +59,7 @@ fn Retracings.gap(self, trail: Trail, index: Size) -> F64 {
 
     next = if at < tip { at + 1 } else { at - 1 }
     distance = @distance_to_way(trail, @steps[index].point, max(at, next))
-    if gap <= F64(@width) and distance > F64(2 * @width) { break }
+    if gap <= F64(@width) and distance > F64(@clearance()) { break }
     (at, gap) = (next, min(gap, distance))
   }
 
@@ -87,7 +87,7 @@ fn Retracings.cut_at_junction(self, trail: Trail) -> Cut? {
   claim if result is some(cut) { @can_cut(cut) }
 
   Zip { first, tip, foot, last, .. } = @zip
-  if not @is_near(foot, tip, @length + 2 * @width) { return none }
+  if not @is_near(foot, tip, @length + @max_overrun()) { return none }
 
   Partings { out, back, junction } = @partings(trail)
   if not @stays_near(trail, junction) { return none }
@@ -104,7 +104,7 @@ fn Retracings.cut_at_junction(self, trail: Trail) -> Cut? {
 
   // The zip may have taken in the foot of another trip, which is short only from there.
   for at in first..last + 1 {
-    if @steps[at].is_foot() and @is_near(at, junction, 2 * @width) and @can_be_foot(at) {
+    if @steps[at].is_foot() and @is_near(at, junction, @max_overrun()) and @can_be_foot(at) {
       return Cut { before, foot: at, after }
     }
   }

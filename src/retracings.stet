@@ -105,6 +105,22 @@ pub fn Retracings.new(length: Distance, width: Distance) -> Retracings {
   Retracings { length, width }
 }
 
+// No short retracing is farther across than this.
+fn Retracings.max_span(self) -> Int { 2 * @length }
+
+// The two sides of any corner match for a little way, so a zip has to be deeper than this.
+fn Retracings.corner_depth(self) -> Int { 2 * @width }
+
+// Two readings may each be a width from one place, so only those farther apart are clearly apart.
+fn Retracings.clearance(self) -> Int { 2 * @width }
+
+// How far one end of a zip can get ahead of the other, around a corner.
+fn Retracings.max_lead(self) -> Int { 2 * @width }
+
+// How far from its junction a zip's foot can be. The zip runs on for a width after its two ways
+// have parted, or for longer if they part at a slant.
+fn Retracings.max_overrun(self) -> Int { 2 * @width }
+
 // The earliest position that it may still look at.
 pub fn Retracings.oldest(self) -> Rank { @steps.first()?.first else 0 }
 
@@ -144,7 +160,7 @@ pub fn Retracings.sift(
     decreases (@work_left().0, @work_left().1, @work_left().2, @work_left().3)
 
     match @next_match(trail) {
-      some(index) if @is_near(index, @zip.tip, 2 * @length) => @extend_zip(index, proof_only(trail))
+      some(index) if @is_near(index, @zip.tip, @max_span()) => @extend_zip(index, proof_only(trail))
       some(_) => @skip_zip()  // It's a long retracing, so even its tip stays.
       none => @end_zip(edit trail, landmarks)
     }
@@ -237,13 +253,13 @@ fn Retracings.is_behind(self, trail: Trail, index: Size) -> Bool {
 
   // So near the tip, a slow walk straight on would pass for a retracing.
   Zip { first, tip, foot, last, .. } = @zip
-  if @is_near(foot, tip, 2 * @width) { return false }
+  if @is_near(foot, tip, @corner_depth()) { return false }
 
   is_way_out = index < tip
   var back = 1
   while back <= if is_way_out { last - tip } else { tip - first } {
     passed = if is_way_out { last + 1 - back } else { first - 1 + back }
-    if not @is_near(index, passed, 2 * @width) { break }
+    if not @is_near(index, passed, @max_lead()) { break }
     if @is_match(trail, index, if is_way_out { passed } else { passed + 1 }) { return true }
     back *= 2
   }
@@ -303,7 +319,7 @@ fn Retracings.is_at_junction(self, trail: Trail, index: Size, to: Size) -> Bool 
 fn Retracings.heads_back(self, index: Size) -> Bool {
   proved require @zip_fits() and @zip.last < @steps.size and index < @steps.size
 
-  @depth(index) <= @depth(@zip.foot) and not @is_near(index, @zip.foot, 2 * @width)
+  @depth(index) <= @depth(@zip.foot) and not @is_near(index, @zip.foot, @clearance())
 }
 
 // Whether a step is beside the way from the tip to the foot.
@@ -422,12 +438,12 @@ fn Retracings.find_cut(self, trail: Trail) -> Cut? {
   @cut_at_junction(trail)
 }
 
-// The two sides of any corner match for a little way, though nothing was retraced.
+// Whether the zip is more than a corner, as seen from a foot.
 fn Retracings.is_deep(self, foot: Size) -> Bool {
   proved require @zip_fits() and @zip.tip < @steps.size - 1 and foot < @steps.size
 
   matched = @steps[@zip.first..@zip.last + 1]
-  matched.any(step => not step.point.is_near(@steps[foot].point, 2 * @width))
+  matched.any(step => not step.point.is_near(@steps[foot].point, @corner_depth()))
     and not @is_near(foot, @zip.tip, @width)
 }
 
@@ -548,12 +564,12 @@ fn Retracings.release(edit self, trail: Trail, is_closing: Bool) -> List<Rank> {
   released
 }
 
-// No retracing is more than twice the length across, so a step that far from the tip is safe.
+// Whether no short retracing could reach back to a step, since the tip is too far from it.
 fn Retracings.is_left_behind(self, index: Size) -> Bool {
   proved require @zip_fits() and @steps.size > 0
 
   index < min(@zip.first, @steps.size)
-    and not @is_near(index, min(@zip.tip, @steps.size - 1), 2 * @length)
+    and not @is_near(index, min(@zip.tip, @steps.size - 1), @max_span())
 }
 
 fn Retracings.forget(edit self, count: Size, trail: ProofOnly<Trail>) {
