@@ -80,52 +80,3 @@ fn Retracings.distance_to_way(self, trail: Trail, point: Point, to: Size) -> F64
 
   distance
 }
-
-// Returns the cut for a zip that's too long from its foot, if it's short from its junction.
-fn Retracings.cut_at_junction(self, trail: Trail) -> Cut? {
-  proved require @can_zip(trail)
-  claim if result is some(cut) { @can_cut(cut) }
-
-  Zip { first, tip, foot, last, .. } = @zip
-  if not @is_near(foot, tip, @length + @max_overrun()) { return none }
-
-  Partings { out, back, junction } = @partings(trail)
-  if not @stays_near(trail, junction) { return none }
-
-  // What the zip matched beyond the junction is part of the line, so it stays.
-  (before, after) = @zip_neighbors()
-  if @can_be_foot(junction) {
-    if @steps[out].point == @steps[back].point {
-      return Cut { before: out, foot: junction, after: back }
-    }
-
-    return Cut { before: max(out - 1, before), foot: junction, after: min(back + 1, after) }
-  }
-
-  // The zip may have taken in the foot of another trip, which is short only from there.
-  for at in first..last + 1 {
-    if @steps[at].is_foot() and @is_near(at, junction, @max_overrun()) and @can_be_foot(at) {
-      return Cut { before, foot: at, after }
-    }
-  }
-
-  none
-}
-
-// Whether the zip's own steps are within the length of one. A pause may be hiding the real tip, so
-// the ways through those count too.
-fn Retracings.stays_near(self, trail: Trail, index: Size) -> Bool {
-  proved require @can_zip(trail) and index < @steps.size
-
-  center = @steps[index].point
-  @steps[@zip.first + 1..@zip.last + 1].all(
-    step => step.point.is_near(center, @length)
-      and step.approach.all(rank => trail.point(rank).is_near(center, @length))
-  )
-}
-
-fn Retracings.can_be_foot(self, index: Size) -> Bool {
-  proved require @zip_fits() and @zip.tip < @steps.size - 1 and index < @steps.size
-
-  @is_deep(index) and @is_short_from(index)
-}
