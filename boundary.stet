@@ -16,7 +16,7 @@ import ./src/meaning {
   is_repeat, is_unbroken, is_wild, is_without_wild,
 }
 import ./src/pauses { Pauses }
-import ./src/retracings { Retracings, steps_stay_true }
+import ./src/retracings { Arrival, Retracings, steps_stay_true }
 import ./src/segment { Rules, Segment, permitted_is_faithful, stays_faithful }
 import ./src/trail { Trail, grows_into, leads }
 
@@ -353,7 +353,7 @@ fn Stages.finish(
     proof_only(readings),
     proof_only(@reached(trail)),
   )
-  segments.append(@settle(edit trail, rules, proof_only(readings), is_closing: true))
+  segments.append(@settle(edit trail, rules, proof_only(readings), :finish))
   segments
 }
 
@@ -412,7 +412,7 @@ fn Stages.follow(
 
   trail.add(position)
   proof steps_stay_true(@retracings, old trail.history, trail.history)
-  @settle(edit trail, rules, readings, is_closing: position.is_monument)
+  @settle(edit trail, rules, readings, if position.is_monument { :monument } else { :position })
 }
 
 fn Stages.settle(
@@ -420,7 +420,7 @@ fn Stages.settle(
   edit trail: Trail,
   rules: Rules,
   readings: ProofOnly<Readings>,
-  is_closing: Bool,
+  arrival: Arrival,
 ) -> List<Segment> {
   proved require trail.has_no_monument_between(@line.reached, trail.end() - 1)
   proved require trail.end() > 0 and @fit(trail, rules, readings)
@@ -429,12 +429,12 @@ fn Stages.settle(
   claim @bursts.decided(readings) == old @bursts.decided(readings)
   claim is_unbroken(result, old @reached(trail), @reached(trail))
     and @line.reached >= old @line.reached
-  claim if is_closing { @line.reached == trail.end() - 1 }
+  claim if arrival.is_closing { @line.reached == trail.end() - 1 }
   claim are_faithful_to(result, readings, trail.history)
 
-  moving = @pauses.sift(edit trail, rules.landmarks, is_closing)
-  @line.offer(@retracings.sift(moving, edit trail, rules.landmarks, is_closing))
-  var segments = @line.settle(trail, rules, readings, is_closing)
+  moving = @pauses.sift(edit trail, rules.landmarks, arrival.is_closing)
+  @line.offer(@retracings.sift(moving, edit trail, rules.landmarks, arrival))
+  var segments = @line.settle(trail, rules, readings, arrival.is_closing)
   @bursts.give_held(
     edit segments,
     readings,

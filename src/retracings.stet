@@ -14,7 +14,14 @@ import ./outline { keep_corners, surround }
 import ./trail { Rank, Trail, grows_into, leads, pauses_and_legs_stay }
 
 part retracings/steps, retracings/zip, retracings/tips, retracings/cuts, retracings/junctions
-part retracings/release, proofs/retracings
+part retracings/release, retracings/finishes, proofs/retracings
+
+// What has just come in. One that's closing settles the line at once.
+pub table Arrival | is_closing: Bool {
+  position        | false
+  monument        | true
+  finish          | true
+}
 
 pub type Retracings {
   length: Distance,
@@ -69,14 +76,14 @@ fn Retracings.max_overrun(self) -> Int { 2 * @width }
 // The earliest position that it may still look at.
 pub fn Retracings.oldest(self) -> Rank { @steps.first()?.first else 0 }
 
-// Takes the ranks of more positions, and returns those that are now sure to be kept. If
-// `is_closing`, it decides them all, and keeps the last.
+// Takes the ranks of more positions, and returns those that are now sure to be kept. If the
+// arrival is closing, it decides them all, and keeps the last.
 pub fn Retracings.sift(
   edit self,
   ranks: [Rank],
   edit trail: Trail,
   landmarks: Landmarks,
-  is_closing: Bool,
+  arrival: Arrival,
 ) -> List<Rank> {
   spec given = ranks.last() else old @last_given()
   proved require @fit(trail) and trail.first <= @last_kept()
@@ -89,7 +96,7 @@ pub fn Retracings.sift(
   claim @are_true_to(trail.history)
   claim trail.history == old trail.history and trail.first == old trail.first
   claim @fit(trail) and @last_given() == given and leads(result, old @last_kept(), @last_kept())
-  claim if is_closing { @last_kept() == given }
+  claim if arrival.is_closing { @last_kept() == given }
   claim trail.first <= @oldest()
 
   if @steps.is_empty() { @add(trail, trail.first) }
@@ -100,51 +107,36 @@ pub fn Retracings.sift(
     @add(trail, rank)
   }
 
-  while @zip.tip < @steps.size - 1 and (@zip.last < @steps.size - 1 or is_closing) {
+  while @zip.tip < @steps.size - 1 and (@zip.last < @steps.size - 1 or arrival.is_closing) {
     invariant @fit(trail) and @steps.size > 0
     decreases (@work_left().0, @work_left().1, @work_left().2, @work_left().3)
 
-    match @next_match(trail) {
-      some(index) if @is_near(index, @zip.tip, @max_span()) => @extend_zip(index, proof_only(trail))
-      some(_) => @skip_zip()  // It's a long retracing, so even its tip stays.
-      none => @end_zip(edit trail, landmarks)
+    if @next_match(trail) is some(index) {
+      @take_match(index, proof_only(trail))
+    } else if @is_checking() {
+      @continue_check(trail)
+    } else {
+      @end_zip(edit trail, landmarks)
     }
   }
 
-  @release(trail, is_closing)
+  @release(arrival, proof_only(trail))
 }
 
 // Removes the zip if it's a short retracing and no landmark holds it, and goes on to another tip.
 fn Retracings.end_zip(edit self, edit trail: Trail, landmarks: Landmarks) {
-  proved require @can_zip(trail) and @are_true_to(trail.history)
+  proved require @can_zip(trail) and @are_true_to(trail.history) and not @is_checking()
   claim trail.history == old trail.history and trail.first == old trail.first
   claim @fit(trail) and @are_true_to(trail.history) and @steps.size > 0
   claim @last_kept() == old @last_kept() and @last_given() == old @last_given()
   claim @work_left() < old @work_left()
 
   cut = @find_cut(trail) else return @try_next_tip()
-  if @zip.scope is :whole {
-    @zip_unsettled_again(proof_only(trail))
-  } else if not @can_join(cut.before, cut.foot, landmarks)
-      or not @can_join(cut.foot, cut.after, landmarks) {
+  if not @landmarks_allow(cut, landmarks) {
     @try_next_tip()
-  } else if @zip.scope is :unsettled and 0 < @settled and @zip.first == @settled {
-    @zip.scope = :whole
+  } else if @needs_check() {
+    @begin_check()
   } else {
     @remove_zip(cut, edit trail)
   }
-}
-
-// The settled steps that the zip went over are part of a short trip, and can't make another long.
-// So they're forgotten, or a finish at each lap of some pacing would take quadratic time.
-fn Retracings.zip_unsettled_again(edit self, trail: ProofOnly<Trail>) {
-  proved require @can_zip(trail) and @are_true_to(trail.history) and @zip.scope is :whole
-  claim @fit(trail) and @are_true_to(trail.history) and @steps.size > 0
-  claim @last_kept() == old @last_kept() and @last_given() == old @last_given()
-  claim @work_left() < old @work_left()
-
-  count = max(@settled - @zip.first - 1, 0)
-  @steps.remove_range(@settled - count, @settled)
-  @settled -= count
-  @zip = Zip { ..Zip.at(@zip.tip - count), scope: :checked }
 }

@@ -86,8 +86,7 @@ spec fn Retracings.is_next_to_zip(self, index: Int) -> Bool {
 // Whether a step was passed on the zip's other way too. That isn't needed of a zip over the whole
 // way out, which removes nothing.
 spec fn Retracings.is_matched(self, index: Int, history: History) -> Bool {
-  @zip.scope is :whole
-    or is_passed_twice(@steps[index].rank, @zipped(), @steps[@zip.tip].rank, history)
+  @is_checking() or is_passed_twice(@steps[index].rank, @zipped(), @steps[@zip.tip].rank, history)
 }
 
 spec fn Retracings.zip_is_matched(self, history: History) -> Bool {
@@ -169,7 +168,7 @@ proof fn near_is_matched(retracings: Retracings, trail: Trail, index: Int, other
 
   require retracings.can_zip(trail), retracings.are_true_to(trail.history)
   require 0 <= index < retracings.steps.size
-  require retracings.zip.scope is :whole or retracings.zipped().has(other)
+  require retracings.is_checking() or retracings.zipped().has(other)
   require rank < tip <= other or other <= tip < rank
   require are_near(retracings.width, points[rank], points[other])
 
@@ -181,7 +180,7 @@ proof fn near_is_matched(retracings: Retracings, trail: Trail, index: Int, other
     Run { first: other - 1, last: other }
   }
 
-  if retracings.zip.scope is not :whole {
+  if not retracings.is_checking() {
     ends_are_within(retracings.width, points[rank], points[leg.first], points[leg.last])
     prove is_beside(rank, leg, trail.history)
   }
@@ -206,7 +205,7 @@ proof fn ends_are_within(limit: Int, p: Point, a: Point, b: Point) {
 
 proof fn cut_is_retraced(retracings: Retracings, trail: Trail, cut: Cut) {
   require retracings.can_zip(trail), retracings.are_true_to(trail.history)
-  require retracings.can_cut(cut), retracings.zip.scope is not :whole
+  require retracings.can_cut(cut), not retracings.is_checking()
 
   claim is_retracing(retracings.trip(cut.foot), trail.history)
   claim every i in cut.before + 1..cut.after {
@@ -218,7 +217,7 @@ proof fn cut_is_retraced(retracings: Retracings, trail: Trail, cut: Cut) {
 
 proof fn trip_is_short(retracings: Retracings, trail: Trail, index: Int) {
   require retracings.can_zip(trail), retracings.are_true_to(trail.history)
-  require retracings.is_trip_from(index), retracings.zip.scope is not :whole
+  require retracings.is_trip_from(index), not retracings.is_checking()
   claim is_short(retracings.trip(index).run, retracings.trip(index).foot, trail.history)
 
   Retracings { steps, length, .. } = retracings
@@ -242,7 +241,7 @@ proof fn foot_is_true(retracings: Retracings, trail: Trail, cut: Cut, foot: Step
   spec steps = retracings.steps
 
   require retracings.can_zip(trail), retracings.are_true_to(trail.history)
-  require retracings.can_cut(cut), retracings.zip.scope is not :whole
+  require retracings.can_cut(cut), not retracings.is_checking()
   require foot.is_merger_of(steps, cut)
 
   claim foot.is_true_to(trail.history)

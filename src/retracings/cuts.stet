@@ -83,6 +83,12 @@ fn Retracings.stays_near(self, trail: Trail, index: Size) -> Bool {
   )
 }
 
+fn Retracings.landmarks_allow(self, cut: Cut, landmarks: Landmarks) -> Bool {
+  proved require cut.before <= cut.foot <= cut.after < @steps.size
+
+  @can_join(cut.before, cut.foot, landmarks) and @can_join(cut.foot, cut.after, landmarks)
+}
+
 fn Retracings.can_join(self, from: Size, to: Size, landmarks: Landmarks) -> Bool {
   proved require from <= to < @steps.size
 
@@ -91,7 +97,7 @@ fn Retracings.can_join(self, from: Size, to: Size, landmarks: Landmarks) -> Bool
 
 fn Retracings.remove_zip(edit self, cut: Cut, edit trail: Trail) {
   proved require @can_zip(trail) and @are_true_to(trail.history)
-  proved require @can_cut(cut) and @zip.scope is not :whole
+  proved require @can_cut(cut) and not @is_checking()
   claim @are_true_to(trail.history)
   claim trail.history == old trail.history and trail.first == old trail.first
   claim @fit(trail) and 0 < @steps.size < old @steps.size

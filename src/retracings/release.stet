@@ -2,16 +2,17 @@
 
 part of retracings
 
-// Decides the steps that have been left behind, or all if `is_closing`, and returns their ranks.
-fn Retracings.release(edit self, trail: Trail, is_closing: Bool) -> List<Rank> {
+// Decides the steps that have been left behind, or all if the arrival is closing, and returns their
+// ranks.
+fn Retracings.release(edit self, arrival: Arrival, trail: ProofOnly<Trail>) -> List<Rank> {
   proved require @fit(trail) and @are_true_to(trail.history) and @steps.size > 0
   claim @fit(trail) and @are_true_to(trail.history)
   claim @last_given() == old @last_given() and leads(result, old @last_kept(), @last_kept())
-  claim if is_closing { @last_kept() == @last_given() }
+  claim if arrival.is_closing { @last_kept() == @last_given() }
   claim @steps.size > 0
 
   was_settled = @settled
-  if is_closing {
+  if arrival.is_closing {
     @settled = @steps.size - 1
     @zip = Zip.at(@steps.size)
   }
@@ -24,15 +25,14 @@ fn Retracings.release(edit self, trail: Trail, is_closing: Bool) -> List<Rank> {
 
   released = @steps[was_settled + 1..@settled + 1].map(step => step.rank)
 
-  // A monument ends a retracing, but a finish doesn't. Settled steps are forgotten half at a time,
-  // or finishing at every position would shift them all each time.
-  is_at_monument = is_closing and trail.vertex(@steps[@settled].rank).is_monument
-  if is_at_monument or (not is_closing and @settled > was_settled) {
-    @forget(@settled, proof_only(trail))
-  } else if @settled > 1 and @is_left_behind(@settled / 2) {
-    @forget(@settled / 2, proof_only(trail))
+  // No retracing goes back past a monument, or past a step that has been left behind.
+  stale = match arrival {
+    :monument => @settled
+    :position if @settled > was_settled => @settled
+    :position | :finish => @stale_count()
   }
 
+  if stale > 0 { @forget(stale, trail) }
   released
 }
 

@@ -6,11 +6,6 @@ part of retracings
 // `bend`, which starts at the tip, and moves up to the foot whenever the ways curve back toward it.
 type Zip { first: Size, tip: Size, bend: Size, foot: Size, last: Size, scope: Scope = :unsettled }
 
-// Steps that a finish has settled can't be removed, but they can show that a retracing is long. So
-// a short zip that has reached them goes on over the `whole` way out. If it's still short, it's
-// zipped again as `checked`, and only what's unsettled goes.
-type Scope = unsettled | whole | checked
-
 fn Zip.at(tip: Size) -> Zip { Zip { first: tip, tip, bend: tip, foot: tip, last: tip } }
 
 fn Zip.moved_back(self, count: Size) -> Zip {
@@ -31,8 +26,7 @@ fn Zip.moved_back(self, count: Size) -> Zip {
 fn Retracings.zip_neighbors(self) -> (Size, Size) {
   proved require @steps.size > 0
 
-  floor = if @zip.scope is :whole { 0 } else { @settled }
-  (max(@zip.first - 1, floor), min(@zip.last + 1, @steps.size - 1))
+  (max(@zip.first - 1, @floor()), min(@zip.last + 1, @steps.size - 1))
 }
 
 // The square of a step's distance from the bend.
@@ -60,14 +54,6 @@ fn Retracings.next_match(self, trail: Trail) -> Size? {
   if matches_after { return after }
   if before < first and @is_behind(trail, before) { return before }
   if after > last and @is_behind(trail, after) { return after }
-
-  // A finish settles the first readings of a stop before they can be a pause. They wander to and
-  // fro, so the way back may have gone by already.
-  is_back_ahead = @zip.foot > @zip.tip
-  if @zip.scope is :whole and before < first and is_back_ahead and @is_on_zip(before) {
-    return before
-  }
-
   none
 }
 
@@ -162,10 +148,13 @@ fn Retracings.is_on_zip(self, index: Size) -> Bool {
   false
 }
 
-fn Retracings.extend_zip(edit self, index: Size, trail: ProofOnly<Trail>) {
+// Extends the zip, unless that makes it a long retracing. Then even its tip stays.
+fn Retracings.take_match(edit self, index: Size, trail: ProofOnly<Trail>) {
   proved require @can_zip(trail) and @are_true_to(trail.history)
   proved require @is_next_to_zip(index) and @is_matched(index, trail.history)
   claim @fit(trail) and @are_true_to(trail.history)
+
+  if not @is_near(index, @zip.tip, @max_span()) { return @skip_zip() }
 
   if @heads_back(index) { @zip.bend = @zip.foot }
   if @depth(index) > @depth(@zip.foot) { @zip.foot = index }
