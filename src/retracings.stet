@@ -14,7 +14,7 @@ import ./outline { keep_corners, surround }
 import ./trail { Rank, Trail, grows_into, leads, pauses_and_legs_stay }
 
 part retracings/steps, retracings/zip, retracings/tips, retracings/cuts, retracings/junctions
-part retracings/release, retracings/finishes, proofs/retracings
+part retracings/release, retracings/forks, retracings/finishes, proofs/retracings
 
 // What has just come in. One that's closing settles the line at once.
 pub table Arrival | is_closing: Bool {
@@ -33,8 +33,8 @@ pub type Retracings {
   zip: Zip = Zip.at(1),
   // Up to this position, a jammed zip has had its one retry. More could take quadratic time.
   retried_to: Rank = 0,
-  // The latest zip that turned back and wasn't removed. It may have stopped at a second branch.
-  stalled: Stall? = none,
+  // What may be a fork's first branch.
+  branch: Branch? = none,
 }
 
 // The latest position that's sure to be kept, and the latest that has come in.

@@ -110,7 +110,7 @@ fn Retracings.remove_zip(edit self, cut: Cut, edit trail: Trail) {
   proof foot_is_true(old self, trail, cut, merged)
   if foot < after { @remove_between(foot, after, edit trail) }
   if before < foot { @remove_between(before, foot, edit trail) }
-  @zip = Zip.at(@next_tip(before))
+  @zip = Zip.at(@freed_branch(before) else (before + 1))
   proof foot_fills_gap(old self, self, trail, cut, merged)
 }
 
