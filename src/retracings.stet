@@ -13,8 +13,9 @@ import ./meaning {
 import ./outline { keep_corners, surround }
 import ./trail { Rank, Trail, grows_into, leads, pauses_and_legs_stay }
 
-part retracings/steps, retracings/zip, retracings/tips, retracings/cuts, retracings/junctions
-part retracings/release, retracings/forks, retracings/finishes, proofs/retracings
+part retracings/steps, retracings/ways, retracings/zip, retracings/tips, retracings/cuts
+part retracings/junctions, retracings/release, retracings/forks, retracings/finishes
+part proofs/retracings
 
 // What has just come in. One that's closing settles the line at once.
 pub table Arrival | is_closing: Bool {

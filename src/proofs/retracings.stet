@@ -9,13 +9,25 @@ spec fn Retracings.steps_fit(self, trail: Trail) -> Bool {
       and every j in 0..i { @steps[j].last < step.first }
   }
     and every to in 1..@steps.size {
-      goes_along(@steps[to].approach, @steps[to - 1].leg_to(@steps[to]))
+      goes_along(@steps[to].through_pause, @steps[to - 1].leg_to(@steps[to]))
     }
 }
 
 // Whether the positions are all in the run, in order.
-spec fn goes_along(way: [Rank], run: Run) -> Bool {
-  every rank in way { run.has(rank) } and every at in 1..way.size { way[at - 1] < way[at] }
+spec fn goes_along(path: [Rank], run: Run) -> Bool {
+  every rank in path { run.has(rank) } and every at in 1..path.size { path[at - 1] < path[at] }
+}
+
+spec fn Way.is_on(self, trail: Trail) -> Bool {
+  trail.has(@from) and trail.has(@to) and every rank in @through_pause { trail.has(rank) }
+}
+
+// Whether the line between some two positions of the run is at most `limit` from a point.
+spec fn goes_by(run: Run, point: Point, limit: Int, history: History) -> Bool {
+  any part: Run {
+    0 <= run.first <= part.first < part.last <= run.last < history.points.size
+      and is_within(limit, point, history.points[part.first], history.points[part.last])
+  }
 }
 
 spec fn Retracings.zip_fits(self) -> Bool {
@@ -130,7 +142,7 @@ spec fn Step.is_merger_of(self, steps: [Step], cut: Cut) -> Bool {
   @rank == steps[cut.foot].rank
     and @point == steps[cut.foot].point
     and @first == steps[cut.start()].first
-    and @approach == steps[cut.start()].approach
+    and @through_pause == steps[cut.start()].through_pause
     and @last == steps[cut.end() - 1].last
     and @first <= @junction <= @last
     and every i in cut.start()..cut.end() { @holds(steps[i]) }
@@ -144,20 +156,16 @@ spec fn Retracings.trip(self, index: Int) -> Trip {
 }
 
 // A step that's beside part of a leg across the tip has been passed twice.
-proof fn beside_is_matched(retracings: Retracings, trail: Trail, index: Int, to: Int, part: Run) {
+proof fn beside_is_matched(retracings: Retracings, trail: Trail, index: Int, to: Int) {
   spec steps = retracings.steps
   spec leg = steps[to - 1].leg_to(steps[to])
 
   require retracings.can_zip(trail), retracings.are_true_to(trail.history)
-  require retracings.is_across(index, to), leg.first <= part.first < part.last <= leg.last
-  require is_within(
-    retracings.width,
-    steps[index].point,
-    trail.history.points[part.first],
-    trail.history.points[part.last],
-  )
+  require retracings.is_across(index, to)
 
-  claim retracings.is_matched(index, trail.history)
+  claim if goes_by(leg, steps[index].point, retracings.width, trail.history) {
+    retracings.is_matched(index, trail.history)
+  }
 }
 
 // So has one that's near a position across the tip, since some leg ends there.

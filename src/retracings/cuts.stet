@@ -79,7 +79,7 @@ fn Retracings.stays_near(self, trail: Trail, index: Size) -> Bool {
   center = @steps[index].point
   @steps[@zip.first + 1..@zip.last + 1].all(
     step => step.point.is_near(center, @length)
-      and step.approach.all(rank => trail.point(rank).is_near(center, @length))
+      and step.through_pause.all(rank => trail.point(rank).is_near(center, @length))
   )
 }
 
@@ -123,8 +123,8 @@ fn Retracings.merged(self, cut: Cut, trail: Trail) -> Step {
   var merged = @steps[foot]
   for index in before + 1..after {
     invariant merged.first == @steps[if index == before + 1 { foot } else { cut.start() }].first
-    invariant merged.approach
-      == @steps[if index == before + 1 { foot } else { cut.start() }].approach
+    invariant merged.through_pause
+      == @steps[if index == before + 1 { foot } else { cut.start() }].through_pause
     invariant merged.last == @steps[max(foot, index - 1)].last
     invariant merged.holds(@steps[foot])
       and every i in before + 1..index { merged.holds(@steps[i]) }

@@ -58,25 +58,10 @@ fn Retracings.gap(self, trail: Trail, index: Size) -> F64 {
     decreases max(at - tip, tip - at)
 
     next = if at < tip { at + 1 } else { at - 1 }
-    distance = @distance_to_way(trail, @steps[index].point, max(at, next))
+    distance = @way_between_junctions(max(at, next)).distance_to(@steps[index].point, trail)
     if gap <= F64(@width) and distance > F64(@clearance()) { break }
     (at, gap) = (next, min(gap, distance))
   }
 
   gap
-}
-
-// How far a point is from the way that was walked to reach step `to`.
-fn Retracings.distance_to_way(self, trail: Trail, point: Point, to: Size) -> F64 {
-  proved require @fit(trail) and 0 < to < @steps.size
-
-  (a, b) = (trail.point(@steps[to - 1].junction), trail.point(@steps[to].junction))
-  way = @steps[to].approach
-  var distance = point.distance_to_segment(a, b)
-  for at in 1..way.size {
-    distance =
-      min(distance, point.distance_to_segment(trail.point(way[at - 1]), trail.point(way[at])))
-  }
-
-  distance
 }

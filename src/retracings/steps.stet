@@ -13,8 +13,8 @@ type Step {
   covers: List<Point> = [],
   // The position where the walk really went through: the step's own, or a foot's junction.
   junction: Rank,
-  // If a pause comes just before it, the way that was really walked from the step before.
-  approach: List<Rank>,
+  // If a pause comes just before it, the path through that from the step before.
+  through_pause: List<Rank>,
 }
 
 fn Step.is_foot(self) -> Bool { @first < @last }
@@ -22,7 +22,10 @@ fn Step.is_foot(self) -> Bool { @first < @last }
 fn Step.absorb(edit self, other: Step) {
   claim @holds(old self) and @holds(other)
 
-  if other.first < @first { (@first, @approach) = (other.first, other.approach) }
+  if other.first < @first {
+    (@first, @through_pause) = (other.first, other.through_pause)
+  }
+
   @last = max(@last, other.last)
   @covers.push(other.point)
   @covers.extend(other.covers)
@@ -49,29 +52,8 @@ fn Retracings.add(edit self, trail: Trail, rank: Rank) {
   claim @fit(trail) and @are_true_to(trail.history)
 
   point = trail.point(rank)
-  approach = way_through_pause(trail, @steps.last()?.last else rank, rank)
-  @steps.push(Step { rank, point, first: rank, last: rank, junction: rank, approach })
-}
-
-// A pause takes in the walking on either side of the stop, which may turn a corner. This returns
-// the ends of a leg and the positions that got farther from its start than any before, or nothing
-// if there's no pause between them. That leaves out nearly all of a long stop.
-fn way_through_pause(trail: Trail, from: Rank, to: Rank) -> List<Rank> {
-  proved require trail.has(from) and trail.has(to)
-  claim goes_along(result, Run { first: from, last: to })
-
-  if to <= from + 1 { return [] }
-
-  var way: List<Rank> = [from], farthest = i128(0)
-  for rank in from + 1..to {
-    reach = trail.point(rank).squared_distance(trail.point(from))
-    if reach > farthest {
-      way.push(rank)
-      farthest = reach
-    }
-  }
-
-  way + [to]
+  through_pause = path_through_pause(trail, @steps.last()?.last else rank, rank)
+  @steps.push(Step { rank, point, first: rank, last: rank, junction: rank, through_pause })
 }
 
 fn Retracings.is_near(self, a: Size, b: Size, limit: Int) -> Bool {

@@ -80,37 +80,19 @@ fn Retracings.is_behind(self, trail: Trail, index: Size) -> Bool {
   false
 }
 
-// Whether a step is beside the way that was walked to reach step `to`, and hasn't turned back
-// along the zip. Next to a foot, the straight line between two steps is a shortcut that nobody
-// walked.
+// Whether a step is beside the way to step `to`, and hasn't turned back along the zip.
 fn Retracings.is_match(self, trail: Trail, index: Size, to: Size) -> Bool {
   proved require @can_zip(trail) and @are_true_to(trail.history) and @is_across(index, to)
   claim if result { @is_matched(index, trail.history) }
 
-  is_beside_way = @is_beside_leg(trail, index, to, [@steps[to - 1].last, @steps[to].first])
-    or @is_beside_leg(trail, index, to, @steps[to].approach)
-    or @is_at_junction(trail, index, to)
+  proof beside_is_matched(self, trail, index, to)
+  is_beside_way =
+    @walked_way(to).passes(@steps[index].point, @width, trail) or @is_at_junction(trail, index, to)
   is_beside_way and not (@heads_back(index) and @is_on_zip(index))
 }
 
-// Whether a step is beside a line through some positions of the leg that leads to step `to`.
-fn Retracings.is_beside_leg(self, trail: Trail, index: Size, to: Size, way: [Rank]) -> Bool {
-  proved require @can_zip(trail) and @are_true_to(trail.history) and @is_across(index, to)
-  proved require goes_along(way, @steps[to - 1].leg_to(@steps[to]))
-  claim if result { @is_matched(index, trail.history) }
-
-  for at in 1..way.size {
-    if @steps[index].point.is_near_segment(trail.point(way[at - 1]), trail.point(way[at]), @width) {
-      proof beside_is_matched(self, trail, index, to, Run { first: way[at - 1], last: way[at] })
-      return true
-    }
-  }
-
-  false
-}
-
-// A branch that was removed may have taken its fork with it. This returns whether a step is at the
-// junction of an earlier foot, at the zip's end of the leg that leads to step `to`.
+// A branch that was removed may have taken its fork with it, so that no walked way goes there. This
+// returns whether a step is at the junction of a foot, at the zip's end of the way to step `to`.
 fn Retracings.is_at_junction(self, trail: Trail, index: Size, to: Size) -> Bool {
   proved require @can_zip(trail) and @are_true_to(trail.history) and @is_across(index, to)
   claim if result { @is_matched(index, trail.history) }
