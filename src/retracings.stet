@@ -1,8 +1,21 @@
 // Removes short stretches that the surveyor walked out along and then came back along.
 //
-// It supposes that the walk turned back at some position, the *tip*, and matches the way out with
-// the way back from there, like closing a zip. The match that's farthest along is the *foot*, where
-// the two ways part. If that makes a short retracing, the foot is all that's kept of it.
+// Each position that the pauses leave is a *step*. The search supposes that the walk turned back at
+// some step, the *tip*, and matches the way out with the way back from there, like closing a zip.
+// The match that's farthest along is the *foot*. That's usually a little past the *junction*, where
+// the two ways really part. If the zip makes a short retracing, it's cut out, and one step is kept
+// as its foot. The search then goes on to another tip.
+//
+// The parts in retracings/ each have one job:
+// - steps: what a step stands for.
+// - ways: the way that was walked from one step to the next.
+// - zip: matching the way out with the way back.
+// - cuts: whether a zip is a short retracing, and cutting it out.
+// - junctions: where a zip's two ways part.
+// - tips: which tip to try after a zip that stays.
+// - forks: going back to a fork's first branch, once the second is cut.
+// - release: settling the steps that have been left behind.
+// - finishes: letting a retracing go back past a finish.
 
 import ./grid { Distance, Point }
 import ./landmarks { Landmarks }
@@ -13,9 +26,8 @@ import ./meaning {
 import ./outline { keep_corners, surround }
 import ./trail { Rank, Trail, grows_into, leads, pauses_and_legs_stay }
 
-part retracings/steps, retracings/ways, retracings/zip, retracings/tips, retracings/cuts
-part retracings/junctions, retracings/release, retracings/forks, retracings/finishes
-part proofs/retracings
+part retracings/steps, retracings/ways, retracings/zip, retracings/cuts, retracings/junctions
+part retracings/tips, retracings/forks, retracings/release, retracings/finishes, proofs/retracings
 
 // What has just come in. One that's closing settles the line at once.
 pub table Arrival | is_closing: Bool {

@@ -10,77 +10,76 @@ fn Retracings.find_cut(self, trail: Trail) -> Cut? {
   proved require @can_zip(trail)
   claim if result is some(cut) { @can_cut(cut) }
 
-  foot = @zip.foot
+  Zip { tip, foot, .. } = @zip
   if not @is_deep(foot) { return none }
+  if @is_short(trail, center: foot, kept: foot) { return @whole_cut(foot) }
 
-  (before, after) = @zip_neighbors()
-  if @is_short_from(foot) and @stays_near(trail, foot) { return Cut { before, foot, after } }
-  @cut_at_junction(trail)
+  // The foot is a little past the junction, so a trip that's only just short looks long from it.
+  if @is_near(foot, tip, @length + @max_overrun()) { @cut_at_junction(trail) } else { none }
 }
 
-// Returns the cut for a zip that's too long from its foot, if it's short from its junction.
+// Returns what's to go, if the zip is a short retracing when it's measured from its junction.
 fn Retracings.cut_at_junction(self, trail: Trail) -> Cut? {
   proved require @can_zip(trail)
   claim if result is some(cut) { @can_cut(cut) }
 
-  Zip { first, tip, foot, last, .. } = @zip
-  if not @is_near(foot, tip, @length + @max_overrun()) { return none }
-
   Partings { out, back, junction } = @partings(trail)
-  if not @stays_near(trail, junction) { return none }
-
-  // What the zip matched beyond the junction is part of the line, so it stays.
-  (before, after) = @zip_neighbors()
-  if @can_be_foot(junction) {
+  if @is_deep(junction) and @is_short(trail, center: junction, kept: junction) {
+    // What the zip matched beyond the junction is part of the line, so it stays.
     if @steps[out].point == @steps[back].point {
       return Cut { before: out, foot: junction, after: back }
     }
 
+    (before, after) = @zip_neighbors()
     return Cut { before: max(out - 1, before), foot: junction, after: min(back + 1, after) }
   }
 
   // The zip may have taken in the foot of another trip, which is short only from there.
-  for at in first..last + 1 {
-    if @steps[at].is_foot() and @is_near(at, junction, @max_overrun()) and @can_be_foot(at) {
-      return Cut { before, foot: at, after }
+  for at in @zip.first..@zip.last + 1 {
+    if @steps[at].is_foot()
+        and @is_near(at, junction, @max_overrun())
+        and @is_deep(at)
+        and @is_short(trail, center: junction, kept: at) {
+      return @whole_cut(at)
     }
   }
 
   none
 }
 
-fn Retracings.can_be_foot(self, index: Size) -> Bool {
-  proved require @zip_fits() and @zip.tip < @steps.size - 1 and index < @steps.size
-
-  @is_deep(index) and @is_short_from(index)
-}
-
-// Whether the zip is more than a corner, as seen from a foot.
-fn Retracings.is_deep(self, foot: Size) -> Bool {
-  proved require @zip_fits() and @zip.tip < @steps.size - 1 and foot < @steps.size
-
-  matched = @steps[@zip.first..@zip.last + 1]
-  matched.any(step => not step.point.is_near(@steps[foot].point, @corner_depth()))
-    and not @is_near(foot, @zip.tip, @width)
-}
-
-fn Retracings.is_short_from(self, foot: Size) -> Bool {
-  proved require @zip_fits() and @zip.tip < @steps.size - 1 and foot < @steps.size
+fn Retracings.whole_cut(self, foot: Size) -> Cut {
+  proved require @steps.size > 0
 
   (before, after) = @zip_neighbors()
-  @steps[before + 1..after].all(step => step.is_near(@steps[foot].point, @length))
+  Cut { before, foot, after }
 }
 
-// Whether the zip's own steps are within the length of one. A pause may be hiding the real tip, so
-// the ways through those count too.
-fn Retracings.stays_near(self, trail: Trail, index: Size) -> Bool {
-  proved require @can_zip(trail) and index < @steps.size
+// Whether the zip is more than a corner, as seen from a step.
+fn Retracings.is_deep(self, index: Size) -> Bool {
+  proved require @zip_fits() and @zip.tip < @steps.size - 1 and index < @steps.size
 
-  center = @steps[index].point
-  @steps[@zip.first + 1..@zip.last + 1].all(
-    step => step.point.is_near(center, @length)
-      and step.through_pause.all(rank => trail.point(rank).is_near(center, @length))
+  matched = @steps[@zip.first..@zip.last + 1]
+  matched.any(step => not step.point.is_near(@steps[index].point, @corner_depth()))
+    and not @is_near(index, @zip.tip, @width)
+}
+
+// Whether the zip is a short trip from the step `center`, and the step `kept` can stand for it.
+// Those are one step, unless an earlier trip's foot is kept for both trips.
+fn Retracings.is_short(self, trail: Trail, center: Size, kept: Size) -> Bool {
+  proved require @can_zip(trail) and center < @steps.size and kept < @steps.size
+
+  // This trip is measured as it was walked, up to its last step, even if that's a finish and stays.
+  // A pause may be hiding the real tip, so the paths through those count too.
+  from = @steps[center].point
+  is_walk_short = @steps[@zip.first + 1..@zip.last + 1].all(
+    step => step.point.is_near(from, @length)
+      and step.through_pause.all(rank => trail.point(rank).is_near(from, @length))
   )
+
+  // The steps that go may stand for branches or trips that were cut earlier. Those have to be near
+  // what's kept, so that no retraced position is ever far from the line.
+  (before, after) = @zip_neighbors()
+  is_walk_short and @steps[before + 1..after].all(step => step.is_near(@steps[kept].point, @length))
 }
 
 fn Retracings.landmarks_allow(self, cut: Cut, landmarks: Landmarks) -> Bool {
