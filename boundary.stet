@@ -393,7 +393,7 @@ fn Stages.follow_waiting(
 
 // The later stages get one position at a time, so they do just what they'd do if the wild ones had
 // never been pushed.
-fn Stages.follow(
+inline fn Stages.follow(
   edit self,
   position: Position,
   edit trail: Trail,

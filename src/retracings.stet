@@ -137,6 +137,7 @@ pub fn Retracings.sift(
 }
 
 // Removes the zip if it's a short retracing and no landmark holds it, and goes on to another tip.
+// This runs at nearly every step, which is why the first things that it calls are inline.
 fn Retracings.end_zip(edit self, edit trail: Trail, landmarks: Landmarks) {
   proved require @can_zip(trail) and @are_true_to(trail.history) and not @is_checking()
   claim trail.history == old trail.history and trail.first == old trail.first

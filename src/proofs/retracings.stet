@@ -24,10 +24,12 @@ spec fn Way.is_on(self, trail: Trail) -> Bool {
 
 // Whether the line between some two positions of the run is at most `limit` from a point.
 spec fn goes_by(run: Run, point: Point, limit: Int, history: History) -> Bool {
-  any part: Run {
-    0 <= run.first <= part.first < part.last <= run.last < history.points.size
-      and is_within(limit, point, history.points[part.first], history.points[part.last])
-  }
+  any part: Run { is_part_within(part, run, point, limit, history) }
+}
+
+spec fn is_part_within(part: Run, run: Run, point: Point, limit: Int, history: History) -> Bool {
+  0 <= run.first <= part.first < part.last <= run.last < history.points.size
+    and is_within(limit, point, history.points[part.first], history.points[part.last])
 }
 
 spec fn Retracings.zip_fits(self) -> Bool {

@@ -6,7 +6,7 @@ part of retracings
 type Cut { before: Size, foot: Size, after: Size }
 
 // Returns what's to go, if the zip is a short retracing.
-fn Retracings.find_cut(self, trail: Trail) -> Cut? {
+inline fn Retracings.find_cut(self, trail: Trail) -> Cut? {
   proved require @can_zip(trail)
   claim if result is some(cut) { @can_cut(cut) }
 
@@ -58,9 +58,10 @@ fn Retracings.whole_cut(self, foot: Size) -> Cut {
 fn Retracings.is_deep(self, index: Size) -> Bool {
   proved require @zip_fits() and @zip.tip < @steps.size - 1 and index < @steps.size
 
+  if @is_near(index, @zip.tip, @width) { return false }
+
   matched = @steps[@zip.first..@zip.last + 1]
   matched.any(step => not step.point.is_near(@steps[index].point, @corner_depth()))
-    and not @is_near(index, @zip.tip, @width)
 }
 
 // Whether the zip is a short trip from the step `center`, and the step `kept` can stand for it.

@@ -11,7 +11,7 @@ part of retracings
 type Branch { tip: Rank, last: Rank }
 
 // Remembers the zip that's being given up, if it turned back.
-fn Retracings.remember_branch(edit self) {
+inline fn Retracings.remember_branch(edit self) {
   proved require @zip_fits() and @zip.tip < @steps.size - 1
 
   Zip { tip, foot, last, .. } = @zip

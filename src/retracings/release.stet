@@ -15,24 +15,22 @@ fn Retracings.release(edit self, arrival: Arrival, trail: ProofOnly<Trail>) -> L
   if arrival.is_closing {
     @settled = @steps.size - 1
     @zip = Zip.at(@steps.size)
+  } else {
+    while @is_left_behind(@settled + 1) {
+      decreases @steps.size - @settled
+
+      @settled += 1
+    }
+
+    if @settled == was_settled {
+      @forget(@stale_count(), trail)
+      return []
+    }
   }
-
-  while @is_left_behind(@settled + 1) {
-    decreases @steps.size - @settled
-
-    @settled += 1
-  }
-
-  released = @steps[was_settled + 1..@settled + 1].map(step => step.rank)
 
   // No retracing goes back past a monument, or past a step that has been left behind.
-  stale = match arrival {
-    :monument => @settled
-    :position if @settled > was_settled => @settled
-    :position | :finish => @stale_count()
-  }
-
-  if stale > 0 { @forget(stale, trail) }
+  released = @steps[was_settled + 1..@settled + 1].map(step => step.rank)
+  @forget(if arrival is :finish { @stale_count() } else { @settled }, trail)
   released
 }
 
@@ -49,6 +47,8 @@ fn Retracings.forget(edit self, count: Size, trail: ProofOnly<Trail>) {
   proved require count <= @settled and count <= @zip.first
   claim @fit(trail) and @are_true_to(trail.history) and @steps.size > 0
   claim @last_kept() == old @last_kept() and @last_given() == old @last_given()
+
+  if count == 0 { return }
 
   @steps.remove_range(0, count)
   @settled -= count

@@ -10,7 +10,7 @@ fn Retracings.skip_zip(edit self) {
 }
 
 // A zip can jam because the walk turned back a little after the supposed tip, at the foot.
-fn Retracings.try_next_tip(edit self) {
+inline fn Retracings.try_next_tip(edit self) {
   proved require @zip_fits() and @zip.tip < @steps.size - 1
 
   @remember_branch()
