@@ -255,6 +255,8 @@ export fn Walk.finish(edit self) -> List<Segment> {
   if not is_lone_position { return segments }
 
   lone = Segment.between(@trail, 0, 0)
+
+  // It leaves nothing out, so it needs no test.
   proof permitted_is_faithful(@rules, @trail, @readings(), lone, 0, 0)
   [lone]
 }

@@ -156,6 +156,7 @@ pub fn Bursts.give_held(
   for at in 0..segments.size {
     invariant @fit(readings, if at == 0 { from } else { segments[at - 1].to.number })
 
+    // Each segment so far has just its own held bursts.
     invariant every i in 0..at {
       are_the_held(segments[i].held, segments[i].from.number, segments[i].to.number, readings)
     }

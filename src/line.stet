@@ -54,8 +54,8 @@ pub fn Line.settle(
     decreases (trail.end() - from, max(2 * @candidates.size - @reach, 0))
 
     // The segments so far end at `from`, and the candidates go on from there.
-    invariant leads(@waiting(), from, offered)
     invariant is_unbroken(segments, trail.number_at(@reached), trail.number_at(from))
+    invariant leads(@waiting(), from, offered)
 
     count = min(@reach, @candidates.size)
     var to = @candidates[count - 1]

@@ -114,7 +114,6 @@ pub fn Retracings.sift(
 
   if @steps.is_empty() { @add(trail, trail.first) }
   for at, rank in ranks {
-    invariant @fit(trail) and @steps.size > 0 and @last_kept() == old @last_kept()
     invariant @last_given() == if at == 0 { old @last_given() } else { ranks[at - 1] }
 
     @add(trail, rank)

@@ -73,7 +73,6 @@ pub fn Segment.between(trail: Trail, from: Rank, to: Rank) -> Segment {
   for rank in from + 1..to + 1 {
     invariant are_in_order(reports, trail.number_at(from), trail.number_at(rank - 1) + 1)
     invariant gives_roles(reports, trail, from, rank) and gives_gaps(reports, trail, from, rank - 1)
-    invariant rank <= to or from == to
 
     // Only wild positions are missing from the trail.
     (previous, number) = (trail.number(rank - 1), trail.number(rank))

@@ -1,7 +1,7 @@
 // Finds where a side trip really leaves the line, which is its *junction*.
 //
-// A zip runs on for up to a width after its two ways have parted, so its foot is a little way past
-// the junction. That matters for a trip that's nearly too long, and for the next one from there.
+// A zip runs on after its two ways have parted, so its foot is up to `max_overrun` past the
+// junction. That matters for a trip that's nearly too long, and for the next one from there.
 
 part of retracings
 

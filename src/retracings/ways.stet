@@ -34,11 +34,7 @@ fn Way.passes(self, point: Point, limit: Distance, trail: Trail) -> Bool {
   proved require @is_on(trail) and @from < @to and goes_along(@through_pause, run)
   claim if result { goes_by(run, point, limit, trail.history) }
 
-  if point.is_near_segment(trail.point(@from), trail.point(@to), limit) {
-    prove is_part_within(run, run, point, limit, trail.history)
-    return true
-  }
-
+  if point.is_near_segment(trail.point(@from), trail.point(@to), limit) { return true }
   for at in 1..@through_pause.size {
     (a, b) = (@through_pause[at - 1], @through_pause[at])
     if point.is_near_segment(trail.point(a), trail.point(b), limit) {
