@@ -1,4 +1,5 @@
-// Checks the rules in NOTES.md on whole walks, from nothing but what went in and what came out.
+// Checks the rules in NOTES.md and README.md on whole walks, from nothing but what went in and what
+// came out.
 
 import random
 import /boundary { Settings }

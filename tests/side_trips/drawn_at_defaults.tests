@@ -87,7 +87,7 @@ test "a short side trip goes, however it forks" {
     }
   }
 
-  // NOTES.md lets it stay if two branches are long in their own right.
+  // README.md lets it stay if two branches are long in their own right.
   if ends.count(end => not are_near(defaults.retrace_length, end, fork)) >= 2 { return }
   expect simplify(defaults, survey(:steady, heading, trip, edit rng)).size == 1
 }
