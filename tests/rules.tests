@@ -30,7 +30,8 @@ fn is_in_pause(settings: Settings, walked: [Point], number: Size) -> Bool {
 }
 
 // Whether the walk turned back at `tip`, and passed the position both on its way out and on its way
-// back. A leg counts only while the walk has stayed near the tip, so a later visit doesn't.
+// back. Both have to be within the length of a foot, which was passed twice too and is clear of the
+// tip. A leg counts only while the walk has stayed near the tip, so a later visit doesn't.
 fn is_retraced_at(
   settings: Settings,
   walked: [Point],
@@ -39,7 +40,7 @@ fn is_retraced_at(
   tip: Int,
 ) -> Bool {
   (turn, length, width) = (walked[tip], settings.retrace_length, settings.retrace_width)
-  if not is_within(length, walked[number], turn, turn) { return false }
+  if not is_within(2 * length, walked[number], turn, turn) { return false }
 
   var first = tip, last = tip
   while first > 0 and (paused[first] or is_within(2 * length, walked[first], turn, turn)) {
@@ -51,21 +52,22 @@ fn is_retraced_at(
     last += 1
   }
 
-  var is_deep = false, is_passed_twice = number == tip
+  var has_foot = false, is_passed_twice = number == tip
   for at in first..=last {
     (start, end) = if at < tip { (tip, last) } else { (first, tip) }
     for leg in start..end {
       // A leg to or from a pause ends at whichever position stands for it.
       limit = width + if paused[leg] or paused[leg + 1] { 2 * settings.pause_radius } else { 0 }
       if is_within(limit, walked[at], walked[leg], walked[leg + 1]) {
-        if not is_within(width, walked[at], turn, turn) { is_deep = true }
+        is_short = stays_near(length, [walked[at], turn, walked[number]])
+        if is_short and not is_within(width, walked[at], turn, turn) { has_foot = true }
         if at == number { is_passed_twice = true }
         break
       }
     }
   }
 
-  is_deep and is_passed_twice
+  has_foot and is_passed_twice
 }
 
 fn is_retraced(settings: Settings, walked: [Point], paused: [Bool], number: Int) -> Bool {
@@ -246,6 +248,13 @@ test "the rules hold on a grid that's full of ties" (
   }
 
   expect_rules(settings, route, monuments, landmarks.map(((x, y)) => (Int(x), Int(y))))
+}
+
+test "a retraced position is within the length of the foot, and needn't be of the tip" {
+  settings = tiny_settings([0, 0, 0, 3, 2])
+  route = [(2, 2), (2, 3), (0, 0), (3, 3)]
+  expect reports(simplify(settings, route)) == [(:retracing, 1, 2)]
+  expect_rules(settings, route, [], [])
 }
 
 test "the rules hold for a wandering surveyor" {
