@@ -1,7 +1,10 @@
 # Notes
 
 ## Open questions
-None.
+- Should the rule below on when segments settle give way, or the code? A walk that has just come
+  back to an earlier place can very rarely settle later than it says. With `-t 0 -r 0 -n 2 -l 1
+  -w 0`, push (2, 2) (2, 3) (0, 0) (1, 0) (3, 4) (2, 3) (3, 4) (2, 2) (0, 0). The segment from #2 to
+  #3 is due by the last push, but doesn't come until the finish. The line itself is right.
 
 ## Rules that must always hold
 1. Every monument is a vertex of the line, with its exact coordinates. It's never skipped as a

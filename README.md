@@ -290,7 +290,8 @@ rest would satisfy them. `stet test --scripts` tests these, on generated walks a
   its way out, and that one that's only just long stays. The proofs would let it lose
   `retrace_length` of its end, and "What to check on the map" says when it does.
 - That no spike is left by a run of wild readings that are each far off, however they're scattered.
-- That segments settle as soon as NOTES.md says, with or without bursts.
+- That segments settle as soon as NOTES.md says, with or without bursts. Its open question gives a
+  rare walk on which one comes later.
 
 Only examples test that the line has few vertices, which position stands for a pause, the speed, and
 the C caller.

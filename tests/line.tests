@@ -1,5 +1,5 @@
 import /boundary { Landmark, Walk }
-import ./walks { simplify, vertices, with_tolerance }
+import ./walks { push_all, readings_along, simplify, tiny_settings, vertices, with_tolerance }
 
 const bulge: List<(Int, Int)> = [(0, 0), (50, 10), (100, 0)]
 
@@ -36,6 +36,14 @@ test "segments settle during the walk, and at once at a monument" {
   expect settled >= 15
   expect settled + walk.push(2000, 0, true).size == 20
   expect walk.finish().is_empty()
+}
+
+// This is the open question in NOTES.md, whose rule has the third segment come by the last push.
+test "a segment can be overdue just after the walk comes back to an earlier place" {
+  route = [(2, 2), (2, 3), (0, 0), (1, 0), (3, 4), (2, 3), (3, 4), (2, 2), (0, 0)]
+  outcome = push_all(tiny_settings([0, 0, 0, 1, 0]), readings_along(route))
+  expect vertices(outcome.segments) == route
+  expect outcome.came_at[..3] == [5, 5, route.size]
 }
 
 test "a monument doesn't undo a shortcut that was already allowed" {
